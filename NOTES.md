@@ -1,0 +1,15 @@
+# Notes
+
+## Open questions about the spec
+- **What is "direction"?** The spec speaks of rows, so there are no columns. Both ways of turning a row around are offered: `flex-direction: row-reverse` and `direction: rtl`.
+- **Do boxes shrink?** The spec only names growth, but a browser shrinks a crowded row unless it's told not to. So a box has a shrink share too, which is 1 by default, as in CSS.
+- **Is a picture "unchanged" if an edge moves by part of a pixel?** With the feature off, edges may fall between pixels. They're rounded to the nearest one, and halves to the right, as a browser paints them. If every pixel is then the same, the test is dropped.
+
+## Rules that must always hold
+1. A correct browser never fails a test: each box of the twin is where CSS flexible layout puts it.
+2. A case is kept only if every edge lands on a whole pixel.
+3. A twin has exactly the same boxes as its test page.
+4. A test is dropped if turning off the feature it targets would leave the picture unchanged.
+5. Every combination is tried once, and is kept unless rule 2 or 4 drops it.
+6. My tests keep their names when other scenarios are added.
+7. A run never deletes a file that I added, and never leaves half a suite.
