@@ -1,0 +1,36 @@
+// One row of boxes, as a test page styles it. The defaults are those of CSS.
+
+// Browsers store lengths and shares in 32 bits, so they can't lay out much larger ones exactly.
+pub const max_amount = 1_000_000
+
+// A length in pixels, or a share of a line's spare or missing space.
+pub type Amount = Int where 0 <= it <= max_amount
+
+// Okabe and Ito's palette, whose colors stay distinct for color-blind testers. Its red is left out,
+// since red means failure in browser test suites.
+pub table Color | css: Str {
+  blue          | "#0072b2"
+  orange        | "#e69f00"
+  green         | "#009e73"
+  pink          | "#cc79a7"
+  sky           | "#56b4e9"
+  yellow        | "#f0e442"
+  black         | "#000000"
+}
+
+pub data BoxStyle {
+  color: Color,
+  width: Amount,  // before it grows or shrinks, so this is its flex-basis
+  grow: Amount = 0,
+  shrink: Amount = 1,
+  min_width: Amount = 0,
+  max_width: Amount? = none,
+}
+
+// The widest that the box may be. If its limits contradict each other, CSS lets the minimum win.
+pub fn BoxStyle.upper_limit(self) -> Amount? { max(try @max_width, @min_width) }
+
+// The box's width if it neither grows nor shrinks. CSS calls this its hypothetical main size.
+pub fn BoxStyle.natural_width(self) -> Amount {
+  max(min(@width, @max_width else @width), @min_width)
+}
