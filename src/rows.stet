@@ -34,3 +34,32 @@ pub fn BoxStyle.upper_limit(self) -> Amount? { max(try @max_width, @min_width) }
 pub fn BoxStyle.natural_width(self) -> Amount {
   max(min(@width, @max_width else @width), @min_width)
 }
+
+// Every box is this tall, in pixels.
+pub const box_height = 40
+
+pub table Wrap | css: Str {
+  nowrap       | "nowrap"
+  wrap         | "wrap"
+  wrap_reverse | "wrap-reverse"
+}
+
+pub table Direction | css: Str {
+  row               | "row"
+  row_reverse       | "row-reverse"
+}
+
+pub type TextDirection = ltr | rtl
+
+pub data Row {
+  width: Amount,
+  gap: Amount = 0,  // between boxes, and between lines
+  wrap: Wrap = :nowrap,
+  direction: Direction = :row,
+  text_direction: TextDirection = :ltr,
+  boxes: List<BoxStyle>,
+}
+
+pub fn Row.starts_at_right(self) -> Bool {
+  (@direction == :row_reverse) != (@text_direction == :rtl)
+}
