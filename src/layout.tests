@@ -1,4 +1,6 @@
-// Each answer here was worked out by hand from the CSS specification.
+// The answers in the examples were worked out by hand from the CSS specification.
+import random
+import ./model
 
 const plain = BoxStyle { color: :blue, width: 40 }
 const three = Row { width: 90, gap: 10, wrap: :wrap, boxes: [plain, plain, plain] }
@@ -50,4 +52,25 @@ test "edges between pixels are noticed, and painted at the nearest one" {
   expect lay_out(Row { ..thirds, width: 99 }).is_on_whole_pixels()
   expect places(thirds) == "0..33@0 33..67@0 67..100@0"
   expect places(Row { width: 5, boxes: [growing, growing] }) == "0..3@0 3..5@0"
+}
+
+fn Edge.ratio(self) -> model.Ratio { model.ratio(Int(@scaled), Int(@scale)) }
+
+test "every edge is exactly where the model puts it" (seed: u64) {
+  var rng = random.new(seed)
+  for _ in 0..200 {
+    row = model.random_row(edit rng)
+    found = lay_out(row)
+    boxes = found.boxes.map(box => {
+      model.Drawn {
+        left: box.left.ratio(),
+        right: box.right.ratio(),
+        top: box.top,
+        color: box.color,
+      }
+    })
+
+    expect model.draw(row)
+      == model.Drawing { width: found.frame_width, height: found.frame_height, boxes }
+  }
 }

@@ -1,0 +1,142 @@
+// A slow model of a browser, which shares only the types of its input with the program.
+//
+// It reaches the widths by another road than CSS's rounds of freezing. Every box grows or shrinks
+// at a steady rate and stops at its limit, and the model finds the time at which the line is full.
+import random
+import ./rows { BoxStyle, Color, Direction, Row, TextDirection, Wrap }
+
+pub data Ratio { over: Int, under: Int }
+
+pub fn ratio(over: Int, under: Int = 1) -> Ratio {
+  divisor = over.abs().gcd(under.abs()) * under.sign()
+  Ratio { over: over / divisor, under: under / divisor }
+}
+
+fn Ratio.plus(self, r: Ratio) -> Ratio {
+  ratio(@over * r.under + r.over * @under, @under * r.under)
+}
+
+fn Ratio.minus(self, r: Ratio) -> Ratio { @plus(ratio(-r.over, r.under)) }
+fn Ratio.times(self, r: Ratio) -> Ratio { ratio(@over * r.over, @under * r.under) }
+fn Ratio.per(self, r: Ratio) -> Ratio { @times(ratio(r.under, r.over)) }
+fn Ratio.is_below(self, r: Ratio) -> Bool { @over * r.under < r.over * @under }
+
+fn limited(box: BoxStyle, width: Ratio) -> Ratio {
+  capped = if box.max_width is some(most) and ratio(most).is_below(width) {
+    ratio(most)
+  } else {
+    width
+  }
+
+  if capped.is_below(ratio(box.min_width)) { ratio(box.min_width) } else { capped }
+}
+
+fn length_at_rest(line: [BoxStyle], gap: Int) -> Int {
+  line.sum(box => limited(box, ratio(box.width)).over + gap) - gap
+}
+
+data Mover { box: BoxStyle, rate: Int }
+
+fn Mover.width_at(self, time: Ratio) -> Ratio {
+  limited(@box, ratio(@box.width).plus(time.times(ratio(@rate))))
+}
+
+fn length_at(movers: [Mover], gap: Int, time: Ratio) -> Ratio {
+  var length = ratio(-gap)
+  for mover in movers { length = length.plus(mover.width_at(time)).plus(ratio(gap)) }
+  length
+}
+
+fn time_when_full(movers: [Mover], row: Row) -> Ratio {
+  // The length changes steadily between the times at which a box meets a limit.
+  var times: List<Ratio> = [ratio(row.width)]
+  for mover in movers {
+    if mover.rate == 0 { continue }
+    times.push(ratio(mover.box.min_width - mover.box.width, mover.rate))
+    if mover.box.max_width is some(most) { times.push(ratio(most - mover.box.width, mover.rate)) }
+  }
+
+  times.sort_with((a, b) => a.is_below(b))
+  var now = ratio(0)
+  for next in times.filter(time => time.over > 0) {
+    spare_now = ratio(row.width).minus(length_at(movers, row.gap, now))
+    spare_next = ratio(row.width).minus(length_at(movers, row.gap, next))
+    if spare_now.over == 0 { return now }
+    if spare_now.over.sign() != spare_next.over.sign() {
+      return now.plus(next.minus(now).times(spare_now.per(spare_now.minus(spare_next))))
+    }
+
+    now = next
+  }
+
+  now
+}
+
+pub data Drawn { left: Ratio, right: Ratio, top: Int, color: Color }
+pub data Drawing { width: Int, height: Int, boxes: List<Drawn> }
+
+pub fn draw(row: Row) -> Drawing {
+  var lines = List<List<BoxStyle>>()
+  for box in row.boxes {
+    fits = lines.last() is some(line)
+      and (row.wrap == :nowrap or length_at_rest(line + [box], row.gap) <= row.width)
+    if fits { lines[lines.size - 1].push(box) } else { lines.push([box]) }
+  }
+
+  height = 40 * lines.size + row.gap * max(lines.size - 1, 0)
+  var boxes = List<Drawn>(), y = 0
+  for line in lines {
+    has_room = length_at_rest(line, row.gap) < row.width
+    movers = line.map(box => Mover {
+      box,
+      rate: if has_room { box.grow } else { -box.shrink * box.width },
+    })
+
+    time = time_when_full(movers, row)
+    var x = ratio(0)
+    for mover in movers {
+      right = x.plus(mover.width_at(time))
+      boxes.push(Drawn { left: x, right, top: y, color: mover.box.color })
+      x = right.plus(ratio(row.gap))
+    }
+
+    y += 40 + row.gap
+  }
+
+  for edit box in boxes {
+    if row.wrap == :wrap_reverse { box.top = height - 40 - box.top }
+    if row.direction == :row_reverse { box = mirrored(box, row.width) }
+    if row.text_direction == :rtl { box = mirrored(box, row.width) }
+  }
+
+  Drawing { width: row.width, height, boxes }
+}
+
+fn mirrored(box: Drawn, width: Int) -> Drawn {
+  Drawn { ..box, left: ratio(width).minus(box.right), right: ratio(width).minus(box.left) }
+}
+
+pub fn Drawing.is_whole(self) -> Bool {
+  @boxes.all(box => box.left.under == 1 and box.right.under == 1)
+}
+
+// A row with small numbers and two colors, so that ties, limits and hidden edges are common.
+pub fn random_row(edit rng: random.Rng) -> Row {
+  boxes = List.filled_by(rng.below(6), _ => BoxStyle {
+    color: Color.all[rng.below(2)],
+    width: rng.below(12),
+    grow: rng.below(4),
+    shrink: rng.below(3),
+    min_width: if rng.below(2) == 0 { rng.below(12) } else { 0 },
+    max_width: if rng.below(2) == 0 { rng.below(16) } else { none },
+  })
+
+  Row {
+    width: rng.below(40),
+    gap: rng.below(3),
+    wrap: Wrap.all[rng.below(3)],
+    direction: Direction.all[rng.below(2)],
+    text_direction: TextDirection.all[rng.below(2)],
+    boxes,
+  }
+}
