@@ -3,6 +3,7 @@
 // It reaches the widths by another road than CSS's rounds of freezing. Every box grows or shrinks
 // at a steady rate and stops at its limit, and the model finds the time at which the line is full.
 import random
+import ./features { Feature }
 import ./rows { BoxStyle, Color, Direction, Row, TextDirection, Wrap }
 
 pub data Ratio { over: Int, under: Int }
@@ -118,6 +119,40 @@ fn mirrored(box: Drawn, width: Int) -> Drawn {
 
 pub fn Drawing.is_whole(self) -> Bool {
   @boxes.all(box => box.left.under == 1 and box.right.under == 1)
+}
+
+// The color of every pixel that isn't blank. A box paints the pixels whose centers it covers.
+pub fn Drawing.pixels(self) -> Map<(Int, Int), Color?> {
+  var pixels = Map<(Int, Int), Color?>()
+  for x in 0..@width {
+    for y in 0..@height { pixels[(x, y)] = none }
+  }
+
+  for box in @boxes {
+    for x in box.left.over.floor_div(box.left.under)..=box.right.over.floor_div(box.right.under) {
+      center = ratio(2 * x + 1, 2)
+      if not box.left.is_below(center) or box.right.is_below(center) { continue }
+      for y in box.top..box.top + 40 { pixels[(x, y)] = box.color }
+    }
+  }
+
+  pixels
+}
+
+// What a browser that lacks a feature would draw.
+pub fn draw_lacking(take row: Row, feature: Feature) -> Drawing {
+  if feature == :gap { row.gap = 0 }
+  if feature == :wrap { row.wrap = :nowrap }
+  if feature == :direction { row.direction = :row }
+  if feature == :text_direction { row.text_direction = :ltr }
+  for edit box in row.boxes {
+    if feature == :grow { box.grow = 0 }
+    if feature == :shrink { box.shrink = 0 }
+    if feature == :min_width { box.min_width = 0 }
+    if feature == :max_width { box.max_width = none }
+  }
+
+  draw(row)
 }
 
 // A row with small numbers and two colors, so that ties, limits and hidden edges are common.

@@ -1,0 +1,51 @@
+import random
+import ./model
+import ./rows { BoxStyle }
+
+const blue = BoxStyle { color: :blue, width: 0, grow: 1 }
+const pink = BoxStyle { color: :pink, width: 0, grow: 1 }
+
+test "a case with an edge between pixels is dropped" {
+  expect pair_up(Row { width: 100, boxes: [blue, pink] }, :grow).twin.boxes[1].left == 50
+  expect pair_up(Row { width: 101, boxes: [blue, pink] }, :grow) fails :between_pixels
+}
+
+test "a limit that's never reached tests nothing" {
+  boxes: List<BoxStyle> = [BoxStyle { ..blue, max_width: 50 }, pink]
+  expect pair_up(Row { width: 100, boxes }, :max_width) fails :picture_unchanged
+  expect pair_up(Row { width: 102, boxes }, :max_width).twin.boxes[0].right == 50
+}
+
+test "a change too small to paint tests nothing" {
+  // The widths are 100, 101 and 100, and without the limits they'd each be 100 and a third.
+  capped = BoxStyle { ..blue, max_width: 100 }
+  expect pair_up(
+    Row { width: 301, boxes: [capped, pink, capped] },
+    :max_width,
+  ) fails :picture_unchanged
+}
+
+test "reversing a row that's the same both ways tests nothing" {
+  row = Row { width: 90, direction: :row_reverse, boxes: [blue, pink, blue] }
+  expect pair_up(row, :direction) fails :picture_unchanged
+}
+
+test "a row that fits on one line doesn't test wrapping" {
+  row = Row { width: 90, wrap: each(:wrap, :wrap_reverse), boxes: [blue, pink] }
+  expect pair_up(row, :wrap) fails :picture_unchanged
+}
+
+test "cases are kept and dropped as the model's pixels say" (seed: u64) {
+  var rng = random.new(seed)
+  for target in Feature.all {
+    row = model.random_row(edit rng)
+    drawing = model.draw(row)
+    if not drawing.is_whole() {
+      expect pair_up(row, target) fails :between_pixels
+    } else if drawing.pixels() == model.draw_lacking(row, target).pixels() {
+      expect pair_up(row, target) fails :picture_unchanged
+    } else {
+      expect pair_up(row, target).row == row
+    }
+  }
+}
