@@ -1,0 +1,62 @@
+import ./rows { BoxStyle, Row }
+
+const sample = """
+  \{"scenarios": [\{
+    "name": "all", "target": "max-width", "width": \{"from": 100, "to": 125, "step": 10},
+    "gap": [4, \{"from": 3, "to": 5}], "wrap": ["wrap-reverse", "wrap"],
+    "direction": "row-reverse", "text-direction": "rtl",
+    "boxes": [
+      \{"color": "black", "width": 9, "grow": 2, "shrink": 3, "min-width": 7, "max-width": [8, "none"]},
+      \{"width": 1}
+    ]
+  }]}
+  """
+
+test "numbers, ranges, words and lists of them are read" {
+  found = parse(sample)[0]
+  expect found.name == "all" and found.target == :max_width
+  expect found.width.values == [100, 110, 120]
+  expect found.gap.values == [4, 3, 5]
+  expect found.wrap.values == [:wrap_reverse, :wrap]
+  expect found.direction.values == [:row_reverse] and found.text_direction.values == [:rtl]
+  expect found.boxes[0].max_width.values == [8, none]
+  expect found.row(0).boxes == [
+    BoxStyle { color: :black, width: 9, grow: 2, shrink: 3, min_width: 7, max_width: 8 },
+    BoxStyle { color: :orange, width: 1 },
+  ]
+}
+
+test "what's left out has its default in CSS" {
+  found =
+    parse(`{"scenarios": [{"name": "a", "target": "gap", "width": 5, "boxes": [{"width": 2}]}]}`)
+  expect found[0].count() == 1
+  expect found[0].row(0) == Row { width: 5, boxes: [BoxStyle { color: :blue, width: 2 }] }
+}
+
+// The message for the sample with one part replaced.
+fn complaint(part: Str, replacement: Str) -> Text {
+  _ = parse(sample.replace(part, replacement)) catch e {
+    return "{e.path.trim_prefix("scenarios[0]")} {e.reason}"
+  }
+
+  "accepted"
+}
+
+test "null also means no maximum" {
+  expect parse(sample.replace(`"none"`, "null"))[0].boxes[0].max_width.values == [8, none]
+}
+
+test "a mistake is refused, with its place" {
+  expect complaint(`"grow"`, `"grwo"`) == ".boxes[0].grwo isn't allowed here. Did you mean grow?"
+  expect complaint(`: 1}`, each(`: -1}`, `: 1.5}`, `: 1000001}`))
+    == ".boxes[1].width must be a whole number from 0 to 1000000"
+  expect complaint(`{"width": 1}`, `{}`) == ".boxes[1].width is needed"
+  expect complaint(`{"width": 1}`, "5") == ".boxes[1] must be an object"
+  expect complaint("125", "99") == ".width.to must be a whole number from 100 to 1000000"
+  expect complaint(`"step": 10`, `"step": 0`)
+    == ".width.step must be a whole number from 1 to 1000000"
+  expect complaint(`[8, "none"]`, "[]") == ".boxes[0].max-width must have at least one value"
+  expect complaint("row-reverse", "column") == ".direction must be one of row, row-reverse"
+  expect complaint("all", "../x")
+    == ".name must be lowercase letters, digits and hyphens, and begin with a letter"
+}
