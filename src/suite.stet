@@ -1,0 +1,56 @@
+// Expands scenarios into named tests.
+import codec
+import sha256
+import ./features { Feature }
+import ./pairs { Pair, pair_up }
+import ./rows { Row }
+import ./scenario { Name, Scenario }
+
+// Two of a scenario's tests could get the same name, but with a million of them the chance is 1 in
+// 37 million. Saving such a suite fails, since it never writes one file over another.
+const hash_bytes = 8
+
+// A name depends on nothing but the scenario's name and the case's own values. Testers keep lists
+// of names, so the text that's hashed must not change. If you add a property, leave it out of that
+// text while it has its default.
+fn test_name(scenario_name: Str, row: Row) -> Text {
+  var values = "{row.width} {row.gap} {row.wrap.css} {row.direction.css} {row.text_direction.name}"
+  for box in row.boxes {
+    values.add(";{box.color.name} {box.width} {box.grow} {box.shrink} {box.min_width}")
+    if box.max_width is some(max_width) { values.add(" {max_width}") }
+  }
+
+  "{scenario_name}-{codec.hex(sha256.sha256(values)[..hash_bytes])}"
+}
+
+pub data Test { name: Text, pair: Pair }
+
+// What became of one scenario's combinations.
+pub data Group {
+  name: Name,
+  target: Feature,
+  tests: List<Test> = [],
+  between_pixels: Size = 0,
+  picture_unchanged: Size = 0,
+}
+
+pub fn Group.combinations(self) -> Int { @tests.size + @between_pixels + @picture_unchanged }
+
+pub fn expand(from: Scenario) -> Group {
+  count = from.count() else panic("a scenario with too many combinations is refused as it's read")
+  var group = Group { name: from.name, target: from.target }
+  for number in 0..count {
+    pair = pair_up(from.row(number), from.target) catch reason {
+      match reason {
+        :between_pixels => group.between_pixels += 1
+        :picture_unchanged => group.picture_unchanged += 1
+      }
+
+      continue
+    }
+
+    group.tests.push(Test { name: test_name(from.name, pair.row), pair })
+  }
+
+  group
+}
