@@ -25,6 +25,9 @@ fn test_name(scenario_name: Str, row: Row) -> Text {
 
 pub data Test { name: Text, pair: Pair }
 
+pub fn Test.page_file(self) -> Text { "{@name}.html" }
+pub fn Test.twin_file(self) -> Text { "{@name}-ref.html" }
+
 // What became of one scenario's combinations.
 pub data Group {
   name: Name,

@@ -1,0 +1,94 @@
+// Draws a page from its HTML alone, by the model, as a stand-in for a real browser.
+import html
+import ./model { Drawing, Drawn, ratio }
+import ./rows { BoxStyle, Color, Direction, Row, TextDirection, Wrap }
+
+data Style { values: Map<Text, Text> }
+
+fn Style.new(declarations: Str) -> Style {
+  var values = Map<Text, Text>()
+  for declaration in declarations.split(';') {
+    (property, some(value)) = declaration.cut(':') else panic("a declaration has no colon")
+    values[property.trim()] = value.trim()
+  }
+
+  Style { values }
+}
+
+fn Style.word(self, property: Str, at: Size = 0) -> Text {
+  value = @values.get(property) else panic("a property is missing")
+  value.words().list()[at]
+}
+
+fn Style.keyword(self, property: Str, at: Size = 0) -> Text {
+  @word(property, at).replace("-", "_")
+}
+
+fn Style.number(self, property: Str, at: Size) -> Int {
+  @word(property, at).to_int() else panic("that isn't a whole number")
+}
+
+fn Style.length(self, property: Str, at: Size = 0) -> Int {
+  @word(property, at).strip_suffix("px")?.to_int() else panic("that isn't in whole pixels")
+}
+
+fn Style.color(self) -> Color {
+  Color.all.first_where(color => color.css == @word("background")) else panic("an unknown color")
+}
+
+pub data Screen { frame_left: Int, frame_top: Int, frame_color: Text, drawing: Drawing }
+
+pub fn render(page: Str) -> Screen {
+  var styles = List<Style>()
+  for token in html.tokens(page) {
+    if token is :start(tag) and tag.get("style") is some(style) { styles.push(Style(style)) }
+  }
+
+  frame = styles[0]
+  boxes = styles[1..]
+  expect boxes.all(box => box.length("height") == 40)
+  Screen {
+    frame_left: frame.length("margin", 3),
+    frame_top: frame.length("margin", 0),
+    frame_color: frame.word("background"),
+    drawing: if frame.values.has("display") {
+      draw_flexible(frame, boxes)
+    } else {
+      draw_fixed(frame, boxes)
+    },
+  }
+}
+
+fn draw_flexible(frame: Style, boxes: [Style]) -> Drawing {
+  expect frame.word("display") == "flex"
+  model.draw(Row {
+    width: frame.length("width"),
+    gap: frame.length("gap"),
+    direction: Direction.from_name(frame.keyword("flex-flow", 0)) else panic("a bad direction"),
+    wrap: Wrap.from_name(frame.keyword("flex-flow", 1)) else panic("a bad wrap"),
+    text_direction: TextDirection.from_name(frame.word("direction")) else panic("a bad direction"),
+    boxes: boxes.map(box => BoxStyle {
+      color: box.color(),
+      grow: box.number("flex", 0),
+      shrink: box.number("flex", 1),
+      width: box.length("flex", 2),
+      min_width: box.length("min-width"),
+      max_width: if box.word("max-width") == "none" { none } else { box.length("max-width") },
+    }),
+  })
+}
+
+fn draw_fixed(frame: Style, boxes: [Style]) -> Drawing {
+  expect frame.word("position") == "relative"
+  expect boxes.all(box => box.word("position") == "absolute")
+  Drawing {
+    width: frame.length("width"),
+    height: frame.length("height"),
+    boxes: boxes.map(box => Drawn {
+      left: ratio(box.length("left")),
+      right: ratio(box.length("left") + box.length("width")),
+      top: box.length("top"),
+      color: box.color(),
+    }),
+  }
+}

@@ -1,0 +1,72 @@
+// The two pages of a test, in the form of a Web Platform Tests reftest. They show no text, so fonts
+// can't make them differ.
+import markup
+import ./pictures { Picture, Rect }
+import ./rows { BoxStyle, box_height }
+import ./suite { Test }
+
+const margin = 8
+
+// Where the frame begins on both pages, and the size of a window that shows all of either.
+pub data Viewport { frame_left: Int, width: Int, height: Int }
+
+// A reversed row overflows to the left, so the frame is moved right to keep that on the page.
+pub fn viewport(picture: Picture) -> Viewport {
+  var left = 0, right = picture.frame_width
+  for box in picture.boxes {
+    left = min(left, box.left)
+    right = max(right, box.right)
+  }
+
+  Viewport {
+    frame_left: margin - left,
+    width: right - left + 2 * margin,
+    height: picture.frame_height + 2 * margin,
+  }
+}
+
+pub fn test_page(kept: Test) -> Text {
+  row = kept.pair.row
+  head: Html = """
+    <title>CSS flexible layout, {kept.pair.target.property}: {kept.name}</title>
+    <link rel="help" href="https://www.w3.org/TR/css-flexbox-1/#layout-algorithm">
+    <link rel="match" href="./{kept.twin_file()}">
+    """
+
+  style = "display: flex; flex-flow: {row.direction.css} {row.wrap.css}; "
+    + "direction: {row.text_direction.name}; gap: {row.gap}px; width: {row.width}px"
+  page(head, viewport(kept.pair.twin), style, row.boxes.map(box => flexible_style(box)))
+}
+
+fn flexible_style(box: BoxStyle) -> Text {
+  max_width = if box.max_width is some(width) { "{width}px" } else { "none" }
+  "flex: {box.grow} {box.shrink} {box.width}px; min-width: {box.min_width}px; "
+    + "max-width: {max_width}; height: {box_height}px; background: {box.color.css}"
+}
+
+pub fn twin_page(kept: Test) -> Text {
+  twin = kept.pair.twin
+  head: Html = "<title>Reference for {kept.name}</title>"
+  style = "position: relative; width: {twin.frame_width}px; height: {twin.frame_height}px"
+  page(head, viewport(twin), style, twin.boxes.map(box => fixed_style(box)))
+}
+
+fn fixed_style(box: Rect) -> Text {
+  "position: absolute; left: {box.left}px; top: {box.top}px; width: {box.right - box.left}px; "
+    + "height: {box.bottom - box.top}px; background: {box.color.css}"
+}
+
+// This is Text, because Html allows no keywords to be put in a style. The styles hold only numbers
+// and our own constants. Scrollbars are off, since the two pages needn't scroll equally far.
+fn page(head: Html, window: Viewport, frame_style: Str, box_styles: [Text]) -> Text {
+  """
+    <!DOCTYPE html>
+    <meta charset="utf-8">
+    {head.text()}
+    <style>html \{ overflow: hidden; background: white } body \{ margin: 0 }</style>
+    <div style="{frame_style}; margin: {margin}px 0 0 {window.frame_left}px; background: #dddddd">
+    {box_styles.map(style => `  <div style="` + style + `"></div>`).join("\n")}
+    </div>
+
+    """
+}
