@@ -1,6 +1,7 @@
 // Saves a suite as a folder, which appears whole or not at all.
 import file_trees { TreeWriter }
 import system
+import ./gallery
 import ./manifest { tests_folder }
 import ./pages
 import ./suite { Group }
@@ -20,6 +21,10 @@ pub fn save(folder: Path, groups: [Group]) {
         add_file(edit tree, "{tests_folder}/{kept.page_file()}", pages.test_page(kept))
         add_file(edit tree, "{tests_folder}/{kept.twin_file()}", pages.twin_page(kept))
       }
+    }
+
+    for index in 0..gallery.page_count(groups) {
+      add_file(edit tree, gallery.file_name(index), gallery.page(groups, index).text())
     }
 
     add_file(edit tree, manifest.file_name, manifest.encode(groups))

@@ -14,3 +14,7 @@ test "$(grep -c '"reference"' suite/manifest.json)" -eq "$kept"
 # The same scenarios give the same bytes.
 "$PROGRAM" scenarios.json --out again > /dev/null
 diff -r suite again
+
+# The gallery's frames are exactly the pages that were written.
+cat suite/*.html | sed -n 's/.*<iframe src="\.\/tests\/\([^"]*\)".*/\1/p' | sort > shown
+ls suite/tests | sort | diff - shown

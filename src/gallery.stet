@@ -1,0 +1,108 @@
+// Shows each test page beside its twin. They're in frames, so it's the tester's own browser that
+// draws them. The gallery is laid out with tables, since flexible layout is what may be broken.
+import markup
+import ./manifest { tests_folder }
+import ./pages { Viewport }
+import ./suite { Group, Test }
+
+// Browsers stop loading frames at about a thousand on a page, and slow down well before that.
+const pairs_per_page = 50
+
+const style: Html = embed "gallery_style.html"
+
+pub fn page_count(groups: [Group]) -> Int {
+  max(groups.sum(group => group.tests.size).ceil_div(pairs_per_page), 1)
+}
+
+// Pages are counted from 0 here, and from 1 where a tester sees them.
+pub fn file_name(index: Int) -> Text {
+  if index == 0 { "index.html" } else { "page-{index + 1}.html" }
+}
+
+pub fn page(groups: [Group], index: Int) -> Html {
+  var sections = List<Html>(), first = index * pairs_per_page
+  for group in groups {
+    for at in max(first, 0)..min(first + pairs_per_page, group.tests.size) {
+      sections.push(section(group.tests[at]))
+    }
+
+    first -= group.tests.size
+  }
+
+  overview: Html = if index == 0 { summary(groups) } else { "" }
+  links = navigation(index, page_count(groups))
+  """
+    <!DOCTYPE html>
+    <html lang="en">
+    <meta charset="utf-8">
+    <title>Paired layout tests, page {index + 1}</title>
+    {style}<h1>Paired layout tests</h1>
+    <p>At 100% zoom, the two pictures in each pair should look identical.</p>
+    {overview}
+    {links}
+    {sections}{links}
+
+    """
+}
+
+fn summary(groups: [Group]) -> Html {
+  var lines = List<Html>(), earlier_tests = 0
+  for group in groups {
+    name: Html = if group.tests.first() is some(first) {
+      "<a href=\"./{file_name(earlier_tests / pairs_per_page)}#{first.name}\">{group.name}</a>"
+    } else {
+      "{group.name}"
+    }
+
+    lines.push("""
+      <tr><td>{name}</td><td>{group.target.word}</td><td>{group.tests.size}</td>
+      <td>{group.between_pixels}</td><td>{group.picture_unchanged}</td></tr>
+
+      """)
+    earlier_tests += group.tests.size
+  }
+
+  """
+    <table class="summary">
+    <tr><th>Scenario</th><th>Target</th><th>Kept</th>
+    <th>Dropped: between pixels</th><th>Dropped: picture unchanged</th></tr>
+    {lines}</table>
+    """
+}
+
+fn navigation(index: Int, count: Int) -> Html {
+  var links = List<Html>()
+  if index > 0 {
+    links.push("<a href=\"./{file_name(index - 1)}\">Previous</a>")
+  }
+
+  if index + 1 < count { links.push("<a href=\"./{file_name(index + 1)}\">Next</a>") }
+  "<nav>Page {index + 1} of {count}{links}</nav>"
+}
+
+fn section(kept: Test) -> Html {
+  row = kept.pair.row
+  widths = kept.pair.twin.boxes.map(box => "{box.right - box.left}").join(", ")
+  window = pages.viewport(kept.pair.twin)
+  """
+    <section id="{kept.name}">
+    <h2>{kept.name}</h2>
+    <p>Width {row.width}px, gap {row.gap}px, {row.direction.css}, {row.wrap.css},
+    {row.text_direction.name}. Expected box widths: {widths}.</p>
+    <table><tr>
+    {cell("Flexible layout", kept.page_file(), window)}
+    {cell("Fixed positions", kept.twin_file(), window)}
+    </tr></table>
+    </section>
+
+    """
+}
+
+fn cell(label: Str, file: Str, window: Viewport) -> Html {
+  address: Url = "./{tests_folder}/{file}"
+  """
+    <td><a href="{address}">{label}</a>
+    <iframe src="{address}" title="{label}" loading="lazy"
+    width="{window.width}" height="{window.height}"></iframe></td>
+    """
+}
