@@ -1,8 +1,7 @@
 // Shows each test page beside its twin. They're in frames, so it's the tester's own browser that
 // draws them. The gallery is laid out with tables, since flexible layout is what may be broken.
 import markup
-import ./manifest { tests_folder }
-import ./pages { Viewport }
+import ./pages { Viewport, tests_folder }
 import ./suite { Group, Test }
 
 // Browsers stop loading frames at about a thousand on a page, and slow down well before that.

@@ -12,7 +12,7 @@ import ./suite { Group }
 // flexible layout, and its twin uses calculated fixed positions.
 data Options {
   files: Files,
-  out: cli.File,  // the folder to write the suite to
+  out: cli.File,  // where to save the suite, in place of any earlier one
 }
 
 type Files = List<cli.File> where it.size > 0
@@ -75,7 +75,13 @@ fn main() -> u8 {
 
   groups = scenarios.map(found => suite.expand(found))
   output.save(options.out.path(), groups) catch e {
-    return io.report(1, "flexpairs: can't save the suite: {e}")
+    return match e {
+      output.ForeignFile(file) => io.report(
+        1,
+        "flexpairs: won't replace {options.out}: {file.name} isn't from an earlier run",
+      )
+      else => io.report(1, "flexpairs: can't save the suite: {e}")
+    }
   }
 
   for group in groups { print_summary(group) }

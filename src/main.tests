@@ -1,5 +1,7 @@
 // These tests run the real main on a simulated machine.
-import server/scenarios as machine { CommandResult, read_file, run_command, write_file }
+import server/scenarios as machine {
+  CommandResult, check_all_or_nothing, check_concurrent, read_file, run_command, write_file,
+}
 import ./browser
 
 const halves = `{"scenarios": [{"name": "halves", "target": "grow", "width": [100, 101, 200], "boxes": [{"width": 50, "grow": 1}, {"width": 50, "grow": 1}]}]}`
@@ -71,4 +73,50 @@ test "a mistake in any input is reported, and nothing is written" with machine {
     expect run_command("--out suite").exit_code == 2
     expect read_file("suite/manifest.json") is none
   })
+}
+
+test "a new run removes the tests that are no longer generated" with machine {
+  with_tool(() => {
+    expect run_command("halves.json --out suite").exit_code == 0
+    page =
+      "suite/" + json.parse(contents("suite/manifest.json")).at("tests").item(0).at("test").text()
+    expect read_file(page) is not none
+    expect run_command("gaps.json --out suite").exit_code == 0
+    expect read_file(page) is none
+  })
+}
+
+test "a suite that has someone else's file in it is left alone" with machine {
+  name = each("notes.txt", "page-2.html", "tests/by-hand.html")
+  with_tool(() => {
+    expect run_command("halves.json --out suite").exit_code == 0
+    before = contents("suite/manifest.json")
+    write_file("suite/" + name, "mine")
+
+    refused = run_command("gaps.json --out suite")
+    expect refused.exit_code == 1 and refused.stderr.contains(name)
+    expect contents("suite/" + name) == "mine" and contents("suite/manifest.json") == before
+  })
+}
+
+test "a folder that only resembles a suite is left alone" with machine {
+  path = each("site/manifest.json", "site/index.html")
+  machine.run(main, autostart: false, files: [("gaps.json", gaps), (path, `{}`)], () => {
+    refused = run_command("gaps.json --out site")
+    expect refused.exit_code == 1 and refused.stderr.contains("isn't from an earlier run")
+    expect contents(path) == `{}`
+  })
+}
+
+test "whatever fails, the suite is the old one or the new one" with machine {
+  with_tool(() => {
+    expect run_command("halves.json --out suite").exit_code == 0
+    check_all_or_nothing("gaps.json --out suite")
+  })
+}
+
+test "two runs at once act as if one ran after the other" with machine {
+  with_tool(() => check_concurrent("halves.json --out suite", "gaps.json --out suite", busy: [
+    "busy",
+  ]))
 }

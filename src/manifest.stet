@@ -1,12 +1,18 @@
 // The list of a suite's tests, for a test runner. Its paths start at the suite's folder.
 import json { Json }
-import ./pages
+import ./gallery
+import ./pages { tests_folder }
 import ./suite { Group }
 
 pub const file_name = "manifest.json"
-pub const tests_folder = "tests"
+const generator = "flexpairs"
 
-data Manifest is Json { generator: Text, scenarios: List<ScenarioEntry>, tests: List<TestEntry> }
+data Manifest is Json {
+  generator: Text,
+  gallery: List<Text>,
+  scenarios: List<ScenarioEntry>,
+  tests: List<TestEntry>,
+}
 
 data ScenarioEntry {
   name: Text,
@@ -48,5 +54,21 @@ pub fn encode(groups: [Group]) -> Text {
     }
   }))
 
-  json.pretty(json.encode(Manifest { generator: "flexpairs", scenarios, tests })) + "\n"
+  gallery_files = List.filled_by(gallery.page_count(groups), index => gallery.file_name(index))
+  json.pretty(json.encode(Manifest { generator, gallery: gallery_files, scenarios, tests })) + "\n"
+}
+
+// The files that the run which saved this manifest wrote, or none if it isn't one of our manifests.
+pub fn listed_files(source: [u8]) -> Set<Text>? {
+  saved = try json.try_decode<Manifest>(try source.utf8())
+  if saved.generator != generator { return none }
+
+  var files = Set.of(saved.gallery)
+  files.add(file_name)
+  for entry in saved.tests {
+    files.add(entry.test)
+    files.add(entry.reference)
+  }
+
+  files
 }

@@ -1,17 +1,22 @@
 // Saves a suite as a folder, which appears whole or not at all.
 import file_trees { TreeWriter }
+import io
 import system
 import ./gallery
-import ./manifest { tests_folder }
-import ./pages
+import ./manifest
+import ./pages { tests_folder }
 import ./suite { Group }
 
+// The folder holds something that no run wrote, at this path inside it.
+pub data ForeignFile { name: Text }
+
+// Replaces an earlier suite, so that tests which are no longer generated don't linger.
 pub fn save(folder: Path, groups: [Group]) {
   options = system.TreeOptions {
     max_total_bytes: Size.largest(),
     max_entries: Size.largest(),
     mode: 0o666,
-    allow_empty_target: true,
+    replace_target: true,
   }
 
   file_trees.save_tree_with(folder, options, tree => {
@@ -28,7 +33,29 @@ pub fn save(folder: Path, groups: [Group]) {
     }
 
     add_file(edit tree, manifest.file_name, manifest.encode(groups))
+
+    // This comes last, to notice a file that was added while the pages were being written.
+    check_replaceable(folder)
   })
+}
+
+fn check_replaceable(path: Path) {
+  folder = io.Folder.open_to_read(path) catch io.Error { reason: :missing, .. } { return }
+  ours = generated_files(folder)
+  for entry in folder.walk(enter: below => below == tests_folder) {
+    is_ours = match entry.stat.kind {
+      :folder => entry.name == tests_folder
+      :file => ours.has(entry.name)
+      else => false
+    }
+
+    if not is_ours { fail ForeignFile { name: entry.name } }
+  }
+}
+
+fn generated_files(folder: io.Folder) -> Set<Text> {
+  saved = folder.read(manifest.file_name) catch io.Error { reason: :missing, .. } { return Set() }
+  manifest.listed_files(saved) else fail ForeignFile { name: manifest.file_name }
 }
 
 fn add_file(edit tree: TreeWriter, name: Str, contents: Str) {

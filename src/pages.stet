@@ -5,6 +5,8 @@ import ./pictures { Picture, Rect }
 import ./rows { BoxStyle, box_height }
 import ./suite { Test }
 
+pub const tests_folder = "tests"
+
 const margin = 8
 
 // Where the frame begins on both pages, and the size of a window that shows all of either.

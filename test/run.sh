@@ -18,3 +18,11 @@ diff -r suite again
 # The gallery's frames are exactly the pages that were written.
 cat suite/*.html | sed -n 's/.*<iframe src="\.\/tests\/\([^"]*\)".*/\1/p' | sort > shown
 ls suite/tests | sort | diff - shown
+
+# A second run replaces the suite, unless a file of someone else's is there.
+"$PROGRAM" scenarios.json --out again/ > /dev/null
+diff -r suite again
+cp scenarios.json again/
+if "$PROGRAM" again/scenarios.json --out again 2> refusal; then exit 1; fi
+grep -q "scenarios.json isn't from an earlier run" refusal
+cmp scenarios.json again/scenarios.json
