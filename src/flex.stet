@@ -2,6 +2,8 @@
 // Nothing is rounded here.
 import ./rows { Amount, BoxStyle }
 
+part proofs/flex
+
 pub type Scale = i128 where it >= 1
 
 // The width of each box, in units of 1 / scale of a pixel.
@@ -9,17 +11,17 @@ pub data Widths { scaled: List<i128>, scale: Scale }
 
 // A box while its width is being worked out. Once it's frozen, its weight is 0 and `base` is its
 // final width.
-data Item { base: Amount, weight: Size, low: Amount, high: Amount? }
+type Item { base: Amount, weight: Size, low: Amount, high: Amount? }
+  claim if @high is some(high) { @low <= high }
+  claim if @weight == 0 { @low <= @base <= (@high else @base) }
 
 fn Item.new(box: BoxStyle, is_growing: Bool) -> Item {
   weight = if is_growing { box.grow } else { box.shrink * box.width }
-  item = Item { base: box.width, weight, low: box.min_width, high: box.upper_limit() }
   natural = box.natural_width()
   is_past_limit = if is_growing { box.width > natural } else { box.width < natural }
-  if weight == 0 or is_past_limit { item.frozen_at(natural) } else { item }
+  frozen = Item { base: natural, weight: 0, low: box.min_width, high: box.upper_limit() }
+  if weight == 0 or is_past_limit { frozen } else { Item { ..frozen, base: box.width, weight } }
 }
-
-fn Item.frozen_at(self, width: Amount) -> Item { Item { ..self, base: width, weight: 0 } }
 
 // What one round offers: `spare` pixels, which may be negative, split into `scale` equal parts.
 data Offer { spare: i128, scale: Scale }
@@ -37,9 +39,9 @@ fn Item.allowed(self, offer: Offer) -> i128 {
 // will be offered less next time. If they made it too short, only those at their maximum are.
 fn Item.after_round(self, offer: Offer, is_too_long: Bool) -> Item {
   if is_too_long {
-    if @wanted(offer) < offer.scale * @low { return @frozen_at(@low) }
+    if @wanted(offer) < offer.scale * @low { return Item { ..self, base: @low, weight: 0 } }
   } else if @high is some(high) and @wanted(offer) > offer.scale * high {
-    return @frozen_at(high)
+    return Item { ..self, base: high, weight: 0 }
   }
 
   self
@@ -47,9 +49,34 @@ fn Item.after_round(self, offer: Offer, is_too_long: Bool) -> Item {
 
 // Gives each box its width. `room` is the line's width less its gaps, so it may be negative.
 pub fn share_space(boxes: [BoxStyle], room: Int) -> Widths {
+  // No box is ever narrower than its minimum, or wider than a maximum that's above that.
+  claim result.scaled.size == boxes.size
+  claim every at, box in boxes { is_within_limits(box, result.scaled[at], result.scale) }
+
+  // Space is left over only if every box that has a growth share has reached its maximum.
+  claim if result.scaled.sum() < room * result.scale {
+    every at, box in boxes { not can_grow(box, result.scaled[at], result.scale) }
+  }
+
+  // The line overflows only if every box that has a shrink share has reached its minimum.
+  claim if result.scaled.sum() > room * result.scale {
+    every at, box in boxes { not can_shrink(box, result.scaled[at], result.scale) }
+  }
+
   is_growing = boxes.sum(box => box.natural_width()) < room
   var items = boxes.map(box => Item(box, is_growing))
+  proof start_leaves_a_way(boxes, items, room, is_growing)
   loop {
+    invariant items.size == boxes.size
+    invariant every at, item in items {
+      item.low == boxes[at].min_width and item.high == boxes[at].upper_limit()
+    }
+
+    invariant can_fill(items, room)
+      or every at, item in items { item.weight > 0 or not can_grow(boxes[at], item.base, 1) }
+    invariant can_fit(items, room)
+      or every at, item in items { item.weight > 0 or not can_shrink(boxes[at], item.base, 1) }
+
     scale = items.sum(item => i128(item.weight))
     if scale == 0 {
       return Widths { scaled: items.map(item => i128(item.base)), scale: 1 }
@@ -60,6 +87,28 @@ pub fn share_space(boxes: [BoxStyle], room: Int) -> Widths {
     excess = scaled.sum() - scale * room
     if excess == 0 { return Widths { scaled, scale } }
 
-    items = items.map(item => item.after_round(offer, excess > 0))
+    next = items.map(item => item.after_round(offer, excess > 0))
+    prove can_fill(next, room) or (excess < 0 and not can_fill(items, room)) by {
+      round_can_still_fill(items, next, offer, room, excess > 0)
+    }
+
+    prove can_fit(next, room) or (excess > 0 and not can_fit(items, room)) by {
+      round_can_still_fit(items, next, offer, room, excess > 0)
+    }
+
+    items = next
   }
+}
+
+pub spec fn is_within_limits(box: BoxStyle, scaled_width: Int, scale: Int) -> Bool {
+  scaled_width >= box.min_width * scale
+    and not (box.max_width is some(most) and scaled_width > max(most, box.min_width) * scale)
+}
+
+pub spec fn can_grow(box: BoxStyle, scaled_width: Int, scale: Int) -> Bool {
+  box.grow > 0 and not (box.max_width is some(most) and scaled_width >= most * scale)
+}
+
+pub spec fn can_shrink(box: BoxStyle, scaled_width: Int, scale: Int) -> Bool {
+  box.shrink > 0 and scaled_width > box.min_width * scale
 }

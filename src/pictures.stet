@@ -1,6 +1,8 @@
 // What a tester sees: colored rectangles on whole pixels, over the row's grey frame.
 import ./rows { Color }
 
+part proofs/pictures
+
 // The left and top edges are inside it, and the right and bottom ones aren't.
 pub data Rect { left: Int, top: Int, right: Int, bottom: Int, color: Color }
 
@@ -19,20 +21,40 @@ pub fn Picture.paint_at(self, x: Int, y: Int) -> Paint {
 // Whether every pixel is the same. Different boxes can make the same picture, since a box may be
 // empty or touch another of its color.
 pub fn Picture.looks_like(self, other: Picture) -> Bool {
+  claim result == every x: Int, y: Int { @paint_at(x, y) == other.paint_at(x, y) }
+
   if self == other { return true }
 
   // Paint only changes at an edge, so it's enough to look where two edges cross.
-  var xs = Set<Int>(), ys = Set<Int>()
-  @add_edges(edit xs, edit ys)
-  other.add_edges(edit xs, edit ys)
-  ys.all(y => xs.all(x => @paint_at(x, y) == other.paint_at(x, y)))
+  xs = without_repeats(@vertical_edges() + other.vertical_edges())
+  ys = without_repeats(@horizontal_edges() + other.horizontal_edges())
+  if ys.any(y => xs.any(x => @paint_at(x, y) != other.paint_at(x, y))) { return false }
+
+  prove @has_edges_in(xs, ys) and other.has_edges_in(xs, ys)
+  prove every x: Int, y: Int { @paint_at(x, y) == other.paint_at(x, y) } by {
+    paint_comes_from_a_corner(self, xs, ys, x, y)
+    paint_comes_from_a_corner(other, xs, ys, x, y)
+  }
+
+  true
 }
 
-fn Picture.add_edges(self, edit xs: Set<Int>, edit ys: Set<Int>) {
-  xs.extend([0, @frame_width])
-  ys.extend([0, @frame_height])
-  for box in @boxes {
-    xs.extend([box.left, box.right])
-    ys.extend([box.top, box.bottom])
-  }
+fn Picture.vertical_edges(self) -> List<Int> {
+  claim result.has(0) and result.has(@frame_width)
+  claim every box in @boxes { result.has(box.left) and result.has(box.right) }
+
+  @boxes.map(box => box.left) + @boxes.map(box => box.right) + [0, @frame_width]
+}
+
+fn Picture.horizontal_edges(self) -> List<Int> {
+  claim result.has(0) and result.has(@frame_height)
+  claim every box in @boxes { result.has(box.top) and result.has(box.bottom) }
+
+  @boxes.map(box => box.top) + @boxes.map(box => box.bottom) + [0, @frame_height]
+}
+
+fn without_repeats(edges: [Int]) -> List<Int> {
+  claim every edge in edges { result.has(edge) }
+
+  Set.of(edges).keys()
 }
