@@ -6,13 +6,26 @@ import ./rows { BoxStyle, Color, Row, box_height }
 // A position that's scaled / scale pixels to the right of the frame's left edge.
 pub data Edge { scaled: i128, scale: Scale }
 
-fn Edge.is_whole(self) -> Bool { @scaled.floor_mod(@scale) == 0 }
+pub spec fn Edge.is_at(self, pixel: Int) -> Bool { @scaled == pixel * @scale }
+
+fn Edge.is_whole(self) -> Bool { @scaled % @scale == 0 }
 
 // Halves go to the right, as they do when a browser paints.
-fn Edge.nearest_pixel(self) -> Int { Int((2 * @scaled + @scale).floor_div(2 * @scale)) }
+fn Edge.nearest_pixel(self) -> Int {
+  claim -@scale < 2 * (result * @scale - @scaled) <= @scale
+  claim @is_at(result) == @is_whole()
+
+  Int((2 * @scaled + @scale).floor_div(2 * @scale))
+}
 
 // Heights and gaps are whole, so only the left and right edges can fall between pixels.
 pub data Placed { left: Edge, right: Edge, top: Int, color: Color }
+
+pub spec fn Placed.shows(self, box: BoxStyle) -> Bool {
+  @color == box.color
+    and @left.scale == @right.scale
+    and flex.is_within_limits(box, @right.scaled - @left.scaled, @left.scale)
+}
 
 fn Placed.painted(self) -> Rect {
   Rect {
@@ -38,6 +51,7 @@ pub fn Layout.painted(self) -> Picture {
 // Where the line that begins with the box at `start` ends. It takes that box even if it's too wide.
 fn line_end(row: Row, start: Size) -> Size {
   require start < row.boxes.size
+  claim start < result <= row.boxes.size
 
   if row.wrap == :nowrap { return row.boxes.size }
   var used: Int = row.boxes[start].natural_width()
@@ -50,8 +64,12 @@ fn line_end(row: Row, start: Size) -> Size {
 }
 
 fn break_lines(row: Row) -> List<List<BoxStyle>> {
+  claim result.flat_map(line => line) == row.boxes
+
   var lines = List<List<BoxStyle>>(), start = 0
   while start < row.boxes.size {
+    invariant 0 <= start <= row.boxes.size and lines.flat_map(line => line) == row.boxes[..start]
+
     end = line_end(row, start)
     lines.push(row.boxes[start..end])
     start = end
@@ -61,10 +79,14 @@ fn break_lines(row: Row) -> List<List<BoxStyle>> {
 }
 
 fn place_line(row: Row, line: [BoxStyle], top: Int) -> List<Placed> {
+  claim result.size == line.size and every at, box in line { result[at].shows(box) }
+
   widths = flex.share_space(line, row.width - row.gap * (line.size - 1))
   scale = widths.scale
   var placed = List<Placed>(), offset: i128 = 0
   for at, box in line {
+    invariant placed.size == at and every done in 0..at { placed[done].shows(line[done]) }
+
     width = widths.scaled[at]
     left = if row.starts_at_right() { scale * row.width - offset - width } else { offset }
     placed.push(Placed {
@@ -81,10 +103,17 @@ fn place_line(row: Row, line: [BoxStyle], top: Int) -> List<Placed> {
 }
 
 pub fn lay_out(row: Row) -> Layout {
+  // No box is lost, added, reordered or given a width outside its limits.
+  claim result.boxes.size == row.boxes.size
+  claim every at, box in row.boxes { result.boxes[at].shows(box) }
+
   lines = break_lines(row)
   pitch = box_height + row.gap
   var boxes = List<Placed>()
   for at, line in lines {
+    invariant boxes.size == lines[..at].flat_map(done => done).size
+    invariant every i, box in lines[..at].flat_map(done => done) { boxes[i].shows(box) }
+
     lines_above = if row.wrap == :wrap_reverse { lines.size - 1 - at } else { at }
     boxes.append(place_line(row, line, lines_above * pitch))
   }

@@ -1,5 +1,6 @@
 // Decides which cases are worth a pair of pages.
 import ./features { Feature, without }
+import ./flex
 import ./layout { lay_out }
 import ./pictures { Picture }
 import ./rows { Row }
@@ -7,10 +8,36 @@ import ./rows { Row }
 // A case that was kept: the row for its test page, and the picture for its twin. Only `pair_up`
 // makes one, so no page can be written for a case that it drops.
 pub type Pair { pub readonly row: Row, pub readonly target: Feature, pub readonly twin: Picture }
+  // The twin has the row's boxes, in their order and colors, and within their limits.
+  claim @twin.boxes.size == @row.boxes.size
+  claim every at, box in @twin.boxes {
+    box.color == @row.boxes[at].color
+      and flex.is_within_limits(@row.boxes[at], box.right - box.left, 1)
+  }
 
 pub type Dropped = between_pixels | picture_unchanged
 
-pub fn pair_up(take row: Row, target: Feature) -> Pair {
+pub fn pair_up(row: Row, target: Feature) -> Pair {
+  // Nothing was rounded: each edge of the twin is exactly where the layout put it.
+  claim if succeeds {
+    every at, box in lay_out(row).boxes {
+      box.left.is_at(result.twin.boxes[at].left)
+        and box.right.is_at(result.twin.boxes[at].right)
+        and box.top == result.twin.boxes[at].top
+    }
+  }
+
+  // A case is kept just when its edges are whole and the feature changes some pixel.
+  claim succeeds
+    == (lay_out(row).is_on_whole_pixels() and any x: Int, y: Int {
+      lay_out(row).painted().paint_at(x, y)
+        != lay_out(without(row, target)).painted().paint_at(x, y)
+    })
+
+  claim if succeeds {
+    result.row == row and result.target == target and result.twin == lay_out(row).painted()
+  }
+
   exact = lay_out(row)
   if not exact.is_on_whole_pixels() { fail Dropped.between_pixels }
 
