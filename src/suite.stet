@@ -40,9 +40,20 @@ pub data Group {
 pub fn Group.combinations(self) -> Int { @tests.size + @between_pixels + @picture_unchanged }
 
 pub fn expand(from: Scenario) -> Group {
+  claim from.count() is some(total)
+    and total == result.tests.size + result.between_pixels + result.picture_unchanged
+  claim every kept in result.tests {
+    kept.name == test_name(from.name, kept.pair.row) and kept.pair.target == from.target
+  }
+
   count = from.count() else panic("a scenario with too many combinations is refused as it's read")
   var group = Group { name: from.name, target: from.target }
   for number in 0..count {
+    invariant number == group.tests.size + group.between_pixels + group.picture_unchanged
+    invariant every kept in group.tests {
+      kept.name == test_name(from.name, kept.pair.row) and kept.pair.target == from.target
+    }
+
     pair = pair_up(from.row(number), from.target) catch reason {
       match reason {
         :between_pixels => group.between_pixels += 1
