@@ -72,6 +72,7 @@ pub fn share_space(boxes: [BoxStyle], room: Int) -> Widths {
       item.low == boxes[at].min_width and item.high == boxes[at].upper_limit()
     }
 
+    // A box is only frozen short of a limit if the others can still make up the difference.
     invariant can_fill(items, room)
       or every at, item in items { item.weight > 0 or not can_grow(boxes[at], item.base, 1) }
     invariant can_fit(items, room)

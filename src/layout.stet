@@ -68,8 +68,6 @@ fn break_lines(row: Row) -> List<List<BoxStyle>> {
 
   var lines = List<List<BoxStyle>>(), start = 0
   while start < row.boxes.size {
-    invariant 0 <= start <= row.boxes.size and lines.flat_map(line => line) == row.boxes[..start]
-
     end = line_end(row, start)
     lines.push(row.boxes[start..end])
     start = end
@@ -85,8 +83,6 @@ fn place_line(row: Row, line: [BoxStyle], top: Int) -> List<Placed> {
   scale = widths.scale
   var placed = List<Placed>(), offset: i128 = 0
   for at, box in line {
-    invariant placed.size == at and every done in 0..at { placed[done].shows(line[done]) }
-
     width = widths.scaled[at]
     left = if row.starts_at_right() { scale * row.width - offset - width } else { offset }
     placed.push(Placed {

@@ -33,7 +33,7 @@ pub fn Picture.looks_like(self, other: Picture) -> Bool {
   prove @has_edges_in(xs, ys) and other.has_edges_in(xs, ys)
   prove every x: Int, y: Int { @paint_at(x, y) == other.paint_at(x, y) } by {
     paint_comes_from_a_corner(self, xs, ys, x, y)
-    paint_comes_from_a_corner(other, xs, ys, x, y)
+    paint_comes_from_a_corner(other, xs, ys, x, y)  // It's the same corner, where they agree.
   }
 
   true

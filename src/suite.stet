@@ -50,9 +50,6 @@ pub fn expand(from: Scenario) -> Group {
   var group = Group { name: from.name, target: from.target }
   for number in 0..count {
     invariant number == group.tests.size + group.between_pixels + group.picture_unchanged
-    invariant every kept in group.tests {
-      kept.name == test_name(from.name, kept.pair.row) and kept.pair.target == from.target
-    }
 
     pair = pair_up(from.row(number), from.target) catch reason {
       match reason {

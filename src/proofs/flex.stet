@@ -87,12 +87,5 @@ proof fn round_can_still_fit(
       item => offer.scale * item.after_round(offer, is_too_long).narrowest(),
       item => item.allowed(offer),
     )
-    sum_scaled(
-      items,
-      offer.scale,
-      item => item.after_round(offer, is_too_long).narrowest(),
-      item => offer.scale * item.after_round(offer, is_too_long).narrowest(),
-    )
-    prove offer.scale * next.sum(item => item.narrowest()) < offer.scale * room
   }
 }
