@@ -30,3 +30,16 @@ test "both pages draw the same boxes, all inside the viewport" (seed: u64) {
     }
   }
 }
+
+test "a browser that lacks the target draws a difference inside the viewport" (seed: u64) {
+  var rng = random.new(seed)
+  for target in Feature.all {
+    pair = pair_up(model.random_row(edit rng), target) catch _ { continue }
+    window = viewport(pair.twin)
+    var broken = model.draw_lacking(pair.row, target).pixels()
+    broken.retain(
+      ((x, y), _) => 0 <= window.frame_left + x < window.width and margin + y < window.height
+    )
+    expect broken != model.draw(pair.row).pixels()
+  }
+}

@@ -60,3 +60,8 @@ test "a mistake is refused, with its place" {
   expect complaint("all", "../x")
     == ".name must be lowercase letters, digits and hyphens, and begin with a letter"
 }
+
+test "a scenario with more combinations than can be counted is refused" {
+  boxes = `{"width": {"from": 1, "to": 100}}, `.repeat(10) + `{"width": 1}`
+  expect complaint(`{"width": 1}`, boxes) == " has too many combinations to count"
+}
