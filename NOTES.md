@@ -13,3 +13,15 @@
 5. Every combination is tried once, and is kept unless rule 2 or 4 drops it.
 6. My tests keep their names when other scenarios are added.
 7. A run never deletes a file that I added, and never leaves half a suite.
+
+## Other rules
+- Every box is 40 pixels tall, on a grey frame that's as wide as the row. The frame is part of the picture, and so are boxes that overflow it.
+- If a box's minimum is above its maximum, the minimum wins, as in CSS.
+- A value that's listed twice counts once. A range stops short of `to` if its step doesn't land there. A `max-width` of null means none.
+- A case that could be dropped for both reasons is counted as between pixels.
+- Two scenarios can't share a name, even in different files. If they make the same row, each keeps its own test.
+- A scenario that keeps no tests gets a warning, and the run still succeeds.
+- A scenario with over 100,000 combinations gets a warning before the work starts. It's refused only above 2^56.
+- Edits to a generated page are lost when the suite is replaced.
+- The output folder's parent has to exist, and the folder can't be `.` or a link.
+- A gallery page shows up to 50 pairs.
