@@ -77,6 +77,7 @@ Proved, for every run that finishes:
 
 Only tested:
 - That the calculated edges are the ones that CSS gives, including each box's share, line breaks, gaps and directions, and that each target is turned off as the table says. These are compared with examples worked out by hand, and with a model that uses another method. **The pages haven't been tried in a real browser.**
+- Which pixels a box paints. The proofs take that as their definition, and it's compared with the model.
 - That the HTML says what was calculated. The tests read both pages back, and draw them by the model.
 - That each combination comes up exactly once, and that different cases get different names.
 - Reading scenarios, the manifest and the gallery.

@@ -40,6 +40,11 @@ fn Placed.painted(self) -> Rect {
 pub data Layout { frame_width: Int, frame_height: Int, boxes: List<Placed> }
 
 pub fn Layout.is_on_whole_pixels(self) -> Bool {
+  claim result == every box in @boxes {
+    box.left.is_at(box.left.scaled / box.left.scale)
+      and box.right.is_at(box.right.scaled / box.right.scale)
+  }
+
   @boxes.all(box => box.left.is_whole() and box.right.is_whole())
 }
 
