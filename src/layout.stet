@@ -27,6 +27,11 @@ pub spec fn Placed.shows(self, box: BoxStyle) -> Bool {
     and flex.is_within_limits(box, @right.scaled - @left.scaled, @left.scale)
 }
 
+pub proof fn whole_pixels_keep_limits(placed: Placed, box: BoxStyle, left: Int, right: Int) {
+  require placed.shows(box), placed.left.is_at(left), placed.right.is_at(right)
+  claim flex.is_within_limits(box, right - left, 1)
+}
+
 fn Placed.painted(self) -> Rect {
   Rect {
     left: @left.nearest_pixel(),

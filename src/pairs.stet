@@ -44,5 +44,16 @@ pub fn pair_up(row: Row, target: Feature) -> Pair {
   twin = exact.painted()
   if twin.looks_like(lay_out(without(row, target)).painted()) { fail Dropped.picture_unchanged }
 
+  // Nothing was rounded, so the limits on the exact widths hold for the twin's too.
+  prove every at, box in twin.boxes {
+    exact.boxes[at].left.is_at(box.left) and exact.boxes[at].right.is_at(box.right)
+  }
+
+  prove every at, box in twin.boxes {
+    flex.is_within_limits(row.boxes[at], box.right - box.left, 1)
+  } by {
+    layout.whole_pixels_keep_limits(exact.boxes[at], row.boxes[at], box.left, box.right)
+  }
+
   Pair { row, target, twin }
 }
