@@ -30,7 +30,6 @@ pub fn Picture.looks_like(self, other: Picture) -> Bool {
   ys = without_repeats(@horizontal_edges() + other.horizontal_edges())
   if ys.any(y => xs.any(x => @paint_at(x, y) != other.paint_at(x, y))) { return false }
 
-  prove @has_edges_in(xs, ys) and other.has_edges_in(xs, ys)
   prove every x: Int, y: Int { @paint_at(x, y) == other.paint_at(x, y) } by {
     paint_comes_from_a_corner(self, xs, ys, x, y)
     paint_comes_from_a_corner(other, xs, ys, x, y)  // It's the same corner, where they agree.
