@@ -33,6 +33,14 @@ test "what's left out has its default in CSS" {
   expect found[0].row(0) == Row { width: 5, boxes: [BoxStyle { color: :blue, width: 2 }] }
 }
 
+// A box's color is part of its test's name, so even a new color mustn't change this order.
+test "boxes take seven colors in turn" {
+  source = `{"scenarios": [{"name": "a", "target": "gap", "width": 5, "boxes": [BOXES]}]}`
+  found = parse(source.replace("BOXES", `{"width": 2}, `.repeat(7) + `{"width": 2}`))
+  expect found[0].boxes.map(box => box.color)
+    == [:blue, :orange, :green, :pink, :sky, :yellow, :black, :blue]
+}
+
 // The message for the sample with one part replaced.
 fn complaint(part: Str, replacement: Str) -> Text {
   _ = parse(sample.replace(part, replacement)) catch e {

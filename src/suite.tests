@@ -1,5 +1,6 @@
 import random
 import ./model
+import ./rows { BoxStyle, Color }
 import ./scenario_file
 
 fn halves(widths: Str) -> Group {
@@ -20,6 +21,33 @@ test "a test keeps its name when its scenario's choices are widened or reordered
 
   // This hash came from sha256sum. If it changes, so does every name that testers have recorded.
   expect group.tests.last()?.name == "halves-38fbd6baa8b2d5d2"
+}
+
+// Each hash came from sha256sum, of the text above it. Between them, the rows have every keyword
+// that the one above lacks, every color, and a different number in each place.
+test "every property is spelled in a name as testers have recorded it" {
+  boxes: List<BoxStyle> = [
+    BoxStyle { color: :blue, width: 11, grow: 2, shrink: 3, min_width: 14, max_width: 15 },
+    BoxStyle { color: :orange, width: 21, grow: 4, shrink: 5, min_width: 24 },
+  ]
+  turned = Row {
+    width: 300,
+    gap: 7,
+    wrap: :wrap_reverse,
+    direction: :row_reverse,
+    text_direction: :rtl,
+    boxes,
+  }
+
+  // 300 7 wrap-reverse row-reverse rtl;blue 11 2 3 14 15;orange 21 4 5 24
+  expect test_name("turned", turned) == "turned-5c7eff0a5d1ff788"
+
+  var colored = Color.all[2..7].map(color => BoxStyle { color, width: 0 })
+  colored[0].max_width = 0
+
+  // 1000000 0 wrap row ltr;green 0 0 1 0 0;pink 0 0 1 0;sky 0 0 1 0;yellow 0 0 1 0;black 0 0 1 0
+  expect test_name("wide", Row { width: 1_000_000, wrap: :wrap, boxes: colored })
+    == "wide-f59c91efb099addf"
 }
 
 test "different rows have different names" {
