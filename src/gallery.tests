@@ -40,6 +40,59 @@ test "every test is shown once, beside its twin, however the pages fall" {
   expect shown == expected
 }
 
+test "both frames of a pair are large enough for its whole picture" {
+  rigid = BoxStyle { color: :blue, width: 70, shrink: 0 }
+  row = Row { width: 100, gap: 5, boxes: [rigid, rigid] }
+  tests: List<Test> = [
+    Test { name: "two-lines", pair: pair_up(Row { ..row, wrap: :wrap }, :gap) },  // 100 by 85
+    // 145 by 40
+    Test {
+      name: "overflows",
+      pair: pair_up(Row { ..row, text_direction: each(:ltr, :rtl) }, :gap),
+    },
+  ]
+
+  // There's a margin of 8 pixels on each side.
+  shown = page([Group { name: "a", target: :gap, tests }], 0)
+  expect attributes(shown, "iframe", "width") == ["116", "116", "161", "161"]
+  expect attributes(shown, "iframe", "height") == ["101", "101", "56", "56"]
+}
+
+// The text that directly follows each opening tag of this kind.
+fn texts(source: Html, tag_name: Str) -> List<Text> {
+  var found = List<Text>(), is_wanted = false
+  for token in html.tokens(source.text()) {
+    if is_wanted and token is :text(text) { found.push(text.words().list().join(" ")) }
+    is_wanted = token is :start(tag) and tag.name == tag_name
+  }
+
+  found
+}
+
+test "the counts, the values and the pictures are under the right labels" {
+  boxes: List<BoxStyle> = [
+    BoxStyle { color: :blue, width: 20 },
+    BoxStyle { color: :pink, width: 0, grow: 1 },
+  ]
+  pair =
+    pair_up(Row { width: 90, gap: 4, wrap: :wrap, text_direction: :rtl, boxes }, :text_direction)
+  group = Group {
+    name: "a",
+    target: :text_direction,
+    tests: [Test { name: "a-0", pair }],
+    between_pixels: 2,
+    picture_unchanged: 3,
+  }
+
+  shown = page([group], 0)
+  expect texts(shown, "th")[1..]
+    == ["Target", "Kept", "Dropped: between pixels", "Dropped: picture unchanged"]
+  expect texts(shown, "td") == ["text-direction", "1", "2", "3"]
+  expect texts(shown, "p")[1] == "Width 90px, gap 4px, row, wrap, rtl. Expected box widths: 20, 66."
+  expect texts(shown, "a")[1..] == ["Flexible layout", "Fixed positions"]
+  expect attributes(shown, "a", "href")[1..] == ["./tests/a-0.html", "./tests/a-0-ref.html"]
+}
+
 test "links lead to each scenario's first test, and from page to page" {
   groups = [group_of("a", 50), group_of("b", 0), group_of("c", 51)]
   expect attributes(page(groups, 0), "a", "href")[..3]

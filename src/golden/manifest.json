@@ -1,0 +1,42 @@
+{
+  "generator": "flexpairs",
+  "gallery": [
+    "index.html"
+  ],
+  "scenarios": [
+    {
+      "name": "tall",
+      "target": "wrap",
+      "combinations": 6,
+      "kept": 1,
+      "dropped_between_pixels": 2,
+      "dropped_picture_unchanged": 3
+    },
+    {
+      "name": "wide",
+      "target": "text-direction",
+      "combinations": 1,
+      "kept": 1,
+      "dropped_between_pixels": 0,
+      "dropped_picture_unchanged": 0
+    }
+  ],
+  "tests": [
+    {
+      "name": "tall-1",
+      "scenario": "tall",
+      "test": "tests/tall-1.html",
+      "reference": "tests/tall-1-ref.html",
+      "viewport_width": 116,
+      "viewport_height": 101
+    },
+    {
+      "name": "wide-1",
+      "scenario": "wide",
+      "test": "tests/wide-1.html",
+      "reference": "tests/wide-1-ref.html",
+      "viewport_width": 161,
+      "viewport_height": 56
+    }
+  ]
+}
