@@ -14,6 +14,13 @@ pub data Viewport { frame_left: Int, width: Int, height: Int }
 
 // A reversed row overflows to the left, so the frame is moved right to keep that on the page.
 pub fn viewport(picture: Picture) -> Viewport {
+  // Nothing is cropped: there's blank page on every side of the frame, and beside every box.
+  claim 0 < result.frame_left and result.frame_left + picture.frame_width < result.width
+  claim margin + picture.frame_height < result.height
+  claim every box in picture.boxes {
+    0 < result.frame_left + box.left and result.frame_left + box.right < result.width
+  }
+
   var left = 0, right = picture.frame_width
   for box in picture.boxes {
     left = min(left, box.left)

@@ -3,7 +3,7 @@ import ./browser
 import ./features { Feature }
 import ./model
 import ./pairs { pair_up }
-import ./rows { Row }
+import ./rows { Color, Row }
 
 test "the test page names its twin, which uses no flexible layout" {
   row = Row { width: 30, boxes: [BoxStyle { color: :blue, width: 0, grow: 1 }] }
@@ -11,6 +11,37 @@ test "the test page names its twin, which uses no flexible layout" {
   expect test_page(kept).starts_with("<!DOCTYPE html>\n")
   expect test_page(kept).contains(`<link rel="match" href="./a-1-ref.html">`)
   expect not twin_page(kept).contains(each("flex", "gap", "direction", "-width"))
+}
+
+// The stand-in browser ignores the style sheet, nesting and any property that it doesn't know. A
+// real one doesn't, so think about what it would do before you change these files.
+const whole_test_page: [u8] = embed "golden/a-1.html"
+const whole_twin_page: [u8] = embed "golden/a-1-ref.html"
+
+test "the pages hold nothing else that could move or hide a box" {
+  boxes: List<BoxStyle> = [
+    BoxStyle { color: :blue, width: 90, grow: 2, shrink: 3, min_width: 70 },
+    BoxStyle { color: :pink, width: 60, shrink: 0, max_width: 50 },
+  ]
+
+  kept = Test {
+    name: "a-1",
+    pair: pair_up(Row { width: 100, gap: 5, direction: :row_reverse, boxes }, :direction),
+  }
+
+  expect test_page(kept) == whole_test_page.utf8()
+  expect twin_page(kept) == whole_twin_page.utf8()
+}
+
+// Otherwise a test could be kept for a difference that nobody can see.
+test "no two colors are the same, and none is the frame's or the page's" {
+  colors = Color.all.map(color => "{color.css}") + ["#dddddd", "#ffffff"]
+  expect Set.of(colors).size == colors.size
+  for css in colors {
+    expect css.size == 7
+      and css.starts_with("#")
+      and css.bytes[1..].all(byte => byte is '0'..='9' | 'a'..='f')
+  }
 }
 
 test "both pages draw the same boxes, all inside the viewport" (seed: u64) {
@@ -32,9 +63,12 @@ test "both pages draw the same boxes, all inside the viewport" (seed: u64) {
 }
 
 test "a browser that lacks the target draws a difference inside the viewport" (seed: u64) {
+  extra_gap = each(0, margin)
   var rng = random.new(seed)
   for target in Feature.all {
-    pair = pair_up(model.random_row(edit rng), target) catch _ { continue }
+    // A gap that's wider than the margin could put the only difference out of sight.
+    row = model.random_row(edit rng)
+    pair = pair_up(Row { ..row, gap: row.gap + extra_gap }, target) catch _ { continue }
     window = viewport(pair.twin)
     var broken = model.draw_lacking(pair.row, target).pixels()
     broken.retain(
