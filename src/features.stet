@@ -14,6 +14,15 @@ pub table Feature | word: Str        | property: Str {
 }
 
 pub fn without(row: Row, feature: Feature) -> Row {
+  // The feature is off everywhere, and nothing else changes. If something else did, a test could be
+  // kept for a difference that its target didn't make.
+  claim result.width == row.width and result.boxes.size == row.boxes.size
+  claim result.gap == if feature == :gap { 0 } else { row.gap }
+  claim result.wrap == if feature == :wrap { :nowrap } else { row.wrap }
+  claim result.direction == if feature == :direction { :row } else { row.direction }
+  claim result.text_direction == if feature == :text_direction { :ltr } else { row.text_direction }
+  claim every at, box in result.boxes { is_box_without(box, row.boxes[at], feature) }
+
   match feature {
     :grow => Row { ..row, boxes: row.boxes.map(box => BoxStyle { ..box, grow: 0 }) }
     :shrink => Row { ..row, boxes: row.boxes.map(box => BoxStyle { ..box, shrink: 0 }) }
@@ -24,4 +33,13 @@ pub fn without(row: Row, feature: Feature) -> Row {
     :direction => Row { ..row, direction: :row }
     :text_direction => Row { ..row, text_direction: :ltr }
   }
+}
+
+pub spec fn is_box_without(box: BoxStyle, original: BoxStyle, feature: Feature) -> Bool {
+  box.color == original.color
+    and box.width == original.width
+    and box.grow == (if feature == :grow { 0 } else { original.grow })
+    and box.shrink == (if feature == :shrink { 0 } else { original.shrink })
+    and box.min_width == (if feature == :min_width { 0 } else { original.min_width })
+    and box.max_width == (if feature == :max_width { none } else { original.max_width })
 }

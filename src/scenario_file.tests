@@ -33,6 +33,13 @@ test "what's left out has its default in CSS" {
   expect found[0].row(0) == Row { width: 5, boxes: [BoxStyle { color: :blue, width: 2 }] }
 }
 
+test "each target's word names its own feature" {
+  target = each(Feature.all)
+  source =
+    sample.replace(`"target": "max-width"`, "\"target\": \"{target.name.replace("_", "-")}\"")
+  expect parse(source)[0].target == target
+}
+
 // A box's color is part of its test's name, so even a new color mustn't change this order.
 test "boxes take seven colors in turn" {
   source = `{"scenarios": [{"name": "a", "target": "gap", "width": 5, "boxes": [BOXES]}]}`
