@@ -2,7 +2,7 @@
 // Nothing is rounded here.
 import ./rows { Amount, BoxStyle }
 
-part proofs/flex
+part proofs/flex, proofs/rates
 
 pub type Scale = i128 where it >= 1
 
@@ -63,9 +63,13 @@ pub fn share_space(boxes: [BoxStyle], room: Int) -> Widths {
     every at, box in boxes { not can_shrink(box, result.scaled[at], result.scale) }
   }
 
+  // Each box gets space in proportion to its share, unless that would take it past a limit.
+  claim is_fair(boxes, room, result)
+
   is_growing = boxes.sum(box => box.natural_width()) < room
   var items = boxes.map(box => Item(box, is_growing))
   proof start_leaves_a_way(boxes, items, room, is_growing)
+  proof start_is_on_course(boxes, items, room, is_growing)
   loop {
     invariant items.size == boxes.size
     invariant every at, item in items {
@@ -78,15 +82,30 @@ pub fn share_space(boxes: [BoxStyle], room: Int) -> Widths {
     invariant can_fit(items, room)
       or every at, item in items { item.weight > 0 or not can_shrink(boxes[at], item.base, 1) }
 
+    invariant if is_growing { can_fit(items, room) } else { can_fill(items, room) }
+    invariant is_on_course(boxes, items, room, is_growing)
+
     scale = items.sum(item => i128(item.weight))
     if scale == 0 {
-      return Widths { scaled: items.map(item => i128(item.base)), scale: 1 }
+      widths = Widths { scaled: items.map(item => i128(item.base)), scale: 1 }
+      proof frozen_line_is_fair(boxes, items, room, is_growing, widths)
+      return widths
     }
 
     offer = Offer { spare: i128(room) - items.sum(item => i128(item.base)), scale }
     scaled = items.map(item => item.allowed(offer))
     excess = scaled.sum() - scale * room
-    if excess == 0 { return Widths { scaled, scale } }
+    prove every item in items { item.allowed(offer) == item.width_at(offer) }
+    prove scaled.sum() == length_at(items, offer) by {
+      sum_same(items, item => item.allowed(offer), item => item.width_at(offer))
+    }
+
+    proof offer_has_the_right_sign(boxes, items, room, is_growing, offer)
+    if excess == 0 {
+      widths = Widths { scaled, scale }
+      proof full_line_is_fair(boxes, items, room, is_growing, offer, widths)
+      return widths
+    }
 
     next = items.map(item => item.after_round(offer, excess > 0))
     prove can_fill(next, room) or (excess < 0 and not can_fill(items, room)) by {
@@ -97,6 +116,7 @@ pub fn share_space(boxes: [BoxStyle], room: Int) -> Widths {
       round_can_still_fit(items, next, offer, room, excess > 0)
     }
 
+    proof round_stays_on_course(boxes, items, next, room, is_growing, offer, excess > 0)
     items = next
   }
 }
@@ -112,4 +132,29 @@ pub spec fn can_grow(box: BoxStyle, scaled_width: Int, scale: Int) -> Bool {
 
 pub spec fn can_shrink(box: BoxStyle, scaled_width: Int, scale: Int) -> Bool {
   box.shrink > 0 and scaled_width > box.min_width * scale
+}
+
+// The scaled width of a box that gains `rate` for each of its growth shares, as far as its limits
+// allow. At a negative rate it shrinks, and CSS then weighs its shrink shares by its width.
+pub spec fn width_at_rate(box: BoxStyle, rate: Int, scale: Int) -> Int {
+  shares = if rate > 0 { box.grow } else { box.shrink * box.width }
+  unlimited = box.width * scale + rate * shares
+  capped = if box.max_width is some(most) { min(unlimited, most * scale) } else { unlimited }
+  max(capped, box.min_width * scale)
+}
+
+// One rate applies to every box. It fills the room exactly, or else no rate could come closer.
+pub spec fn is_fair(boxes: [BoxStyle], room: Int, widths: Widths) -> Bool {
+  opaque
+  any rate: i128 { is_fair_at_rate(boxes, room, widths, rate) }
+}
+
+pub spec fn is_fair_at_rate(boxes: [BoxStyle], room: Int, widths: Widths, rate: Int) -> Bool {
+  Widths { scaled, scale } = widths
+  scaled.size == boxes.size
+    and every at, box in boxes { scaled[at] == width_at_rate(box, rate, scale) }
+    and (scaled.sum() >= room * scale
+      or (rate >= 0 and every at, box in boxes { not can_grow(box, scaled[at], scale) }))
+    and (scaled.sum() <= room * scale
+      or (rate <= 0 and every at, box in boxes { not can_shrink(box, scaled[at], scale) }))
 }
