@@ -2,7 +2,7 @@
 // Nothing is rounded here.
 import ./rows { Amount, BoxStyle }
 
-part proofs/flex, proofs/rates
+part fairness, proofs/fairness, proofs/flex, proofs/rates
 
 pub type Scale = i128 where it >= 1
 
@@ -66,11 +66,14 @@ pub fn share_space(boxes: [BoxStyle], room: Int) -> Widths {
   // Each box gets space in proportion to its share, unless that would take it past a limit.
   claim is_fair(boxes, room, result)
 
+  claim terminates
+
   is_growing = boxes.sum(box => box.natural_width()) < room
   var items = boxes.map(box => Item(box, is_growing))
   proof start_leaves_a_way(boxes, items, room, is_growing)
   proof start_is_on_course(boxes, items, room, is_growing)
   loop {
+    decreases items.sum(item => item.weight)
     invariant items.size == boxes.size
     invariant every at, item in items {
       item.low == boxes[at].min_width and item.high == boxes[at].upper_limit()
@@ -117,44 +120,7 @@ pub fn share_space(boxes: [BoxStyle], room: Int) -> Widths {
     }
 
     proof round_stays_on_course(boxes, items, next, room, is_growing, offer, excess > 0)
+    proof round_freezes_something(items, next, room, offer, excess > 0)
     items = next
   }
-}
-
-pub spec fn is_within_limits(box: BoxStyle, scaled_width: Int, scale: Int) -> Bool {
-  scaled_width >= box.min_width * scale
-    and not (box.max_width is some(most) and scaled_width > max(most, box.min_width) * scale)
-}
-
-pub spec fn can_grow(box: BoxStyle, scaled_width: Int, scale: Int) -> Bool {
-  box.grow > 0 and not (box.max_width is some(most) and scaled_width >= most * scale)
-}
-
-pub spec fn can_shrink(box: BoxStyle, scaled_width: Int, scale: Int) -> Bool {
-  box.shrink > 0 and scaled_width > box.min_width * scale
-}
-
-// The scaled width of a box that gains `rate` for each of its growth shares, as far as its limits
-// allow. At a negative rate it shrinks, and CSS then weighs its shrink shares by its width.
-pub spec fn width_at_rate(box: BoxStyle, rate: Int, scale: Int) -> Int {
-  shares = if rate > 0 { box.grow } else { box.shrink * box.width }
-  unlimited = box.width * scale + rate * shares
-  capped = if box.max_width is some(most) { min(unlimited, most * scale) } else { unlimited }
-  max(capped, box.min_width * scale)
-}
-
-// One rate applies to every box. It fills the room exactly, or else no rate could come closer.
-pub spec fn is_fair(boxes: [BoxStyle], room: Int, widths: Widths) -> Bool {
-  opaque
-  any rate: i128 { is_fair_at_rate(boxes, room, widths, rate) }
-}
-
-pub spec fn is_fair_at_rate(boxes: [BoxStyle], room: Int, widths: Widths, rate: Int) -> Bool {
-  Widths { scaled, scale } = widths
-  scaled.size == boxes.size
-    and every at, box in boxes { scaled[at] == width_at_rate(box, rate, scale) }
-    and (scaled.sum() >= room * scale
-      or (rate >= 0 and every at, box in boxes { not can_grow(box, scaled[at], scale) }))
-    and (scaled.sum() <= room * scale
-      or (rate <= 0 and every at, box in boxes { not can_shrink(box, scaled[at], scale) }))
 }

@@ -352,3 +352,58 @@ proof fn frozen_line_is_fair(
     full_line_is_fair(boxes, items, room, is_growing, no_offer(), widths)
   }
 }
+
+// An offer would fill the line if it weren't for limits, so if it misses, some item has passed one.
+proof fn round_freezes_something(
+  items: [Item],
+  next: [Item],
+  room: Int,
+  offer: Offer,
+  is_too_long: Bool,
+) {
+  require is_round(items, next, offer, is_too_long), misses(items, room, offer, is_too_long)
+  require offer.scale == items.sum(item => item.weight)
+  require offer.spare == room - items.sum(item => item.base)
+  claim next.sum(item => item.weight) < items.sum(item => item.weight)
+
+  total_wanted(items, offer)
+  prove items.sum(item => item.wanted_at(offer)) == room * offer.scale
+  lists_in_order(next.map(item => Int(item.weight)), 1, items.map(item => Int(item.weight)), 1)
+  if next.sum(item => item.weight) >= items.sum(item => item.weight) {
+    prove every at, item in items { next[at].weight == item.weight }
+    if is_too_long {
+      prove every at, item in items { item.width_at(offer) <= item.wanted_at(offer) } by {
+        prove item.becomes(next[at], offer, is_too_long)
+      }
+
+      sum_le(items, item => item.width_at(offer), item => item.wanted_at(offer))
+    } else {
+      prove every at, item in items { item.width_at(offer) >= item.wanted_at(offer) } by {
+        prove item.becomes(next[at], offer, is_too_long)
+      }
+
+      sum_le(items, item => item.wanted_at(offer), item => item.width_at(offer))
+    }
+  }
+}
+
+proof fn total_wanted(items: [Item], offer: Offer) {
+  claim items.sum(item => item.wanted_at(offer))
+    == offer.scale * items.sum(item => item.base) + offer.spare * items.sum(item => item.weight)
+
+  if items.size > 0 { total_wanted(items[..items.size - 1], offer) }
+}
+
+// If no fraction in one list is above its match in the other, their totals only tie if they all do.
+proof fn lists_in_order(low: [Int], low_scale: Int, high: [Int], high_scale: Int) {
+  require low.size == high.size
+  require every at in 0..low.size { low[at] * high_scale <= high[at] * low_scale }
+  claim low.sum() * high_scale <= high.sum() * low_scale
+  claim if low.sum() * high_scale == high.sum() * low_scale {
+    every at in 0..low.size { low[at] * high_scale == high[at] * low_scale }
+  }
+
+  if low.size > 0 {
+    lists_in_order(low[..low.size - 1], low_scale, high[..low.size - 1], high_scale)
+  }
+}
