@@ -3,6 +3,8 @@ import ./flex { Scale }
 import ./pictures { Picture, Rect }
 import ./rows { BoxStyle, Color, Row, box_height }
 
+part placement
+
 // A position that's scaled / scale pixels to the right of the frame's left edge.
 pub data Edge { scaled: i128, scale: Scale }
 
@@ -62,10 +64,15 @@ pub fn Layout.painted(self) -> Picture {
 fn line_end(row: Row, start: Size) -> Size {
   require start < row.boxes.size
   claim start < result <= row.boxes.size
+  claim can_be_a_line(row, row.boxes[start..result])
+  claim result == row.boxes.size or must_break(row, row.boxes[start..result], row.boxes[result])
 
   if row.wrap == :nowrap { return row.boxes.size }
   var used: Int = row.boxes[start].natural_width()
   for at in start + 1..row.boxes.size {
+    invariant used == length_at_rest(row.boxes[start..at], row.gap)
+    invariant at == start + 1 or used <= row.width
+
     used += row.gap + row.boxes[at].natural_width()
     if used > row.width { return at }
   }
@@ -74,10 +81,20 @@ fn line_end(row: Row, start: Size) -> Size {
 }
 
 fn break_lines(row: Row) -> List<List<BoxStyle>> {
-  claim result.flat_map(line => line) == row.boxes
+  claim are_lines_of(row, result)
 
   var lines = List<List<BoxStyle>>(), start = 0
   while start < row.boxes.size {
+    invariant 0 <= start <= row.boxes.size and lines.flat_map(line => line) == row.boxes[..start]
+    invariant every line in lines { can_be_a_line(row, line) }
+    invariant every at in 1..lines.size {
+      lines[at].first() is some(next) and must_break(row, lines[at - 1], next)
+    }
+
+    invariant if lines.last() is some(line) and start < row.boxes.size {
+      must_break(row, line, row.boxes[start])
+    }
+
     end = line_end(row, start)
     lines.push(row.boxes[start..end])
     start = end
