@@ -3,7 +3,7 @@ import ./flex { Scale }
 import ./pictures { Picture, Rect }
 import ./rows { BoxStyle, Color, Row, box_height }
 
-part placement
+part placement, proofs/layout
 
 // A position that's scaled / scale pixels to the right of the frame's left edge.
 pub data Edge { scaled: i128, scale: Scale }
@@ -105,11 +105,21 @@ fn break_lines(row: Row) -> List<List<BoxStyle>> {
 
 fn place_line(row: Row, line: [BoxStyle], top: Int) -> List<Placed> {
   claim result.size == line.size and every at, box in line { result[at].shows(box) }
+  claim is_line_placed(row, line, result, top)
+  claim none_overlap(result) and every box in result { box.top == top }
 
   widths = flex.share_space(line, row.width - row.gap * (line.size - 1))
   scale = widths.scale
   var placed = List<Placed>(), offset: i128 = 0
   for at, box in line {
+    invariant placed.size == at and are_side_by_side(row, placed, top) and none_overlap(placed)
+    invariant every i, done in placed {
+      done.has_width(widths.scaled[i], scale) and done.color == line[i].color
+    }
+
+    invariant offset == if placed.last() is some(last) { last.next_offset(row) } else { 0 }
+    invariant every done in placed { done.next_offset(row) <= offset }
+
     width = widths.scaled[at]
     left = if row.starts_at_right() { scale * row.width - offset - width } else { offset }
     placed.push(Placed {
@@ -122,6 +132,7 @@ fn place_line(row: Row, line: [BoxStyle], top: Int) -> List<Placed> {
     offset += width + scale * row.gap
   }
 
+  prove have_fair_widths(row, line, placed, widths)
   placed
 }
 
@@ -130,17 +141,40 @@ pub fn lay_out(row: Row) -> Layout {
   claim result.boxes.size == row.boxes.size
   claim every at, box in row.boxes { result.boxes[at].shows(box) }
 
+  // The line breaks, and each box's width and place, are the ones that CSS gives.
+  claim result.follows_css(row)
+
+  // Whatever those rules say, no box hides part of another, or is above or below the frame.
+  claim none_overlap(result.boxes)
+  claim every box in result.boxes { 0 <= box.top <= result.frame_height - box_height }
+
   lines = break_lines(row)
   pitch = box_height + row.gap
+  frame_height = if lines.is_empty() { 0 } else { lines.size * pitch - row.gap }
   var boxes = List<Placed>()
   for at, line in lines {
     invariant boxes.size == lines[..at].flat_map(done => done).size
     invariant every i, box in lines[..at].flat_map(done => done) { boxes[i].shows(box) }
+    invariant are_lines_placed(row, lines[..at], boxes, frame_height)
+    invariant none_overlap(boxes)
+    invariant every box in boxes { 0 <= box.top <= frame_height - box_height }
+    invariant every box in boxes {
+      if row.wrap == :wrap_reverse {
+        line_top(row, frame_height, at) + box_height <= box.top
+      } else {
+        box.top + box_height <= line_top(row, frame_height, at)
+      }
+    }
 
     lines_above = if row.wrap == :wrap_reverse { lines.size - 1 - at } else { at }
-    boxes.append(place_line(row, line, lines_above * pitch))
+    prove lines_above * pitch == line_top(row, frame_height, at)
+    prove 0 <= lines_above * pitch <= frame_height - box_height
+    placed = place_line(row, line, lines_above * pitch)
+    proof one_more_line(row, lines, at, boxes, placed, frame_height)
+    boxes.append(placed)
   }
 
-  frame_height = if lines.is_empty() { 0 } else { lines.size * pitch - row.gap }
-  Layout { frame_width: row.width, frame_height, boxes }
+  found = Layout { frame_width: row.width, frame_height, boxes }
+  prove found.has_lines(row, lines)
+  found
 }

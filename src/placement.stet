@@ -26,3 +26,102 @@ pub spec fn are_lines_of(row: Row, lines: [List<BoxStyle>]) -> Bool {
       lines[at].first() is some(next) and must_break(row, lines[at - 1], next)
     }
 }
+
+pub spec fn runs_rightward(row: Row) -> Bool {
+  match row.text_direction {
+    :ltr => row.direction == :row
+    :rtl => row.direction == :row_reverse
+  }
+}
+
+// A line's first box touches the side of the frame where the row starts.
+pub spec fn Placed.starts_line(self, row: Row) -> Bool {
+  if runs_rightward(row) { @left.is_at(0) } else { @right.is_at(row.width) }
+}
+
+// Each other box is one gap past the box before it.
+pub spec fn Placed.follows(self, previous: Placed, row: Row) -> Bool {
+  gap = row.gap * @left.scale
+  if runs_rightward(row) {
+    @left.scaled == previous.right.scaled + gap
+  } else {
+    @right.scaled == previous.left.scaled - gap
+  }
+}
+
+pub spec fn Placed.has_width(self, scaled: Int, scale: Int) -> Bool {
+  @left.scale == scale and @right.scale == scale and @right.scaled - @left.scaled == scaled
+}
+
+pub spec fn are_side_by_side(row: Row, placed: [Placed], top: Int) -> Bool {
+  every at, box in placed {
+    box.top == top and if at == 0 { box.starts_line(row) } else { box.follows(placed[at - 1], row) }
+  }
+}
+
+// The boxes have fair shares of the room that the gaps leave.
+pub spec fn have_fair_widths(
+  row: Row,
+  line: [BoxStyle],
+  placed: [Placed],
+  widths: flex.Widths,
+) -> Bool {
+  flex.is_fair(line, row.width - row.gap * (line.size - 1), widths)
+    and widths.scaled.size == placed.size
+    and every at, box in placed { box.has_width(widths.scaled[at], widths.scale) }
+}
+
+pub spec fn is_line_placed(row: Row, line: [BoxStyle], placed: [Placed], top: Int) -> Bool {
+  opaque
+  are_side_by_side(row, placed, top)
+    and any widths: flex.Widths { have_fair_widths(row, line, placed, widths) }
+}
+
+// Lines are a gap apart. The first is at the top of the frame, or with wrap-reverse, at its bottom.
+pub spec fn line_top(row: Row, frame_height: Int, index: Int) -> Int {
+  distance = index * (box_height + row.gap)
+  if row.wrap == :wrap_reverse { frame_height - box_height - distance } else { distance }
+}
+
+// `placed` is the boxes of each of these lines in turn, and each line is placed as it should be.
+pub spec fn are_lines_placed(
+  row: Row,
+  lines: [List<BoxStyle>],
+  placed: [Placed],
+  frame_height: Int,
+) -> Bool {
+  line = lines.last() else return placed.is_empty()
+  index = lines.size - 1
+  start = placed.size - line.size
+  start >= 0
+    and are_lines_placed(row, lines[..index], placed[..start], frame_height)
+    and is_line_placed(row, line, placed[start..], line_top(row, frame_height, index))
+}
+
+pub spec fn Layout.has_lines(self, row: Row, lines: [List<BoxStyle>]) -> Bool {
+  @frame_width == row.width
+    and @frame_height == lines.size * box_height + max(lines.size - 1, 0) * row.gap
+    and are_lines_placed(row, lines, @boxes, @frame_height)
+}
+
+pub spec fn Layout.follows_css(self, row: Row) -> Bool {
+  opaque
+  any lines: List<List<BoxStyle>> { are_lines_of(row, lines) and @has_lines(row, lines) }
+}
+
+pub spec fn Placed.is_clear_of(self, other: Placed) -> Bool {
+  @top + box_height <= other.top
+    or other.top + box_height <= @top
+    or @right.is_at_or_left_of(other.left)
+    or other.right.is_at_or_left_of(@left)
+}
+
+pub spec fn Edge.is_at_or_left_of(self, other: Edge) -> Bool {
+  @scale == other.scale and @scaled <= other.scaled
+}
+
+pub spec fn none_overlap(placed: [Placed]) -> Bool {
+  every later in 0..placed.size {
+    every earlier in 0..later { placed[earlier].is_clear_of(placed[later]) }
+  }
+}
