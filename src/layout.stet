@@ -13,8 +13,12 @@ pub spec fn Edge.is_at(self, pixel: Int) -> Bool { @scaled == pixel * @scale }
 fn Edge.is_whole(self) -> Bool { @scaled % @scale == 0 }
 
 // Halves go to the right, as they do when a browser paints.
+pub spec fn Edge.rounds_to(self, pixel: Int) -> Bool {
+  -@scale < 2 * (pixel * @scale - @scaled) <= @scale
+}
+
 fn Edge.nearest_pixel(self) -> Int {
-  claim -@scale < 2 * (result * @scale - @scaled) <= @scale
+  claim @rounds_to(result)
   claim @is_at(result) == @is_whole()
 
   Int((2 * @scaled + @scale).floor_div(2 * @scale))
@@ -32,6 +36,14 @@ pub spec fn Placed.shows(self, box: BoxStyle) -> Bool {
 pub proof fn whole_pixels_keep_limits(placed: Placed, box: BoxStyle, left: Int, right: Int) {
   require placed.shows(box), placed.left.is_at(left), placed.right.is_at(right)
   claim flex.is_within_limits(box, right - left, 1)
+}
+
+pub spec fn Placed.is_painted_as(self, rect: Rect) -> Bool {
+  @left.rounds_to(rect.left)
+    and @right.rounds_to(rect.right)
+    and rect.top == @top
+    and rect.bottom == @top + box_height
+    and rect.color == @color
 }
 
 fn Placed.painted(self) -> Rect {
@@ -56,6 +68,11 @@ pub fn Layout.is_on_whole_pixels(self) -> Bool {
 }
 
 pub fn Layout.painted(self) -> Picture {
+  // The picture has the same frame and boxes, with each edge at its nearest pixel.
+  claim result.frame_width == @frame_width and result.frame_height == @frame_height
+  claim result.boxes.size == @boxes.size
+  claim every at, box in @boxes { box.is_painted_as(result.boxes[at]) }
+
   boxes = @boxes.map(box => box.painted())
   Picture { frame_width: @frame_width, frame_height: @frame_height, boxes }
 }

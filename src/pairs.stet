@@ -14,6 +14,8 @@ pub type Pair { pub readonly row: Row, pub readonly target: Feature, pub readonl
     box.color == @row.boxes[at].color
       and flex.is_within_limits(@row.boxes[at], box.right - box.left, 1)
   }
+  // The viewport's height comes from the frame alone, so this is why it crops no box.
+  claim every box in @twin.boxes { 0 <= box.top and box.bottom <= @twin.frame_height }
 
 pub type Dropped = between_pixels | picture_unchanged
 

@@ -18,3 +18,34 @@ test "the frame shows, and so does what sticks out of it" {
   expect not strip([(-1, 10, :blue)]).looks_like(strip([(0, 10, :blue)]))
   expect not strip([(0, 10, :blue)]).looks_like(strip([(0, 11, :blue)]))
 }
+
+// The proofs about which cases are kept take this as their definition of a picture.
+test "a box and the frame paint up to their right and bottom edges, but not on them" {
+  boxes: List<Rect> = [
+    Rect { left: -1, top: 0, right: 1, bottom: 1, color: :blue },
+    Rect { left: 1, top: 1, right: 3, bottom: 3, color: :pink },
+  ]
+
+  picture = Picture { frame_width: 4, frame_height: 3, boxes }
+  var drawn = ""
+  for y in -1..4 {
+    for x in -2..5 {
+      drawn.add(match picture.paint_at(x, y) {
+        :page => "."
+        :frame => "#"
+        :box(color) => color.name.first_bytes(1)
+      })
+    }
+
+    drawn.add("\n")
+  }
+
+  expect drawn == """
+    .......
+    .bb###.
+    ..#pp#.
+    ..#pp#.
+    .......
+
+    """
+}
