@@ -2,18 +2,26 @@
 import ./features { Feature }
 import ./rows { Amount, BoxStyle, Color, Direction, Row, TextDirection, Wrap }
 
-pub type Choices<T> { pub readonly values: List<T> } where values.size > 0
+part combinations, proofs/scenario
+
+pub type Choices<T: Key + Copy> { pub readonly values: List<T> } where values.size > 0
+  claim every later in 0..@values.size {
+    every earlier in 0..later { @values[earlier] != @values[later] }
+  }
 
 // A value that's listed twice counts once, or the same case would be made twice.
 pub fn choices<T: Key + Copy>(values: [T]) -> Choices<T> {
   require values.size > 0
+  claim every value: T { result.values.has(value) == values.has(value) }
 
   Choices { values: Set.of(values).keys() }
 }
 
 // A combination's number has a digit for each set of choices, in the base of that set's size. This
 // removes the last digit, and returns the value that it stands for.
-fn pick<T: Copy>(from: Choices<T>, edit number: Size) -> T {
+fn pick<T: Key + Copy>(from: Choices<T>, edit number: Size) -> T {
+  claim from.values.has(result) and old number == number_with(from.values, result, number)
+
   digit = number % from.values.size
   number /= from.values.size
   from.values[digit]
@@ -26,6 +34,19 @@ pub data BoxChoices {
   shrink: Choices<Amount>,
   min_width: Choices<Amount>,
   max_width: Choices<Amount?>,
+}
+
+fn BoxChoices.pick_style(self, edit number: Size) -> BoxStyle {
+  claim @offers(result) and old number == @number(result, number)
+
+  BoxStyle {
+    color: @color,
+    width: pick(@width, edit number),
+    grow: pick(@grow, edit number),
+    shrink: pick(@shrink, edit number),
+    min_width: pick(@min_width, edit number),
+    max_width: pick(@max_width, edit number),
+  }
 }
 
 // A name goes into file names and addresses, on systems that ignore case too.
@@ -48,35 +69,56 @@ pub data Scenario {
 
 // How many combinations there are, or none if that doesn't fit in a Size.
 pub fn Scenario.count(self) -> Size? {
+  claim if result is some(total) { total == @combinations() } else { @combinations() > 1 << 56 }
+
   var sizes: List<Size> = [@width.values.size, @gap.values.size, @wrap.values.size]
   sizes.extend([@direction.values.size, @text_direction.values.size])
-  for box in @boxes {
+  for at, box in @boxes {
+    invariant product(sizes) == @frame_combinations() * box_combinations(@boxes[..at])
+    invariant every size in sizes { size >= 1 }
+
     sizes.extend([box.width.values.size, box.grow.values.size, box.shrink.values.size])
     sizes.extend([box.min_width.values.size, box.max_width.values.size])
   }
 
   var count: Size = 1
-  for size in sizes { count = try Size.of(try count.checked_mul(size)) }
+  for at, size in sizes {
+    invariant count == product(sizes[..at])
+
+    proof product_only_grows(sizes, at + 1)
+    count = try Size.of(try count.checked_mul(size))
+  }
 
   count
 }
 
 // The combination with this number, which runs from 0 up to the count.
 pub fn Scenario.row(self, number: Size) -> Row {
+  claim @offers(result)
+  claim if number < @combinations() { @number_of(result) == number }
+
   var rest: Size = number
-  Row {
+  frame = Row {
     width: pick(@width, edit rest),
     gap: pick(@gap, edit rest),
     wrap: pick(@wrap, edit rest),
     direction: pick(@direction, edit rest),
     text_direction: pick(@text_direction, edit rest),
-    boxes: @boxes.map(box => BoxStyle {
-      color: box.color,
-      width: pick(box.width, edit rest),
-      grow: pick(box.grow, edit rest),
-      shrink: pick(box.shrink, edit rest),
-      min_width: pick(box.min_width, edit rest),
-      max_width: pick(box.max_width, edit rest),
-    }),
+    boxes: [],
   }
+
+  spec for_boxes = rest
+  prove number == @frame_number(frame, for_boxes)
+  var boxes = List<BoxStyle>()
+  boxes.reserve(@boxes.size)
+  for at, box in @boxes {
+    invariant offer_boxes(@boxes[..at], boxes)
+    invariant for_boxes == boxes_number(@boxes[..at], boxes, rest)
+
+    boxes.push(box.pick_style(edit rest))
+  }
+
+  row = Row { ..frame, boxes }
+  proof no_digits_are_left(self, row, rest, number)
+  row
 }
