@@ -46,12 +46,54 @@ pub fn expand(from: Scenario) -> Group {
     kept.name == test_name(from.name, kept.pair.row) and kept.pair.target == from.target
   }
 
+  // Each test is one of the scenario's combinations, and no two are the same one.
+  claim every kept in result.tests { from.offers(kept.pair.row) }
+  claim every later in 0..result.tests.size {
+    every earlier in 0..later {
+      result.tests[earlier].pair.row != result.tests[later].pair.row
+    }
+  }
+
+  // Every combination that `pair_up` would keep is there, and no other.
+  claim every kept in result.tests { pair_up(kept.pair.row, from.target) succeeds }
+  claim every row: Row {
+    if from.offers(row) and pair_up(row, from.target) returns _ {
+      any kept in result.tests { kept.pair.row == row }
+    }
+  }
+
   count = from.count() else panic("a scenario with too many combinations is refused as it's read")
+  prove every row: Row { 0 <= from.number_of(row) < count } by {
+    scenario.number_is_below_count(from, row)
+  }
+
   var group = Group { name: from.name, target: from.target }
   for number in 0..count {
     invariant number == group.tests.size + group.between_pixels + group.picture_unchanged
+    invariant every kept in group.tests {
+      from.offers(kept.pair.row) and from.number_of(kept.pair.row) < number
+    }
 
-    pair = pair_up(from.row(number), from.target) catch reason {
+    invariant every later in 0..group.tests.size {
+      every earlier in 0..later { group.tests[earlier].pair.row != group.tests[later].pair.row }
+    }
+
+    invariant every tried: Row {
+      if from.offers(tried)
+          and from.number_of(tried) < number
+          and pair_up(tried, from.target) returns _ {
+        any kept in group.tests { kept.pair.row == tried }
+      }
+    }
+
+    row = from.row(number)
+    prove every other: Row {
+      if from.offers(other) and from.number_of(other) == number { other == row }
+    } by {
+      scenario.numbers_differ(from, other, row)
+    }
+
+    pair = pair_up(row, from.target) catch reason {
       match reason {
         :between_pixels => group.between_pixels += 1
         :picture_unchanged => group.picture_unchanged += 1
