@@ -19,6 +19,9 @@ type Files = List<cli.File> where it.size > 0
 
 Options is cli.Cli { files as "FILE", out as "-o --out FOLDER" }
 
+// Nothing is written or removed except by `output.save`.
+claim never uses files except [files.read, output.save]
+
 // A scenario this large is often a range that lacks its step, so the user is told before it starts.
 const many_combinations = 100_000
 

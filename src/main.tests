@@ -2,6 +2,7 @@
 import server/scenarios as machine {
   CommandResult, check_all_or_nothing, check_concurrent, read_file, run_command, write_file,
 }
+import sim
 import ./browser
 
 const halves = `{"scenarios": [{"name": "halves", "target": "grow", "width": [100, 101, 200], "boxes": [{"width": 50, "grow": 1}, {"width": 50, "grow": 1}]}]}`
@@ -96,6 +97,52 @@ test "a suite that has someone else's file in it is left alone" with machine {
     refused = run_command("gaps.json --out suite")
     expect refused.exit_code == 1 and refused.stderr.contains(name)
     expect contents("suite/" + name) == "mine" and contents("suite/manifest.json") == before
+  })
+}
+
+// The new manifest is the last file to be written, and it's written outside the old suite.
+fn is_new_suite_written() -> Bool {
+  machine.main_host()
+      .edit_disk((edit disk) => disk.files.count((path, _) => path.ends_with("/manifest.json")) > 1)
+    or contents("suite/manifest.json").contains("gaps")
+}
+
+// One that's added after that can be lost, which is the first question in NOTES.md.
+test "a file that's added while the new suite is being written is left alone" with machine {
+  with_tool(() => {
+    expect run_command("halves.json --out suite").exit_code == 0
+    before = contents("suite/manifest.json")
+    operation = each(1..=60)
+    (run, was_added) = sim.pause_at_file_operation(
+      operation,
+      1m,
+      () => run_command("gaps.json --out suite"),
+      _ => {
+        if is_new_suite_written() { return false }
+        write_file("suite/notes.txt", "mine")
+        true
+      },
+    )
+
+    if operation == 1 { expect was_added == true }
+    if operation == 60 { expect was_added != true }  // So no operation was left out.
+    if was_added == true {
+      expect run == refusal(1, "won't replace suite: notes.txt isn't from an earlier run")
+      expect contents("suite/notes.txt") == "mine" and contents("suite/manifest.json") == before
+    }
+  })
+}
+
+test "a folder that can't be looked into isn't taken for an empty one" with machine {
+  path = each("suite", "suite/tests", "suite/manifest.json")
+  with_tool(() => {
+    expect run_command("halves.json --out suite").exit_code == 0
+    write_file("suite/tests/by-hand.html", "mine")
+    machine.main_host().edit_disk((edit disk) => disk.denied = [path])
+    expect run_command("gaps.json --out suite").exit_code == 1
+
+    machine.main_host().edit_disk((edit disk) => disk.denied = [])
+    expect contents("suite/tests/by-hand.html") == "mine"
   })
 }
 

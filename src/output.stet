@@ -12,6 +12,9 @@ pub data ForeignFile { name: Text }
 
 // Replaces an earlier suite, so that tests which are no longer generated don't linger.
 pub fn save(folder: Path, groups: [Group]) {
+  // No save succeeds without the search for other people's files. What that finds is only tested.
+  claim if succeeds { check_replaceable(folder) returned _ }
+
   options = system.TreeOptions {
     max_total_bytes: Size.largest(),
     max_entries: Size.largest(),

@@ -76,6 +76,11 @@ test "a mistake is refused, with its place" {
     == ".name must be lowercase letters, digits and hyphens, and begin with a letter"
 }
 
+test "a row needs a box" {
+  source = `{"scenarios": [{"name": "a", "target": "gap", "width": 5, "boxes": []}]}`
+  expect complaint(sample, source) == ".boxes must have at least one box"
+}
+
 test "a scenario with more combinations than can be counted is refused" {
   boxes = `{"width": {"from": 1, "to": 100}}, `.repeat(10) + `{"width": 1}`
   expect complaint(`{"width": 1}`, boxes) == " has too many combinations to count"

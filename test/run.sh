@@ -26,3 +26,13 @@ cp scenarios.json again/
 if "$PROGRAM" again/scenarios.json --out again 2> refusal; then exit 1; fi
 grep -q "scenarios.json isn't from an earlier run" refusal
 cmp scenarios.json again/scenarios.json
+
+# A link in place of a page, an empty folder and a hidden file are all someone else's too.
+for add in 'ln -sf ../scenarios.json again/index.html' 'mkdir again/tests/mine' 'touch again/.mine'; do
+  rm -r again
+  cp -R suite again
+  $add
+  if "$PROGRAM" scenarios.json --out again 2> refusal; then exit 1; fi
+  grep -q "isn't from an earlier run" refusal
+  test -e "${add##* }"
+done
