@@ -53,12 +53,6 @@ pub proof fn number_is_below_count(from: Scenario, row: Row) {
 
   boxes_number_splits(from.boxes, row.boxes, 0)
   frame_number_splits(from, row, boxes_number(from.boxes, row.boxes, 0))
-  below_product(
-    from.frame_number(row, 0),
-    from.frame_combinations(),
-    boxes_number(from.boxes, row.boxes, 0),
-    box_combinations(from.boxes),
-  )
 }
 
 // No two combinations have the same number.
@@ -66,13 +60,6 @@ pub proof fn numbers_differ(from: Scenario, a: Row, b: Row) {
   require from.offers(a), from.offers(b)
   claim if from.number_of(a) == from.number_of(b) { a == b }
 
-  frame_numbers_differ(
-    from,
-    a,
-    boxes_number(from.boxes, a.boxes, 0),
-    b,
-    boxes_number(from.boxes, b.boxes, 0),
-  )
   boxes_numbers_differ(from.boxes, a.boxes, 0, b.boxes, 0)
 }
 

@@ -78,9 +78,7 @@ pub proof fn shares_are_respected(
         and (got <= due or is_at_minimum(boxes[other], widths.scaled[other], widths.scale))
     }
   } by {
-    prove widths.scaled[other] == width_at_rate(boxes[other], rate, widths.scale)
     prove free_gain == rate * shares_of(boxes[free], rate > 0)
-    prove (free_gain > 0) == (rate > 0)
     compare_gains(
       other_gain,
       rate,

@@ -51,6 +51,7 @@ pub fn pair_up(row: Row, target: Feature) -> Pair {
     exact.boxes[at].left.is_at(box.left) and exact.boxes[at].right.is_at(box.right)
   }
 
+  // The prover can manage without this step, but not reliably.
   prove every at, box in twin.boxes {
     flex.is_within_limits(row.boxes[at], box.right - box.left, 1)
   } by {

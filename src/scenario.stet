@@ -75,7 +75,6 @@ pub fn Scenario.count(self) -> Size? {
   sizes.extend([@direction.values.size, @text_direction.values.size])
   for at, box in @boxes {
     invariant product(sizes) == @frame_combinations() * box_combinations(@boxes[..at])
-    invariant every size in sizes { size >= 1 }
 
     sizes.extend([box.width.values.size, box.grow.values.size, box.shrink.values.size])
     sizes.extend([box.min_width.values.size, box.max_width.values.size])
@@ -108,11 +107,9 @@ pub fn Scenario.row(self, number: Size) -> Row {
   }
 
   spec for_boxes = rest
-  prove number == @frame_number(frame, for_boxes)
   var boxes = List<BoxStyle>()
   boxes.reserve(@boxes.size)
   for at, box in @boxes {
-    invariant offer_boxes(@boxes[..at], boxes)
     invariant for_boxes == boxes_number(@boxes[..at], boxes, rest)
 
     boxes.push(box.pick_style(edit rest))

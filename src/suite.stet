@@ -74,10 +74,6 @@ pub fn expand(from: Scenario) -> Group {
       from.offers(kept.pair.row) and from.number_of(kept.pair.row) < number
     }
 
-    invariant every later in 0..group.tests.size {
-      every earlier in 0..later { group.tests[earlier].pair.row != group.tests[later].pair.row }
-    }
-
     invariant every tried: Row {
       if from.offers(tried)
           and from.number_of(tried) < number

@@ -22,7 +22,6 @@ proof fn limits_keep_order(
   claim limited(box, low, low_scale) * high_scale <= limited(box, high, high_scale) * low_scale
 
   limits_scale(box, low, low_scale, high_scale)
-  limits_scale(box, high, high_scale, low_scale)
 }
 
 proof fn limits_scale(box: BoxStyle, width: Int, scale: Scale, factor: Scale) {
@@ -33,17 +32,7 @@ proof fn fair_width_rises(box: BoxStyle, lower: Offer, higher: Offer) {
   require lower.is_at_most(higher)
   claim lower.fair_width(box) * higher.scale <= higher.fair_width(box) * lower.scale
 
-  prove lower.spare * higher.scale * shares_of(box, lower.spare > 0)
-    <= higher.spare * lower.scale * shares_of(box, higher.spare > 0)
-
   limits_keep_order(box, unlimited(box, lower), lower.scale, unlimited(box, higher), higher.scale)
-}
-
-proof fn limits_hold_fast(box: BoxStyle, low: Int, low_scale: Scale, high: Int, high_scale: Scale) {
-  require low * high_scale <= high * low_scale
-  require is_within_limits(box, low, low_scale), is_within_limits(box, high, high_scale)
-  require is_at_maximum(box, low, low_scale) or is_at_minimum(box, high, high_scale)
-  claim low * high_scale == high * low_scale
 }
 
 // A box that can't grow gains nothing from a higher rate, and likewise for one that can't shrink.
@@ -57,14 +46,10 @@ proof fn fair_width_stops(box: BoxStyle, lower: Offer, higher: Offer) {
   high = higher.fair_width(box)
   if is_at_maximum(box, low, lower.scale) or is_at_minimum(box, high, higher.scale) {
     fair_width_rises(box, lower, higher)
-    limits_hold_fast(box, low, lower.scale, high, higher.scale)
   } else {
-    prove (lower.spare >= 0 and higher.spare >= 0 and box.grow == 0)
-      or (lower.spare <= 0 and higher.spare <= 0 and box.shrink == 0)
+    // It has no share, so neither rate moves it.
     prove unlimited(box, lower) == box.width * lower.scale
-    prove unlimited(box, higher) == box.width * higher.scale
-    prove low == box.natural_width() * lower.scale
-    prove high == box.natural_width() * higher.scale
+      and unlimited(box, higher) == box.width * higher.scale
   }
 }
 
@@ -92,8 +77,6 @@ proof fn fair_splits_agree(
     }
 
     lists_in_order(a.scaled, a.scale, b.scaled, b.scale)
-    prove a.scaled.sum() * b.scale >= room * a.scale * b.scale
-    prove b.scaled.sum() * a.scale <= room * a.scale * b.scale
   }
 }
 

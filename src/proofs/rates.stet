@@ -68,7 +68,6 @@ proof fn width_rises(item: Item, lower: Offer, higher: Offer) {
   claim higher.scale * item.width_at(lower) <= lower.scale * item.width_at(higher)
 
   prove lower.spare * higher.scale * item.weight <= higher.spare * lower.scale * item.weight
-  prove higher.scale * item.wanted_at(lower) <= lower.scale * item.wanted_at(higher)
 }
 
 proof fn length_rises(items: [Item], room: Int, lower: Offer, higher: Offer) {
@@ -92,24 +91,7 @@ proof fn length_rises(items: [Item], room: Int, lower: Offer, higher: Offer) {
     item => higher.scale * item.width_at(lower),
     item => lower.scale * item.width_at(higher),
   )
-  sum_scaled(
-    items,
-    higher.scale,
-    item => item.width_at(lower),
-    item => higher.scale * item.width_at(lower),
-  )
-  sum_scaled(
-    items,
-    lower.scale,
-    item => item.width_at(higher),
-    item => lower.scale * item.width_at(higher),
-  )
   prove higher.scale * length_at(items, lower) <= lower.scale * length_at(items, higher)
-}
-
-proof fn new_item_is_fair(box: BoxStyle, is_growing: Bool, offer: Offer) {
-  require offer.suits(is_growing)
-  claim Item(box, is_growing).width_at(offer) == offer.fair_width(box)
 }
 
 proof fn start_is_on_course(boxes: [BoxStyle], items: [Item], room: Int, is_growing: Bool) {
@@ -118,15 +100,6 @@ proof fn start_is_on_course(boxes: [BoxStyle], items: [Item], room: Int, is_grow
   claim is_on_course(boxes, items, room, is_growing)
 
   sum_same(boxes, box => box.natural_width(), box => Item(box, is_growing).width_at(no_offer()))
-  prove length_at(items, no_offer()) == boxes.sum(box => box.natural_width())
-  prove every at, item in items { item.stands_for(boxes[at], is_growing) }
-  prove every offer: Offer {
-    if offer.suits(is_growing) { is_faithful(boxes, items, room, offer) }
-  } by {
-    prove every at, item in items { item.width_at(offer) == offer.fair_width(boxes[at]) } by {
-      new_item_is_fair(boxes[at], is_growing, offer)
-    }
-  }
 }
 
 // What `after_round` does to an item.
@@ -163,10 +136,8 @@ proof fn freezing_an_item(item: Item, next: Item, tried: Offer, is_too_long: Boo
   if offer.is_beyond(tried, is_too_long) and next != item {
     if is_too_long {
       width_rises(item, offer, tried)
-      prove item.wanted_at(offer) < offer.scale * item.low
     } else if item.high is some(high) {
       width_rises(item, tried, offer)
-      prove item.wanted_at(offer) > offer.scale * high
     }
   }
 }
@@ -184,8 +155,6 @@ proof fn freezing_keeps_the_length(
   prove every at, item in items { next[at].width_at(offer) == item.width_at(offer) } by {
     freezing_an_item(item, next[at], tried, is_too_long, offer)
   }
-
-  prove next.map(item => item.width_at(offer)) == items.map(item => item.width_at(offer))
 }
 
 spec fn misses(items: [Item], room: Int, offer: Offer, is_too_long: Bool) -> Bool {
@@ -212,9 +181,7 @@ proof fn other_side_misses(
     misses(next, room, offer, is_too_long)
   }
 
-  if offer.is_beyond(tried, is_too_long) {
-    freezing_keeps_the_length(items, next, tried, is_too_long, offer)
-  } else {
+  if not offer.is_beyond(tried, is_too_long) {
     freezing_keeps_the_length(items, next, tried, is_too_long, tried)
     if is_too_long {
       length_rises(next, room, tried, offer)
@@ -264,11 +231,6 @@ proof fn round_stays_on_course(
   require is_on_course(boxes, items, room, is_growing), tried.suits(is_growing)
   claim is_on_course(boxes, next, room, is_growing)
 
-  prove every at, item in next { item.stands_for(boxes[at], is_growing) } by {
-    prove items[at].stands_for(boxes[at], is_growing)
-      and items[at].becomes(item, tried, is_too_long)
-  }
-
   prove has_further_to_go(next, room, is_growing) by {
     other_side_misses(items, next, room, tried, is_too_long, no_offer())
   }
@@ -292,12 +254,6 @@ proof fn offer_has_the_right_sign(
   claim offer.suits(is_growing)
 
   prove every at, item in items { item.stands_for(boxes[at], is_growing) }
-
-  if is_growing {
-    sum_le(items, item => item.base, item => item.width_at(no_offer()))
-  } else {
-    sum_le(items, item => item.width_at(no_offer()), item => item.base)
-  }
 }
 
 proof fn full_line_is_fair(
@@ -315,7 +271,6 @@ proof fn full_line_is_fair(
     length_at(items, offer) == room * offer.scale
   claim is_fair(boxes, room, widths)
 
-  prove is_faithful(boxes, items, room, offer)
   prove is_fair_at_rate(boxes, room, widths, offer.spare)
 }
 
@@ -341,15 +296,10 @@ proof fn frozen_line_is_fair(
 
   claim is_fair(boxes, room, widths)
 
-  prove every at, item in items { item.stands_for(boxes[at], is_growing) }
-
   if widths.scaled.sum() < room {
     prove is_fair_at_rate(boxes, room, widths, rows.max_amount)
   } else if widths.scaled.sum() > room {
     prove is_fair_at_rate(boxes, room, widths, -1)
-  } else {
-    sum_same(items, item => item.base, item => item.width_at(no_offer()))
-    full_line_is_fair(boxes, items, room, is_growing, no_offer(), widths)
   }
 }
 
@@ -369,6 +319,8 @@ proof fn round_freezes_something(
   total_wanted(items, offer)
   prove items.sum(item => item.wanted_at(offer)) == room * offer.scale
   lists_in_order(next.map(item => Int(item.weight)), 1, items.map(item => Int(item.weight)), 1)
+
+  // If nothing was frozen, no limit moved the line in the way that it missed.
   if next.sum(item => item.weight) >= items.sum(item => item.weight) {
     prove every at, item in items { next[at].weight == item.weight }
     if is_too_long {

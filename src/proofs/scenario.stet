@@ -38,11 +38,6 @@ pub spec fn Scenario.number_of(self, row: Row) -> Int {
   @frame_number(row, boxes_number(@boxes, row.boxes, 0))
 }
 
-proof fn below_product(digit: Int, base: Int, rest: Int, count: Int) {
-  require 0 <= digit < base, 0 <= rest < count
-  claim 0 <= digit + base * rest < base * count
-}
-
 proof fn digit_is_bounded<T: Exact + Equal>(values: [T], value: T, rest: Int, count: Int) {
   require values.size > 0, 0 <= rest < count
   claim number_with(values, value, rest) < values.size * count
@@ -52,38 +47,28 @@ proof fn box_number_splits(from: BoxChoices, box: BoxStyle, rest: Int) {
   claim from.number(box, rest) == from.number(box, 0) + from.combinations() * rest
   claim 0 <= from.number(box, 0) < from.combinations()
 
-  digit_is_bounded(from.max_width.values, box.max_width, 0, 1)
+  // Each digit multiplies the bound by its base. The prover needs help with the fourth.
   max_width = number_with(from.max_width.values, box.max_width, 0)
   max_width_count = from.max_width.values.size
-  digit_is_bounded(from.min_width.values, box.min_width, max_width, max_width_count)
   min_width = number_with(from.min_width.values, box.min_width, max_width)
   min_width_count = from.min_width.values.size * max_width_count
-  digit_is_bounded(from.shrink.values, box.shrink, min_width, min_width_count)
   shrink = number_with(from.shrink.values, box.shrink, min_width)
   shrink_count = from.shrink.values.size * min_width_count
   digit_is_bounded(from.grow.values, box.grow, shrink, shrink_count)
-  grow = number_with(from.grow.values, box.grow, shrink)
-  grow_count = from.grow.values.size * shrink_count
-  digit_is_bounded(from.width.values, box.width, grow, grow_count)
 }
 
 proof fn frame_number_splits(from: Scenario, row: Row, rest: Int) {
   claim from.frame_number(row, rest) == from.frame_number(row, 0) + from.frame_combinations() * rest
   claim 0 <= from.frame_number(row, 0) < from.frame_combinations()
 
-  digit_is_bounded(from.text_direction.values, row.text_direction, 0, 1)
+  // This goes as it does for a box.
   text_direction = number_with(from.text_direction.values, row.text_direction, 0)
   text_direction_count = from.text_direction.values.size
-  digit_is_bounded(from.direction.values, row.direction, text_direction, text_direction_count)
   direction = number_with(from.direction.values, row.direction, text_direction)
   direction_count = from.direction.values.size * text_direction_count
-  digit_is_bounded(from.wrap.values, row.wrap, direction, direction_count)
   wrap = number_with(from.wrap.values, row.wrap, direction)
   wrap_count = from.wrap.values.size * direction_count
   digit_is_bounded(from.gap.values, row.gap, wrap, wrap_count)
-  gap = number_with(from.gap.values, row.gap, wrap)
-  gap_count = from.gap.values.size * wrap_count
-  digit_is_bounded(from.width.values, row.width, gap, gap_count)
 }
 
 proof fn boxes_number_splits(from: [BoxChoices], boxes: [BoxStyle], rest: Int) {
@@ -98,12 +83,6 @@ proof fn boxes_number_splits(from: [BoxChoices], boxes: [BoxStyle], rest: Int) {
     box_number_splits(from[last], boxes[last], rest)
     boxes_number_splits(from[..last], boxes[..last], from[last].number(boxes[last], rest))
     boxes_number_splits(from[..last], boxes[..last], from[last].number(boxes[last], 0))
-    below_product(
-      boxes_number(from[..last], boxes[..last], 0),
-      box_combinations(from[..last]),
-      from[last].number(boxes[last], 0),
-      from[last].combinations(),
-    )
   }
 }
 
@@ -115,22 +94,6 @@ proof fn no_digits_are_left(from: Scenario, row: Row, rest: Size, number: Size) 
 
   boxes_number_splits(from.boxes, row.boxes, rest)
   frame_number_splits(from, row, boxes_number(from.boxes, row.boxes, rest))
-  if rest > 0 {
-    prove boxes_number(from.boxes, row.boxes, rest) >= box_combinations(from.boxes)
-    prove number >= from.combinations()
-  }
-}
-
-proof fn frame_numbers_differ(from: Scenario, a: Row, rest_a: Int, b: Row, rest_b: Int) {
-  require from.offers(a), from.offers(b), rest_a >= 0, rest_b >= 0
-  claim if from.frame_number(a, rest_a) == from.frame_number(b, rest_b) {
-    Row { ..a, boxes: b.boxes } == b and rest_a == rest_b
-  }
-}
-
-proof fn box_numbers_differ(from: BoxChoices, a: BoxStyle, rest_a: Int, b: BoxStyle, rest_b: Int) {
-  require from.offers(a), from.offers(b), rest_a >= 0, rest_b >= 0
-  claim if from.number(a, rest_a) == from.number(b, rest_b) { a == b and rest_a == rest_b }
 }
 
 proof fn boxes_numbers_differ(
@@ -147,7 +110,6 @@ proof fn boxes_numbers_differ(
 
   last = from.size - 1
   if last >= 0 {
-    box_numbers_differ(from[last], a[last], rest_a, b[last], rest_b)
     boxes_numbers_differ(
       from[..last],
       a[..last],
