@@ -43,6 +43,11 @@ pub fn save(folder: Path, groups: [Group]) {
 }
 
 fn check_replaceable(path: Path) {
+  // Only a folder that's missing goes unsearched, and not one that failed to open for a moment.
+  claim if succeeds {
+    io.Folder.walk returned _ or io.Folder.open_to_read failed io.Error { reason: :missing, .. }
+  }
+
   folder = io.Folder.open_to_read(path) catch io.Error { reason: :missing, .. } { return }
   ours = generated_files(folder)
   for entry in folder.walk(enter: below => below == tests_folder) {
