@@ -1,6 +1,7 @@
 # Notes
 
 ## Open questions about the spec
+- **May the tool edit outside its output folder, so that rule 7 always holds?** Today it doesn't hold at the end of a run. A file that's added after the last look at the old suite, while the new one is being synced, is removed with it. That gap was 0.4 s for 20,000 tests, and grows with a larger suite or a slower disk. To close it, the tool would swap the folders itself and then remove only the files that the old manifest lists. That needs a folder beside the output, which the limits in package.stet forbid, and its own recovery from a crash.
 - **What is "direction"?** The spec speaks of rows, so there are no columns. Both ways of turning a row around are offered: `flex-direction: row-reverse` and `direction: rtl`.
 - **Do boxes shrink?** The spec only names growth, but a browser shrinks a crowded row unless it's told not to. So a box has a shrink share too, which is 1 by default, as in CSS.
 - **Is a picture "unchanged" if an edge moves by part of a pixel?** With the feature off, edges may fall between pixels. They're rounded to the nearest one, and halves to the right, as a browser paints them. If every pixel is then the same, the test is dropped.

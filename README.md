@@ -14,7 +14,7 @@ Then open tmp/suite/index.html in the browser under test, at 100% zoom. You can 
 | tests/NAME-ref.html | Its twin |
 | manifest.json | Each pair, the viewport that shows all of it, and how many cases each scenario kept and dropped |
 
-A new run replaces the whole folder, but refuses if it holds a file that the last run didn't write. The exit code is 2 for a mistake in the input, and 1 if the suite couldn't be saved.
+A new run replaces the whole folder, but refuses if it holds a file that the last run didn't write. **Don't add a file while a run is finishing:** one that arrives after the run's last look at the folder is removed with the old suite. The exit code is 2 for a mistake in the input, and 1 if the suite couldn't be saved.
 
 ## Scenarios
 
@@ -69,18 +69,27 @@ A test's name is its scenario's name and a hash of its own values. It stays the 
 ## How sure it is
 
 Proved, for every run that finishes:
-- A case is kept just when its calculated edges are all whole, and the calculated picture without its target differs at some pixel.
-- A twin's picture has its row's boxes, in the same order and colors, at the calculated edges with nothing rounded.
-- No box is narrower than its minimum, or wider than a maximum that's above that.
-- When a line's space is shared out, some is left over only if no box can grow further, and it overflows only if no box can shrink further.
-- A scenario's kept and dropped cases add up to its count of combinations, and a test's name comes from its scenario's name and its own values alone.
+- **Sharing space.** Boxes that are short of their limits gain or lose space in proportion to their shares, with shrink shares weighted by width. A box is held at a limit only if its share would reach or pass it. Space is left over only if no box can grow further, and a line overflows only if no box can shrink further. Only one set of widths meets the rule in src/fairness.stet, and the rounds that find it always end.
+- **Limits.** No box is narrower than its minimum, or wider than a maximum that's above that.
+- **Positions.** A row that wraps breaks just where the next box wouldn't fit, and any other has one line. Each line starts at the side that the two directions give, with its boxes in order and a gap apart. Lines are a gap apart too, from the top or from the bottom, and the frame is just tall enough for them. No two calculated boxes overlap.
+- **Turning a target off** changes what the table above says, and nothing else.
+- **Keeping a case.** It's kept just when its calculated edges are all whole, and the calculated picture without its target differs at some pixel.
+- **Twins.** A twin's picture has its row's frame and boxes, in the same order and colors, at the calculated edges with nothing rounded. Its calculated viewport crops none of them.
+- **Combinations.** Each comes up exactly once. A scenario's tests are all those that should be kept and no others, with none twice, and its kept and dropped cases add up to the number of combinations.
+- **Names.** A test's name comes from its scenario's name and its own values alone.
+- **Saving.** One function does all the writing and removing, and it never succeeds without having searched the old folder, unless that was missing.
+
+The proofs start once a scenario has been read, and stop at the calculated pictures. They hold the layout to our reading of CSS, which is in src/fairness.stet and src/placement.stet. **The pages haven't been tried in a real browser.**
 
 Only tested:
-- That the calculated edges are the ones that CSS gives, including each box's share, line breaks, gaps and directions, and that each target is turned off as the table says. These are compared with examples worked out by hand, and with a model that uses another method. **The pages haven't been tried in a real browser.**
-- Which pixels a box paints. The proofs take that as their definition, and it's compared with the model.
-- That the HTML says what was calculated. The tests read both pages back, and draw them by the model.
-- That each combination comes up exactly once, and that different cases get different names.
-- Reading scenarios, the manifest and the gallery.
-- That a file you added is never deleted, and that a crash, a failing disk or a second run at the same time leaves the old suite or the new one.
+- That this reading of CSS is right. It's compared with examples worked out by hand, and with a model that uses another method than the program's.
+- Which pixels a box paints. The proofs take that as their definition, and it's compared with the model and with a picture drawn by hand.
+- That the HTML says what was calculated. The tests read both pages back and draw them by the model, and one pair is pinned byte for byte.
+- That a browser which lacks the target draws its difference inside the viewport.
+- That different cases get different names, and that names stay the same from one version to the next. The pinned names cover every property, keyword and color.
+- Reading scenarios, and which reason a dropped case is counted under.
+- The manifest and the gallery, including the viewport that each gives.
+- That the search of the old folder finds a file that you added, before the run or while the new pages were being written.
+- That a crash, a failing disk or a second run at the same time leaves the old suite or the new one.
 
-Arithmetic overflow is checked at run time.
+Checked at run time: arithmetic overflow, that no two tests get the same file, and that nothing is written outside the output folder and its temporary neighbor.
