@@ -43,6 +43,8 @@ pub fn save(folder: Path, groups: [Group]) {
 }
 
 fn check_replaceable(path: Path) {
+  claim before io.Folder.open_to_read(opened) { opened == path }
+
   // Only a folder that's missing goes unsearched, and not one that failed to open for a moment.
   claim if succeeds {
     io.Folder.walk returned _ or io.Folder.open_to_read failed io.Error { reason: :missing, .. }
