@@ -100,6 +100,23 @@ test "a suite that has someone else's file in it is left alone" with machine {
   })
 }
 
+test "a test of my own is left alone, even after I list it in the manifest" with machine {
+  with_tool(() => {
+    expect run_command("halves.json --out suite").exit_code == 0
+    write_file("suite/tests/mine.html", "my test")
+    write_file("suite/tests/mine-ref.html", "my twin")
+    entry = `{"name": "mine", "scenario": "halves", "test": "tests/mine.html", `
+      + `"reference": "tests/mine-ref.html", "viewport_width": 800, "viewport_height": 600},`
+    edited = contents("suite/manifest.json").replace(`"tests": [`, `"tests": [` + entry)
+    write_file("suite/manifest.json", edited)
+
+    run = run_command("halves.json --out suite")
+    expect read_file("suite/tests/mine.html") == "my test"
+    expect read_file("suite/tests/mine-ref.html") == "my twin"
+    expect run.exit_code == 1 and contents("suite/manifest.json") == edited
+  })
+}
+
 // The new manifest is the last file to be written, and it's written outside the old suite.
 fn is_new_suite_written() -> Bool {
   machine.main_host()
