@@ -1,3 +1,4 @@
+import random
 import ./pairs { pair_up }
 import ./rows { BoxStyle, Row }
 import ./suite { Test }
@@ -42,4 +43,41 @@ test "a manifest answers for the files that it names, and only if it's ours" {
   ])
   expect listed_files(sample().replace("flexpairs", "another")) is none
   expect listed_files(sample().first_bytes(200)) is none
+}
+
+// A name that someone might give a file of their own. Some look just like the ones that we give.
+fn some_name(edit rng: random.Rng) -> Text {
+  ["mine", "tall-2", "tall-1-copy", "tall-38fbd6baa8b2d5d2", "page-2", ""][rng.below(6)]
+}
+
+// Makes one change that a person or their script might, and keeps the counts in step with it.
+fn Manifest.edit_by_hand(edit self, edit rng: random.Rng) {
+  name = some_name(edit rng)
+  at = rng.below(@tests.size)
+  match rng.below(6) {
+    0 => {
+      @tests.push(TestEntry {
+        ..@tests[at],
+        name,
+        test: "tests/{name}.html",
+        reference: "tests/{name}-ref.html",
+      })
+
+      @scenarios[0].kept += 1
+      @scenarios[0].combinations += 1
+    }
+    1 => @tests[at].test = "tests/{name}.html"
+    2 => @tests[at].reference = "tests/{name}-ref.html"
+    3 => @gallery.push("{name}.html")
+    4 => @gallery[0] = "{name}.html"
+    else => @tests.reverse()
+  }
+}
+
+test "however it's edited, a manifest answers for no file that its run didn't write" (seed: u64) {
+  var rng = random.new(seed), edited = json.decode<Manifest>(sample())
+  written = listed_files(sample()) else panic("a manifest that's just been written is ours")
+  for _ in 0..=rng.below(4) { edited.edit_by_hand(edit rng) }
+
+  if listed_files(json.encode(edited)) is some(files) { expect written.has_all(files) }
 }
