@@ -24,5 +24,6 @@
 - A scenario that keeps no tests gets a warning, and the run still succeeds.
 - A scenario with over 100,000 combinations gets a warning before the work starts. It's refused only above 2^56.
 - Edits to a generated page are lost when the suite is replaced.
+- A manifest with no checksum, as early versions wrote, is trusted if every file that it lists is named as a run would name it.
 - The output folder's parent has to exist, and the folder can't be `.` or a link.
 - A gallery page shows up to 50 pairs.

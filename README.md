@@ -12,9 +12,9 @@ Then open tmp/suite/index.html in the browser under test, at 100% zoom. You can 
 | index.html, page-2.html, … | The gallery, with each pair side by side |
 | tests/NAME.html | A test page, which names its twin by `<link rel="match">`, as Web Platform Tests do |
 | tests/NAME-ref.html | Its twin |
-| manifest.json | Each pair, the viewport that shows all of it, and how many cases each scenario kept and dropped |
+| manifest.json | Each pair, the viewport that shows all of it, how many cases each scenario kept and dropped, and a checksum of the files' names |
 
-A new run replaces the whole folder, but refuses if it holds a file that the last run didn't write. **Don't add a file while a run is finishing:** one that arrives after the run's last look at the folder is removed with the old suite. The exit code is 2 for a mistake in the input, and 1 if the suite couldn't be saved.
+A new run replaces the whole folder, but refuses if it holds a file that the last run didn't write, or if you've changed which files its manifest lists. **Don't add a file while a run is finishing:** one that arrives after the run's last look at the folder is removed with the old suite. The exit code is 2 for a mistake in the input, and 1 if the suite couldn't be saved.
 
 ## Scenarios
 
@@ -89,7 +89,7 @@ Only tested:
 - That different cases get different names, and that names stay the same from one version to the next. The pinned names cover every property, keyword and color.
 - Reading scenarios, and which reason a dropped case is counted under.
 - The manifest and the gallery, including the viewport that each gives.
-- That the search of the old folder finds a file that you added, before the run or while the new pages were being written.
+- That the search of the old folder finds a file that you added, before the run or while the new pages were being written, even if you listed it in the manifest.
 - That a crash, a failing disk or a second run at the same time leaves the old suite or the new one.
 
 Checked at run time: arithmetic overflow, that no two tests get the same file, and that nothing is written outside the output folder and its temporary neighbor.

@@ -83,6 +83,10 @@ fn main() -> u8 {
         1,
         "flexpairs: won't replace {options.out}: {file.name} isn't from an earlier run",
       )
+      output.ForeignManifest(_) => io.report(
+        1,
+        "flexpairs: won't replace {options.out}: its manifest was edited or isn't from an earlier run",
+      )
       else => io.report(1, "flexpairs: can't save the suite: {e}")
     }
   }

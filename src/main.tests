@@ -113,7 +113,9 @@ test "a test of my own is left alone, even after I list it in the manifest" with
     run = run_command("halves.json --out suite")
     expect read_file("suite/tests/mine.html") == "my test"
     expect read_file("suite/tests/mine-ref.html") == "my twin"
-    expect run.exit_code == 1 and contents("suite/manifest.json") == edited
+    expect contents("suite/manifest.json") == edited
+    expect run
+      == refusal(1, "won't replace suite: its manifest was edited or isn't from an earlier run")
   })
 }
 

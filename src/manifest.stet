@@ -1,5 +1,7 @@
 // The list of a suite's tests, for a test runner. Its paths start at the suite's folder.
+import codec
 import json { Json }
+import sha256
 import ./gallery
 import ./pages { tests_folder }
 import ./suite { Group }
@@ -12,6 +14,7 @@ data Manifest is Json {
   gallery: List<Text>,
   scenarios: List<ScenarioEntry>,
   tests: List<TestEntry>,
+  file_list_checksum: Text? = none,  // Early versions didn't write this.
 }
 
 data ScenarioEntry {
@@ -55,20 +58,48 @@ pub fn encode(groups: [Group]) -> Text {
   }))
 
   gallery_files = List.filled_by(gallery.page_count(groups), index => gallery.file_name(index))
-  json.pretty(json.encode(Manifest { generator, gallery: gallery_files, scenarios, tests })) + "\n"
+  var manifest = Manifest { generator, gallery: gallery_files, scenarios, tests }
+  manifest.file_list_checksum = checksum(manifest.files())
+  json.pretty(json.encode(manifest)) + "\n"
 }
 
-// The files that the run which saved this manifest wrote, or none if it isn't one of our manifests.
+// The files that the run which saved this manifest wrote. It's none if this isn't one of our
+// manifests, or if someone has changed which files it lists, since they may have added their own.
 pub fn listed_files(source: [u8]) -> Set<Text>? {
   saved = try json.try_decode<Manifest>(try source.utf8())
   if saved.generator != generator { return none }
 
-  var files = Set.of(saved.gallery)
+  files = saved.files()
+  is_as_written = if saved.file_list_checksum is some(written) {
+    written == checksum(files)
+  } else {
+    saved.has_only_generated_names()
+  }
+
+  if is_as_written { files } else { none }
+}
+
+fn Manifest.files(self) -> Set<Text> {
+  var files = Set.of(@gallery)
   files.add(file_name)
-  for entry in saved.tests {
+  for entry in @tests {
     files.add(entry.test)
     files.add(entry.reference)
   }
 
   files
+}
+
+fn checksum(files: Set<Text>) -> Text {
+  codec.hex(sha256.sha256(json.encode(files.keys().sorted())))
+}
+
+// Without a checksum, all that there is to go by is whether a run could have chosen these names.
+fn Manifest.has_only_generated_names(self) -> Bool {
+  @gallery == List.filled_by(@gallery.size, index => gallery.file_name(index))
+    and @tests.all(entry => {
+      suite.is_test_name(entry.name, entry.scenario)
+        and entry.test == "{tests_folder}/{entry.name}.html"
+        and entry.reference == "{tests_folder}/{entry.name}-ref.html"
+    })
 }

@@ -1,6 +1,7 @@
 import random
 import ./pairs { pair_up }
 import ./rows { BoxStyle, Row }
+import ./scenario_file
 import ./suite { Test }
 
 const rigid = BoxStyle { color: :blue, width: 70, shrink: 0 }
@@ -29,7 +30,8 @@ fn sample() -> Text {
   ])
 }
 
-// This was written by hand. Each viewport is its picture with 8 pixels on every side.
+// This was written by hand. Each viewport is its picture with 8 pixels on every side. The checksum
+// came from another program's SHA-256, of the files' names as a sorted JSON list with no spaces.
 const expected: [u8] = embed "golden/manifest.json"
 
 test "a runner is given each pair, its whole viewport and each scenario's counts" {
@@ -80,4 +82,23 @@ test "however it's edited, a manifest answers for no file that its run didn't wr
   for _ in 0..=rng.below(4) { edited.edit_by_hand(edit rng) }
 
   if listed_files(json.encode(edited)) is some(files) { expect written.has_all(files) }
+}
+
+test "a manifest that still lists the same files is still ours" {
+  var edited = json.decode<Manifest>(sample())
+  edited.tests.reverse()
+  edited.tests[0].viewport_width = 800
+  expect listed_files(json.encode(edited)) == listed_files(sample())
+}
+
+test "a manifest with no checksum answers only for names that a run could have chosen" {
+  source = `{"scenarios": [{"name": "a", "target": "grow", "width": {"from": 1, "to": 51}, `
+    + `"boxes": [{"width": 0, "grow": 1}]}]}`
+  written = encode([suite.expand(scenario_file.parse(source)[0])])
+  early = json.encode(Manifest { ..json.decode<Manifest>(written), file_list_checksum: none })
+  expect listed_files(early) is some(files) and files == listed_files(written)
+
+  name = json.decode<Manifest>(early).tests[0].name
+  ours = each<Text>(name, "{name}.html", "{name}-ref.html", "page-2.html")
+  expect listed_files(early.replace(ours, each<Text>("mine", "a-1234", "{ours}-copy"))) is none
 }

@@ -10,6 +10,9 @@ import ./suite { Group }
 // The folder holds something that no run wrote, at this path inside it.
 pub data ForeignFile { name: Text }
 
+// The folder's manifest isn't as a run wrote it, so there's no telling whose the other files are.
+pub data ForeignManifest {}
+
 // Replaces an earlier suite, so that tests which are no longer generated don't linger.
 pub fn save(folder: Path, groups: [Group]) {
   // No save succeeds without the search for other people's files. What that finds is only tested.
@@ -65,7 +68,7 @@ fn check_replaceable(path: Path) {
 
 fn generated_files(folder: io.Folder) -> Set<Text> {
   saved = folder.read(manifest.file_name) catch io.Error { reason: :missing, .. } { return Set() }
-  manifest.listed_files(saved) else fail ForeignFile { name: manifest.file_name }
+  manifest.listed_files(saved) else fail ForeignManifest {}
 }
 
 fn add_file(edit tree: TreeWriter, name: Str, contents: Str) {

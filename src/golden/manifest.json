@@ -38,5 +38,6 @@
       "viewport_width": 161,
       "viewport_height": 56
     }
-  ]
+  ],
+  "file_list_checksum": "d02d35d2b1ed208f92d587061826cb5be743fa3bdf3a7141d375ee31914b4106"
 }
