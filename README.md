@@ -14,7 +14,7 @@ Then open tmp/suite/index.html in the browser under test, at 100% zoom. You can 
 | tests/NAME-ref.html | Its twin |
 | manifest.json | Each pair, the viewport that shows all of it, how many cases each scenario kept and dropped, and a checksum of the files' names |
 
-A new run replaces the whole folder, but refuses if it holds a file that the last run didn't write, or if you've changed which files its manifest lists. **Don't add a file while a run is finishing:** one that arrives after the run's last look at the folder is removed with the old suite. The exit code is 2 for a mistake in the input, and 1 if the suite couldn't be saved.
+A new run replaces the whole folder, but refuses if it holds a file that the last run didn't write, or if you've changed which files its manifest lists. It goes by names, so edits to a generated page are lost. **Don't add a file while a run is finishing:** one that arrives after the run's last look at the folder is removed with the old suite. The exit code is 2 for a mistake in the input, and 1 if the suite couldn't be saved.
 
 ## Scenarios
 
@@ -70,14 +70,14 @@ A test's name is its scenario's name and a hash of its own values. It stays the 
 
 Proved, for every run that finishes:
 - **Sharing space.** Boxes that are short of their limits gain or lose space in proportion to their shares, with shrink shares weighted by width. A box is held at a limit only if its share would reach or pass it. Space is left over only if no box can grow further, and a line overflows only if no box can shrink further. Only one set of widths meets the rule in src/fairness.stet, and the rounds that find it always end.
-- **Limits.** No box is narrower than its minimum, or wider than a maximum that's above that.
+- **Limits.** No box is narrower than its minimum or wider than its maximum. If the two conflict, the minimum wins.
 - **Positions.** A row that wraps breaks just where the next box wouldn't fit, and any other has one line. Each line starts at the side that the two directions give, with its boxes in order and a gap apart. Lines are a gap apart too, from the top or from the bottom, and the frame is just tall enough for them. No two calculated boxes overlap.
 - **Turning a target off** changes what the table above says, and nothing else.
 - **Keeping a case.** It's kept just when its calculated edges are all whole, and the calculated picture without its target differs at some pixel.
 - **Twins.** A twin's picture has its row's frame and boxes, in the same order and colors, at the calculated edges with nothing rounded. Its calculated viewport crops none of them.
 - **Combinations.** Each comes up exactly once. A scenario's tests are all those that should be kept and no others, with none twice, and its kept and dropped cases add up to the number of combinations.
 - **Names.** A test's name comes from its scenario's name and its own values alone.
-- **Saving.** One function does all the writing and removing, and it never succeeds without having searched the old folder, unless that was missing.
+- **Saving.** One function does all the writing and removing, and it never succeeds without having searched the old folder, unless that was missing. That this keeps your files safe isn't proved, and has the gaps that are described at the top.
 
 The proofs start once a scenario has been read, and stop at the calculated pictures. They hold the layout to our reading of CSS, which is in src/fairness.stet and src/placement.stet. **The pages haven't been tried in a real browser.**
 
