@@ -2,11 +2,7 @@
 
 ## Open questions about the spec
 - **May the tool edit outside its output folder, so that rule 7 always holds?** Today it doesn't hold at the end of a run. A file that's added after the last look at the old suite, while the new one is being synced, is removed with it. That gap is up to about a second for 20,000 tests, and grows with a larger suite or a slower disk. To close it, the tool would swap the folders itself, recover from a crash itself, and remove only the files that the old manifest lists. The limits in package.stet can't name just one folder beside the output, so they'd have to allow editing its whole parent (`$--out/..`). They'd also have to allow reading anything, or a scenario file in that parent which is a link to elsewhere would be denied.
-- **Should an edited page stop a run, as an added file does?** Today a generated page is replaced without a word, even if it was edited or a file of yours was saved over it. Refusing would protect that work, but a page that someone changed to study a failure would then stop the nightly run.
 - **Should very wide cases be dropped?** They're kept, and the manifest gives their viewport. A runner with a fixed window, such as the 800 by 600 of Web Platform Tests, passes a test whose only difference is further right. And boxes can overflow to 40 million pixels or more, which is past what a 32-bit browser coordinate holds, so rule 1 may not hold there.
-- **What is "direction"?** The spec speaks of rows, so there are no columns. Both ways of turning a row around are offered: `flex-direction: row-reverse` and `direction: rtl`.
-- **Do boxes shrink?** The spec only names growth, but a browser shrinks a crowded row unless it's told not to. So a box has a shrink share too, which is 1 by default, as in CSS.
-- **Is a picture "unchanged" if an edge moves by part of a pixel?** With the feature off, edges may fall between pixels. They're rounded to the nearest one, and halves to the right, as a browser paints them. If every pixel is then the same, the test is dropped.
 
 ## Rules that must always hold
 1. A correct browser never fails a test: each box of the twin is where CSS flexible layout puts it.
@@ -19,6 +15,8 @@
 
 ## Other rules
 - Every box is 40 pixels tall, on a grey frame that's as wide as the row. The frame is part of the picture, and so are boxes that overflow it.
+- Rows are the only direction, so there are no columns.
+- With the target off, edges may fall between pixels. They're rounded to the nearest one, and halves to the right, as a browser paints them. If every pixel is then the same, the picture is unchanged.
 - A value that's listed twice counts once. A range stops short of `to` if its step doesn't land there. A `max-width` of null means none.
 - A case that could be dropped for both reasons is counted as between pixels.
 - Two scenarios can't share a name, even in different files. If they make the same row, each keeps its own test.

@@ -5,7 +5,7 @@ Expands box layout scenarios into pairs of pages that should look identical. One
     stet build
     tmp/main examples/scenarios.json --out tmp/suite
 
-Then open tmp/suite/index.html in the browser under test, at 100% zoom. You can name several scenario files.
+Then open tmp/suite/index.html in the browser under test, at 100% zoom. You can name several scenario files. A test runner should give each pair the viewport that the manifest lists for it, which may be larger than 800 by 600. In a smaller window, a fault can be out of sight.
 
 | In the suite | What it is |
 |-|-|
@@ -14,7 +14,7 @@ Then open tmp/suite/index.html in the browser under test, at 100% zoom. You can 
 | tests/NAME-ref.html | Its twin |
 | manifest.json | Each pair, the viewport that shows all of it, how many cases each scenario kept and dropped, and a checksum of the files' names |
 
-A new run replaces the whole folder, but refuses if it holds a file that the last run didn't write, or if you've changed which files its manifest lists. It goes by names, so edits to a generated page are lost. **Don't add a file while a run is finishing:** one that arrives after the run's last look at the folder is removed with the old suite. The exit code is 2 for a mistake in the input, and 1 if the suite couldn't be saved.
+A new run replaces the whole folder, but refuses if it holds a file that the last run didn't write, or if you've changed which files its manifest lists. It goes by names, so edits to a generated page are lost. **Don't add a file while a run is finishing:** one that arrives after the run's last look at the folder is removed with the old suite. The exit code is 2 for a mistake in the input, and 1 if the suite couldn't be saved. If the suite was saved but the summary can't be printed, it's 101, or 141 (SIGPIPE) for a closed pipe.
 
 ## Scenarios
 
