@@ -59,6 +59,76 @@ test "a scenario that keeps nothing gets a warning" with machine {
   })
 }
 
+// Returns what a run prints for one scenario with these fields.
+fn run_scenario(name: Str, fields: Str) -> CommandResult {
+  write_file("s.json", `{"scenarios": [{"name": "` + name + `", ` + fields + "}]}")
+  run_command("s.json --out suite")
+}
+
+test "a case is dropped if its viewport is a pixel too wide or too tall" with machine {
+  (target, fields) = each(
+    ("grow", `"width": [16368, 16369], "boxes": [{"width": 10, "grow": 1}]`),
+    (
+      "direction",
+      `"width": 100, "direction": "row-reverse", "boxes": [{"width": [16368, 16369], "shrink": 0}]`,
+    ),
+    (
+      "wrap",
+      `"width": 100, "wrap": "wrap", "gap": [16288, 16289], "boxes": [{"width": 100}, {"width": 100}]`,
+    ),
+  )
+
+  with_tool(() => {
+    expect run_scenario("edge", `"target": "` + target + `", ` + fields) == CommandResult {
+      stdout: "edge: kept 1 of 2 (0 between pixels, 0 unchanged without {target}, 1 too large)\n",
+    }
+
+    listed = json.parse(contents("suite/manifest.json"))
+    kept = listed.at("tests").item(0)
+    expect max(kept.at("viewport_width").int(), kept.at("viewport_height").int()) == 16_384
+    expect listed.at("scenarios").item(0).at("dropped_too_large").int() == 1
+    expect machine.main_host()
+        .edit_disk((edit disk) => disk.files.count((path, _) => path.contains("tests/")))
+      == 2
+  })
+}
+
+test "twenty boxes of a million pixels make no test" with machine {
+  boxes = List.filled_by(20, _ => `{"width": 1000000, "shrink": 0}`).join(", ")
+  with_tool(() => {
+    fields = `"target": "gap", "width": 100, "gap": 1000000, "boxes": [` + boxes + "]"
+    expect run_scenario("huge", fields) == CommandResult {
+      stdout: "huge: kept 0 of 1 (0 between pixels, 0 unchanged without gap, 1 too large)\n",
+      stderr: "flexpairs: huge has no tests\n",
+    }
+  })
+}
+
+test "a case only counts as too large if nothing else drops it" with machine {
+  fields = `"target": "max-width", "width": [200, 20000, 20001], `
+    + `"boxes": [{"width": 10, "grow": 1, "max-width": [50, "none"]}, {"width": 10, "grow": 1}]`
+  with_tool(() => {
+    expect run_scenario("reasons", fields) == CommandResult {
+      stdout: "reasons: kept 1 of 6 (1 between pixels, 2 unchanged without max-width, 2 too large)\n",
+    }
+  })
+}
+
+test "a case is kept if it's only too large with its target off" with machine {
+  fields = `"target": "shrink", "width": 400, "boxes": [{"width": 20000}, {"width": 20000}]`
+  with_tool(() => {
+    for _ in 0..2 {
+      expect run_scenario("squeezed", fields) == CommandResult {
+        stdout: "squeezed: kept 1 of 1 (0 between pixels, 0 unchanged without shrink)\n",
+      }
+    }
+
+    write_file("suite/mine.txt", "mine\n")
+    expect run_scenario("squeezed", fields)
+      == refusal(1, "won't replace suite: mine.txt isn't from an earlier run")
+  })
+}
+
 fn refusal(exit_code: u8, message: Str) -> CommandResult {
   CommandResult { exit_code, stderr: "flexpairs: {message}\n" }
 }
