@@ -2,6 +2,7 @@
 import ./features { Feature, without }
 import ./flex
 import ./layout { lay_out }
+import ./pages
 import ./pictures { Picture }
 import ./rows { Row }
 
@@ -16,6 +17,8 @@ pub type Pair { pub readonly row: Row, pub readonly target: Feature, pub readonl
   }
   // The viewport's height comes from the frame alone, so this is why it crops no box.
   claim every box in @twin.boxes { 0 <= box.top and box.bottom <= @twin.frame_height }
+  // A tester can see it whole.
+  claim pages.viewport(@twin).width <= 16_384 and pages.viewport(@twin).height <= 16_384
 
 pub type Dropped = between_pixels | picture_unchanged
 
