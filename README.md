@@ -56,7 +56,7 @@ Any number can be a range, which includes its ends and has a step of 1 by defaul
 | `min-width`, `max-width` | Its limits | 0, `"none"` |
 | `color` | `blue`, `orange`, `green`, `pink`, `sky`, `yellow` or `black` | those, by position |
 
-A case is dropped if an edge falls between pixels, or if turning its target off would leave every pixel the same.
+A case is dropped if an edge falls between pixels, if turning its target off would leave every pixel the same, or if it's too large. It's counted under the first of those that applies. Too large means that its own viewport, which has 8 pixels around the picture, is over 16,384 pixels wide or tall.
 
 | `target` | Turned off, it's |
 |-|-|
@@ -73,8 +73,8 @@ Proved, for every run that finishes:
 - **Limits.** No box is narrower than its minimum or wider than its maximum. If the two conflict, the minimum wins.
 - **Positions.** A row that wraps breaks just where the next box wouldn't fit, and any other has one line. Each line starts at the side that the two directions give, with its boxes in order and a gap apart. Lines are a gap apart too, from the top or from the bottom, and the frame is just tall enough for them. No two calculated boxes overlap.
 - **Turning a target off** changes what the table above says, and nothing else.
-- **Keeping a case.** It's kept just when its calculated edges are all whole, and the calculated picture without its target differs at some pixel.
-- **Twins.** A twin's picture has its row's frame and boxes, in the same order and colors, at the calculated edges with nothing rounded. Its calculated viewport crops none of them.
+- **Keeping a case.** It's kept just when its calculated edges are all whole, the calculated picture without its target differs at some pixel, and its calculated viewport is at most 16,384 pixels each way.
+- **Twins.** A twin's picture has its row's frame and boxes, in the same order and colors, at the calculated edges with nothing rounded. Its calculated viewport crops none of them, and has no more than 8 pixels to spare on any side.
 - **Combinations.** Each comes up exactly once. A scenario's tests are all those that should be kept and no others, with none twice, and its kept and dropped cases add up to the number of combinations.
 - **Names.** A test's name comes from its scenario's name and its own values alone.
 - **Saving.** One function does all the writing and removing, and it never succeeds without having searched the old folder, unless that was missing. That this keeps your files safe isn't proved, and has the gaps that are described at the top.

@@ -24,6 +24,7 @@ data ScenarioEntry {
   kept: Int,
   dropped_between_pixels: Int,
   dropped_picture_unchanged: Int,
+  dropped_too_large: Int = 0,  // Early versions didn't write this.
 }
 
 data TestEntry {
@@ -43,6 +44,7 @@ pub fn encode(groups: [Group]) -> Text {
     kept: group.tests.size,
     dropped_between_pixels: group.between_pixels,
     dropped_picture_unchanged: group.picture_unchanged,
+    dropped_too_large: group.too_large,
   })
 
   tests = groups.flat_map(group => group.tests.map(kept => {

@@ -25,6 +25,7 @@ fn sample() -> Text {
       tests: [two_lines()],
       between_pixels: 2,
       picture_unchanged: 3,
+      too_large: 4,
     },
     Group { name: "wide", target: :text_direction, tests: [overflowing()] },
   ])
@@ -45,6 +46,16 @@ test "a manifest answers for the files that it names, and only if it's ours" {
   ])
   expect listed_files(sample().replace("flexpairs", "another")) is none
   expect listed_files(sample().first_bytes(200)) is none
+}
+
+test "a manifest from before cases could be too large is still ours" {
+  var earlier = sample()
+  for count in [4, 0] {
+    earlier = earlier.replace(",\n      \"dropped_too_large\": {count}", "")
+  }
+
+  expect not earlier.contains("too_large")
+  expect listed_files(earlier) is some(files) and files == listed_files(sample())
 }
 
 // A name that someone might give a file of their own. Some look just like the ones that we give.

@@ -121,6 +121,13 @@ pub fn Drawing.is_whole(self) -> Bool {
   @boxes.all(box => box.left.under == 1 and box.right.under == 1)
 }
 
+// Whether the frame and the boxes, with 8 pixels all around, are over 16,384 pixels either way.
+pub fn Drawing.is_too_large(self) -> Bool {
+  edges = [ratio(0), ratio(@width)] + @boxes.map(box => box.left) + @boxes.map(box => box.right)
+  @height > 16_368
+    or edges.any(left => edges.any(right => ratio(16_368).is_below(right.minus(left))))
+}
+
 // The color of every pixel that isn't blank. A box paints the pixels whose centers it covers.
 pub fn Drawing.pixels(self) -> Map<(Int, Int), Color?> {
   var pixels = Map<(Int, Int), Color?>()

@@ -21,6 +21,13 @@ pub fn viewport(picture: Picture) -> Viewport {
     0 < result.frame_left + box.left and result.frame_left + box.right < result.width
   }
 
+  // It's no larger than that needs, or a case that fits could be dropped as too large.
+  claim result.height == picture.frame_height + 2 * margin
+  claim result.frame_left == margin
+    or any box in picture.boxes { result.frame_left + box.left == margin }
+  claim result.frame_left + picture.frame_width + margin == result.width
+    or any box in picture.boxes { result.frame_left + box.right + margin == result.width }
+
   var left = 0, right = picture.frame_width
   for box in picture.boxes {
     left = min(left, box.left)

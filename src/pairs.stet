@@ -20,7 +20,16 @@ pub type Pair { pub readonly row: Row, pub readonly target: Feature, pub readonl
   // A tester can see it whole.
   claim pages.viewport(@twin).width <= 16_384 and pages.viewport(@twin).height <= 16_384
 
-pub type Dropped = between_pixels | picture_unchanged
+pub type Dropped = between_pixels | picture_unchanged | too_large
+
+const max_viewport_side = 16_384
+
+// Whether the case's edges are whole and the feature changes some pixel.
+spec fn shows_target(row: Row, target: Feature) -> Bool {
+  lay_out(row).is_on_whole_pixels() and any x: Int, y: Int {
+    lay_out(row).painted().paint_at(x, y) != lay_out(without(row, target)).painted().paint_at(x, y)
+  }
+}
 
 pub fn pair_up(row: Row, target: Feature) -> Pair {
   // Nothing was rounded: each edge of the twin is exactly where the layout put it.
@@ -32,12 +41,14 @@ pub fn pair_up(row: Row, target: Feature) -> Pair {
     }
   }
 
-  // A case is kept just when its edges are whole and the feature changes some pixel.
+  // A case is kept just when it shows its target and its own viewport fits.
   claim succeeds
-    == (lay_out(row).is_on_whole_pixels() and any x: Int, y: Int {
-      lay_out(row).painted().paint_at(x, y)
-        != lay_out(without(row, target)).painted().paint_at(x, y)
-    })
+    == (shows_target(row, target)
+      and pages.viewport(lay_out(row).painted()).width <= 16_384
+      and pages.viewport(lay_out(row).painted()).height <= 16_384)
+
+  // The other two reasons come first.
+  claim if fails :too_large { shows_target(row, target) }
 
   claim if succeeds {
     result.row == row and result.target == target and result.twin == lay_out(row).painted()
@@ -48,6 +59,9 @@ pub fn pair_up(row: Row, target: Feature) -> Pair {
 
   twin = exact.painted()
   if twin.looks_like(lay_out(without(row, target)).painted()) { fail Dropped.picture_unchanged }
+
+  window = pages.viewport(twin)
+  if max(window.width, window.height) > max_viewport_side { fail Dropped.too_large }
 
   // Nothing was rounded, so the limits on the exact widths hold for the twin's too.
   prove every at, box in twin.boxes {

@@ -49,3 +49,25 @@ test "cases are kept and dropped as the model's pixels say" (seed: u64) {
     }
   }
 }
+
+// The model's pixels would be too slow at this size, so it only judges the size.
+test "near the largest size, a case is too large just when the model says so" (seed: u64) {
+  var rng = random.new(seed)
+  for target in Feature.all {
+    var row = model.random_row(edit rng)
+    match rng.below(3) {
+      0 => row.width += 16_350
+      1 => row.gap += 16_280 / max(row.boxes.size - 1, 1)
+      else => row.boxes.push(BoxStyle { ..blue, min_width: 16_340 + rng.below(40) })
+    }
+
+    drawing = model.draw(row)
+    _ = pair_up(row, target) catch reason {
+      expect (reason == :between_pixels) == not drawing.is_whole()
+      if reason == :too_large { expect drawing.is_too_large() }
+      continue
+    }
+
+    expect not drawing.is_too_large()
+  }
+}

@@ -41,13 +41,17 @@ pub data Group {
   tests: List<Test> = [],
   between_pixels: Size = 0,
   picture_unchanged: Size = 0,
+  too_large: Size = 0,
 }
 
-pub fn Group.combinations(self) -> Int { @tests.size + @between_pixels + @picture_unchanged }
+pub fn Group.combinations(self) -> Int {
+  @tests.size + @between_pixels + @picture_unchanged + @too_large
+}
 
 pub fn expand(from: Scenario) -> Group {
   claim from.count() is some(total)
-    and total == result.tests.size + result.between_pixels + result.picture_unchanged
+    and total
+      == result.tests.size + result.between_pixels + result.picture_unchanged + result.too_large
   claim every kept in result.tests {
     kept.name == test_name(from.name, kept.pair.row) and kept.pair.target == from.target
   }
@@ -75,7 +79,8 @@ pub fn expand(from: Scenario) -> Group {
 
   var group = Group { name: from.name, target: from.target }
   for number in 0..count {
-    invariant number == group.tests.size + group.between_pixels + group.picture_unchanged
+    invariant number
+      == group.tests.size + group.between_pixels + group.picture_unchanged + group.too_large
     invariant every kept in group.tests {
       from.offers(kept.pair.row) and from.number_of(kept.pair.row) < number
     }
@@ -99,6 +104,7 @@ pub fn expand(from: Scenario) -> Group {
       match reason {
         :between_pixels => group.between_pixels += 1
         :picture_unchanged => group.picture_unchanged += 1
+        :too_large => group.too_large += 1
       }
 
       continue

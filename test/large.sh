@@ -1,6 +1,6 @@
 #!/bin/sh
 set -eu
-# Runs the built program on the widest range, and on a very long row of the largest amounts.
+# Runs the built program on the widest range, and on very long rows of the largest amounts.
 
 # The first box gets a thousandth of the width, so one width in a thousand is whole.
 cat > range.json <<'END'
@@ -8,8 +8,9 @@ cat > range.json <<'END'
   "boxes": [{"width": 0, "grow": 1000}, {"width": 0, "grow": 999000}]}]}
 END
 
+# Both widths are laid out, but only the first is small enough to view.
 awk 'BEGIN {
-  printf "{\"scenarios\": [{\"name\": \"long\", \"target\": \"shrink\", \"width\": 1000000, \"boxes\": ["
+  printf "{\"scenarios\": [{\"name\": \"long\", \"target\": \"shrink\", \"width\": [10000, 1000000], \"boxes\": ["
   for (i = 0; i < 10000; i++) printf "%s{\"width\": 1000000, \"shrink\": 1000000}", i ? "," : ""
   print "]}]}"
 }' > long.json
@@ -17,7 +18,7 @@ awk 'BEGIN {
 "$PROGRAM" range.json long.json --out suite > summary 2> warnings
 grep -q 'range has 1,000,001 combinations' warnings
 diff - summary <<'END'
-range: kept 1000 of 1000001 (999000 between pixels, 1 unchanged without grow)
-long: kept 1 of 1 (0 between pixels, 0 unchanged without shrink)
+range: kept 16 of 1000001 (999000 between pixels, 1 unchanged without grow, 984 too large)
+long: kept 1 of 2 (0 between pixels, 0 unchanged without shrink, 1 too large)
 END
-test "$(grep -c 'width: 100px' suite/tests/long-*-ref.html)" -eq 10000
+test "$(grep -c 'width: 1px' suite/tests/long-*-ref.html)" -eq 10000

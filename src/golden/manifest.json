@@ -7,10 +7,11 @@
     {
       "name": "tall",
       "target": "wrap",
-      "combinations": 6,
+      "combinations": 10,
       "kept": 1,
       "dropped_between_pixels": 2,
-      "dropped_picture_unchanged": 3
+      "dropped_picture_unchanged": 3,
+      "dropped_too_large": 4
     },
     {
       "name": "wide",
@@ -18,7 +19,8 @@
       "combinations": 1,
       "kept": 1,
       "dropped_between_pixels": 0,
-      "dropped_picture_unchanged": 0
+      "dropped_picture_unchanged": 0,
+      "dropped_too_large": 0
     }
   ],
   "tests": [
