@@ -222,6 +222,23 @@ test "a file that's added while the new suite is being written is left alone" wi
   })
 }
 
+test "a file that's added as a run is finishing isn't deleted" with machine {
+  with_tool(() => {
+    expect run_command("halves.json --out suite").exit_code == 0
+    (_, was_added) = sim.pause_at_file_operation(
+      each(1..=200),
+      1m,
+      () => run_command("gaps.json --out suite"),
+      _ => write_file("suite/mine.txt", "mine"),
+    )
+
+    if was_added is not none {
+      expect machine.main_host()
+        .edit_disk((edit disk) => disk.files.any((path, _) => path.ends_with("/mine.txt")))
+    }
+  })
+}
+
 test "a folder that can't be looked into isn't taken for an empty one" with machine {
   path = each("suite", "suite/tests", "suite/manifest.json")
   with_tool(() => {
