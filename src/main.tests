@@ -1,4 +1,5 @@
 // These tests run the real main on a simulated machine.
+import io
 import server/scenarios as machine {
   CommandResult, check_all_or_nothing, check_concurrent, read_file, run_command, write_file,
 }
@@ -272,4 +273,98 @@ test "two runs at once act as if one ran after the other" with machine {
   with_tool(() => check_concurrent("halves.json --out suite", "gaps.json --out suite", busy: [
     "busy",
   ]))
+}
+
+// A run of gaps.json makes fewer file operations than this. The tests that use it check that.
+const many_operations = 150
+
+// Does something on the simulated machine, as its user would.
+fn by_hand<R: Owned>(action: fn() -> R fails io.Error) -> R {
+  machine.main_host().run_function(() => action() catch e { panic("{e}") })
+}
+
+// Everything below a folder, with each file's text, or else "folder".
+fn snapshot(path: Path) -> Map<Text, Text> {
+  entries = by_hand(() => if io.exists(path) { io.walk(path, _ => true) } else { [] })
+  Map.of(entries, entry => (entry.name, read_file("{path}/{entry.name}") else "folder"))
+}
+
+// Leaves a suite of halves.json in out/suite. Returns it, and the one that gaps.json gives.
+fn old_and_new_suites() -> (Map<Text, Text>, Map<Text, Text>) {
+  by_hand(() => io.make_folders("out"))
+  expect run_command("halves.json --out out/suite").exit_code == 0
+  expect run_command("gaps.json --out new").exit_code == 0
+  (snapshot("out/suite"), snapshot("new"))
+}
+
+fn replace_suite() -> CommandResult { run_command("gaps.json --out out/suite") }
+
+// Where the thing named "mine" is below out/. It has to be there just once, and intact.
+fn find_mine(expected: Str) -> Text {
+  found = snapshot("out").filter((path, _) => path.ends_with("/mine"))
+  expect found.values() == ["{expected}"]
+  "out/" + found.keys()[0]
+}
+
+fn suite_without_mine() -> Map<Text, Text> {
+  snapshot("out/suite").filter((path, _) => not path.ends_with("mine"))
+}
+
+type Fate = finishes | is_killed | disk_fails
+
+// The old suite is held open, as by a shell that's in it, so a file can arrive even after it's
+// moved.
+test "whenever something of mine arrives, no run removes it, and I'm told where it is"
+    with machine {
+  set_time_limit(120s)
+  (path, kind) =
+    each(("mine", "file"), ("tests/mine", "file"), ("mine", "folder"), ("tests/mine", "folder"))
+  fate = each(Fate.all)
+  operation = each(1..=many_operations)
+  with_tool(() => {
+    (old_suite, new_suite) = old_and_new_suites()
+    held = by_hand(() => io.Folder.open_to_edit("out/suite"))
+    (run, was_added) = sim.pause_at_file_operation(operation, 1m, replace_suite, process => {
+      by_hand(
+        () => held.with_parent(path, (folder, name) => {
+          if kind == "file" { folder.save_new(name, kind) } else { folder.make_folders(name) }
+        }) catch io.Error { reason: :missing, .. } {}
+      )
+      was_added = snapshot("out").any((name, _) => name.ends_with("/mine"))
+      if fate == :is_killed { sim.kill(process) }
+      if fate == :disk_fails {
+        machine.main_host().edit_disk((edit disk) => disk.failing_calls = [0])
+      }
+
+      was_added
+    })
+
+    machine.main_host().edit_disk((edit disk) => disk.failing_calls = [])
+    if operation == 1 { expect was_added == true }
+    if operation == many_operations { expect was_added is none }
+    if was_added != true { return }
+
+    location = find_mine(kind)
+    has_moved = location != "out/suite/{path}"
+    expect suite_without_mine() == if has_moved { new_suite } else { old_suite }
+    if fate != :is_killed {
+      expect run.exit_code == 1 and run.stderr.contains("the new suite was saved") == has_moved
+      if has_moved {
+        // If the disk fails, the run may only know which folder beside the output it's in.
+        expect run.stderr.contains(
+          if fate == :finishes { location } else { "out/" + location.split('/').list()[1] }
+        )
+      }
+    }
+
+    // A later run tells me again, until I've taken it away. Nothing else is asked of me.
+    later = run_command("halves.json --out out/suite")
+    expect later.exit_code == 1 and later.stderr.contains(if has_moved { location } else { path })
+    expect find_mine(kind) == location and not later.stderr.contains("was saved")
+    expect suite_without_mine() == if has_moved { new_suite } else { old_suite }
+
+    by_hand(() => io.Folder.open_to_edit(".").remove(location))
+    expect replace_suite().exit_code == 0
+    expect by_hand(() => io.list_names("out")) == ["suite"] and snapshot("out/suite") == new_suite
+  })
 }
