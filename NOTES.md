@@ -1,7 +1,7 @@
 # Notes
 
 ## Open questions about the spec
-- **May the tool edit outside its output folder, so that rule 7 always holds?** Today it doesn't hold at the end of a run. A file that's added after the last look at the old suite, while the new one is being synced, is removed with it. That gap is up to about a second for 20,000 tests, and grows with a larger suite or a slower disk. To close it, the tool would swap the folders itself, recover from a crash itself, and remove only the files that the old manifest lists. The limits in package.stet can't name just one folder beside the output, so they'd have to allow editing its whole parent (`$--out/..`). They'd also have to allow reading anything, or a scenario file in that parent which is a link to elsewhere would be denied.
+- **May a first run leave an empty output folder if it's killed?** It can today. The limits can only name the parent as `$--out/..`, which allows nothing until there's a folder at `$--out`. So if there's none, a run makes an empty one and removes it at once, before it writes anything. The next run needs no help. The only way that we found to avoid this is `may edit anything`, which is wider than was allowed.
 
 ## Rules that must always hold
 1. A correct browser never fails a test: each box of the twin is where CSS flexible layout puts it.
@@ -10,8 +10,9 @@
 4. A test is dropped if turning off the feature it targets would leave the picture unchanged.
 5. Every combination is tried once, and is kept unless rule 2, 4 or 8 drops it.
 6. My tests keep their names when other scenarios are added.
-7. A run never deletes a file that I added, and never leaves half a suite.
+7. No run ever deletes a file that I added under a name of my own, whenever I add it, and none leaves half a suite.
 8. No test's viewport is over 16,384 pixels either way, and every test that fits keeps its name and its two pages, byte for byte.
+9. A run changes nothing beside the output folder but its own temporary folders.
 
 ## Other rules
 - Every box is 40 pixels tall, on a grey frame that's as wide as the row. The frame is part of the picture, and so are boxes that overflow it.

@@ -14,7 +14,11 @@ Then open tmp/suite/index.html in the browser under test, at 100% zoom. You can 
 | tests/NAME-ref.html | Its twin |
 | manifest.json | Each pair, the viewport that shows all of it, how many cases each scenario kept and dropped, and a checksum of the files' names |
 
-A new run replaces the whole folder, but refuses if it holds a file that the last run didn't write, or if you've changed which files its manifest lists. It goes by names, so edits to a generated page are lost. **Don't add a file while a run is finishing:** one that arrives after the run's last look at the folder is removed with the old suite. The exit code is 2 for a mistake in the input, and 1 if the suite couldn't be saved. If the suite was saved but the summary can't be printed, it's 101, or 141 (SIGPIPE) for a closed pipe.
+A new run replaces the whole folder, but refuses if it holds a file that the last run didn't write, or if you've changed which files its manifest lists. It goes by names, so edits to a generated page are lost.
+
+A run works in a temporary folder beside the output, named like `.flexpairs-0123456789abcdef-1`, and removes it when it succeeds. If a file of yours arrives too late to stop the run, it's kept in that folder, and the run says where it is and whether the new suite was saved. Later runs refuse, and say the same, until you move it away. Whatever else a killed run leaves there, the next run clears.
+
+The exit code is 2 for a mistake in the input, and 1 if the suite couldn't be saved or the temporary folder couldn't be cleared. If the suite was saved but the summary can't be printed, it's 101, or 141 (SIGPIPE) for a closed pipe.
 
 ## Scenarios
 

@@ -69,6 +69,22 @@ fn print_summary(group: Group) {
   if group.tests.is_empty() { io.print_error("flexpairs: {group.name} has no tests") }
 }
 
+fn report_leftover(leftover: output.Leftover) -> u8 {
+  outcome: LogLine = if leftover.is_suite_saved {
+    "the new suite was saved, but"
+  } else {
+    "the new suite wasn't saved, and"
+  }
+
+  problem: LogLine = match leftover.obstacle {
+    :foreign_file(path) => "{path} isn't from a run"
+    :foreign_manifest => "an earlier manifest was edited or isn't from a run"
+    :disk(failure) => "a temporary folder couldn't be cleared: {failure}"
+  }
+
+  io.report(1, "flexpairs: {outcome} {problem}. Move anything of yours out of {leftover.folder}")
+}
+
 fn main() -> u8 {
   options = cli.read<Options>("flexpairs") catch e { return cli.report(e) }
   scenarios = read_scenarios(options.files) catch e {
@@ -78,7 +94,8 @@ fn main() -> u8 {
   for found in scenarios { warn_if_large(found) }
 
   groups = scenarios.map(found => suite.expand(found))
-  output.save(options.out.path(), groups) catch e {
+  parent: Path = "{options.out.setting().parent_folder()}"
+  output.save(parent, options.out.path(), groups) catch e {
     return match e {
       output.ForeignFile(file) => io.report(
         1,
@@ -88,6 +105,11 @@ fn main() -> u8 {
         1,
         "flexpairs: won't replace {options.out}: its manifest was edited or isn't from an earlier run",
       )
+      output.Unreplaceable(found) => {
+        problem = system.unquoted_line("\"{found.name}\": {found.reason}")
+        io.report(1, "flexpairs: can't save the suite: {problem}")
+      }
+      output.Leftover(leftover) => report_leftover(leftover)
       else => io.report(1, "flexpairs: can't save the suite: {e}")
     }
   }

@@ -9,6 +9,9 @@ import ./browser
 const halves = `{"scenarios": [{"name": "halves", "target": "grow", "width": [100, 101, 200], "boxes": [{"width": 50, "grow": 1}, {"width": 50, "grow": 1}]}]}`
 const gaps = `{"scenarios": [{"name": "gaps", "target": "gap", "width": 90, "gap": 5, "boxes": [{"width": 20}, {"width": 20}]}]}`
 
+// A run of gaps.json makes fewer file operations than this, which the tests check.
+const many_operations = 150
+
 fn with_tool(scene: fn()) {
   machine.run(main, autostart: false, files: [("halves.json", halves), ("gaps.json", gaps)], scene)
 }
@@ -190,19 +193,18 @@ test "a test of my own is left alone, even after I list it in the manifest" with
   })
 }
 
-// The new manifest is the last file to be written, and it's written outside the old suite.
+// The new gallery is the last file to be written, and it's written outside the old suite.
 fn is_new_suite_written() -> Bool {
   machine.main_host()
-      .edit_disk((edit disk) => disk.files.count((path, _) => path.ends_with("/manifest.json")) > 1)
+      .edit_disk((edit disk) => disk.files.count((path, _) => path.ends_with("/index.html")) > 1)
     or contents("suite/manifest.json").contains("gaps")
 }
 
-// One that's added after that can be lost, which is the first question in NOTES.md.
 test "a file that's added while the new suite is being written is left alone" with machine {
   with_tool(() => {
     expect run_command("halves.json --out suite").exit_code == 0
     before = contents("suite/manifest.json")
-    operation = each(1..=60)
+    operation = each(1..=many_operations)
     (run, was_added) = sim.pause_at_file_operation(
       operation,
       1m,
@@ -215,7 +217,7 @@ test "a file that's added while the new suite is being written is left alone" wi
     )
 
     if operation == 1 { expect was_added == true }
-    if operation == 60 { expect was_added != true }  // So no operation was left out.
+    if operation == many_operations { expect was_added != true }  // So no operation was left out.
     if was_added == true {
       expect run == refusal(1, "won't replace suite: notes.txt isn't from an earlier run")
       expect contents("suite/notes.txt") == "mine" and contents("suite/manifest.json") == before
@@ -227,7 +229,7 @@ test "a file that's added as a run is finishing isn't deleted" with machine {
   with_tool(() => {
     expect run_command("halves.json --out suite").exit_code == 0
     (_, was_added) = sim.pause_at_file_operation(
-      each(1..=200),
+      each(1..=many_operations),
       1m,
       () => run_command("gaps.json --out suite"),
       _ => write_file("suite/mine.txt", "mine"),
@@ -274,9 +276,6 @@ test "two runs at once act as if one ran after the other" with machine {
     "busy",
   ]))
 }
-
-// A run of gaps.json makes fewer file operations than this. The tests that use it check that.
-const many_operations = 150
 
 // Does something on the simulated machine, as its user would.
 fn by_hand<R: Owned>(action: fn() -> R fails io.Error) -> R {
@@ -348,7 +347,9 @@ test "whenever something of mine arrives, no run removes it, and I'm told where 
     has_moved = location != "out/suite/{path}"
     expect suite_without_mine() == if has_moved { new_suite } else { old_suite }
     if fate != :is_killed {
-      expect run.exit_code == 1 and run.stderr.contains("the new suite was saved") == has_moved
+      is_input_unreadable = fate == :disk_fails and run.stderr.starts_with("flexpairs: gaps.json:")
+      expect run.exit_code == if is_input_unreadable { 2 } else { 1 }
+      expect run.stderr.contains("the new suite was saved") == has_moved
       if has_moved {
         // If the disk fails, the run may only know which folder beside the output it's in.
         expect run.stderr.contains(

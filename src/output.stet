@@ -1,11 +1,16 @@
 // Saves a suite as a folder, which appears whole or not at all.
-import file_trees { TreeWriter }
+//
+// Someone can add a file to the old suite at any moment, even after it's been moved. So no search
+// makes it safe to remove as a whole. Only the files that its manifest lists are removed, and then
+// its folders, which the system refuses to remove unless they're empty.
+import file_details
 import io
 import system
 import ./gallery
 import ./manifest
 import ./pages { tests_folder }
 import ./suite { Group }
+import ./workspace { Workspace }
 
 // The folder holds something that no run wrote, at this path inside it.
 pub data ForeignFile { name: Text }
@@ -13,36 +18,177 @@ pub data ForeignFile { name: Text }
 // The folder's manifest isn't as a run wrote it, so there's no telling whose the other files are.
 pub data ForeignManifest {}
 
+// What has the folder's name isn't a folder of this user's.
+pub data Unreplaceable { name: Text, reason: Text }
+
+// The workspace couldn't be emptied, so it's still there, at `folder`.
+pub data Leftover { folder: Text, obstacle: Obstacle, is_suite_saved: Bool }
+
+// A file's path begins with the workspace's.
+pub type Obstacle = foreign_file(Text) | foreign_manifest | disk(io.Error)
+
+// Names in the workspace. The staged suite is the new one until the swap, and then the old one.
+const staged = "suite"
+const set_aside = "old"
+const draft_manifest = "manifest.draft"
+
 // Replaces an earlier suite, so that tests which are no longer generated don't linger.
-pub fn save(folder: Path, groups: [Group]) {
+pub fn save(parent: Path, folder: Path, groups: [Group]) {
   // No save succeeds without the search for other people's files. What that finds is only tested.
   claim if succeeds { check_replaceable(folder) returned _ }
 
-  options = system.TreeOptions {
-    max_total_bytes: Size.largest(),
-    max_entries: Size.largest(),
-    mode: 0o666,
-    replace_target: true,
+  name = system.decode_file_name((folder.name() else fail io.error(folder, :invalid)).bytes)
+  if io.stat_no_follow("{parent}/{name}") is some(found) and found.kind != :folder {
+    kind = if found.kind == :link { "link" } else { "file" }
+    fail Unreplaceable { name, reason: "it's a {kind}, and only a folder can be replaced" }
   }
 
-  file_trees.save_tree_with(folder, options, tree => {
-    tree.add_folder(tests_folder)
-    for group in groups {
-      for kept in group.tests {
-        add_file(edit tree, "{tests_folder}/{kept.page_file()}", pages.test_page(kept))
-        add_file(edit tree, "{tests_folder}/{kept.twin_file()}", pages.twin_page(kept))
-      }
-    }
+  reach_parent(folder)
+  work = workspace.open(parent, name)
+  clear(work, name, is_suite_saved: false)  // A run that was killed may have left something.
+  {
+    write_suite(work, name, groups)
 
-    for index in 0..gallery.page_count(groups) {
-      add_file(edit tree, gallery.file_name(index), gallery.page(groups, index).text())
-    }
-
-    add_file(edit tree, manifest.file_name, manifest.encode(groups))
-
-    // This comes last, to notice a file that was added while the pages were being written.
+    // This comes last, so that a file which was added meanwhile can usually stay where it is.
     check_replaceable(folder)
-  })
+    put_in_place(work, name)
+  } catch e {
+    finish(work, name, is_suite_saved: false)
+    fail e
+  }
+
+  finish(work, name, is_suite_saved: true)
+}
+
+// The limits name the parent as `$--out/..`, which allows nothing until it's been reached through a
+// folder at `$--out`. So if there's none yet, an empty one stands in for a moment.
+fn reach_parent(folder: Path) {
+  var is_stand_in = true
+  file_details.make_folder(folder, 0o777, durable: false) catch io.Error { reason: :exists, .. } {
+    is_stand_in = false
+  }
+
+  _ = io.Folder.open_to_edit("{folder}/..")
+  if is_stand_in { _ = io.remove_folder_if_empty(folder, durable: false) }
+}
+
+fn write_suite(work: Workspace, name: Str, groups: [Group]) {
+  make_staged_folder(work, name)
+
+  // The manifest comes first, and whole, so that it answers for a suite that's left unfinished.
+  add_file(work.folder, draft_manifest, manifest.encode(groups))
+  work.folder.rename_new(draft_manifest, "{staged}/{manifest.file_name}")
+
+  top = work.folder.subfolder(staged)
+  top.make_folders(tests_folder, durable: false)
+  tests = top.subfolder(tests_folder)
+  for group in groups {
+    for kept in group.tests {
+      add_file(tests, kept.page_file(), pages.test_page(kept))
+      add_file(tests, kept.twin_file(), pages.twin_page(kept))
+    }
+  }
+
+  for index in 0..gallery.page_count(groups) {
+    add_file(top, gallery.file_name(index), gallery.page(groups, index).text())
+  }
+
+  top.sync_tree()
+}
+
+// The new suite's folder is open to nobody whom the old one kept out.
+fn make_staged_folder(work: Workspace, name: Str) {
+  earlier = file_details.metadata_in(work.parent, name) else {
+    work.folder.make_folders(staged)
+    return
+  }
+
+  work.folder.make_folders(staged, mode: (earlier.mode & 0o077) | 0o700)
+  made = file_details.metadata_of(work.folder.subfolder(staged))
+  if made.user != earlier.user {
+    fail Unreplaceable { name, reason: "it belongs to another user" }
+  }
+
+  does_group_matter = (earlier.mode >> 3) & 7 != earlier.mode & 7
+  if does_group_matter and made.group != earlier.group { fail work.parent.error(name, :denied) }
+}
+
+fn add_file(folder: io.Folder, name: Str, contents: Str) {
+  file = folder.create_new(name, replacing: none)
+  file.add(contents)
+  file.close()
+}
+
+// Nothing here syncs, so a failure means that the new suite isn't in place. `clear` syncs next.
+fn put_in_place(work: Workspace, name: Str) {
+  new_suite = "{work.name}/{staged}"
+  if work.parent.exists(name) {
+    if work.parent.swap(new_suite, name, durable: false) { return }
+
+    // This disk can't swap, so the name is missing for a moment.
+    work.parent.rename_new(name, "{work.name}/{set_aside}", durable: false)
+  }
+
+  work.parent.rename_new(new_suite, name, durable: false)
+}
+
+fn finish(take work: Workspace, name: Str, is_suite_saved: Bool) {
+  clear(work, name, is_suite_saved)
+  folder = work.folder.name
+  work.remove() catch e { fail Leftover { folder, obstacle: :disk(e), is_suite_saved } }
+}
+
+// Empties the workspace, however far the run that filled it got.
+fn clear(work: Workspace, name: Str, is_suite_saved: Bool) {
+  {
+    if work.folder.exists(set_aside) and work.folder.exists(staged) {
+      // The new suite never took the old one's place, so that goes back.
+      _ = work.parent.remove_folder_if_empty(name)
+      work.parent.rename_new("{work.name}/{set_aside}", name)
+    }
+
+    // Otherwise a power cut could undo the swap, and bring back a suite that's partly removed.
+    work.parent.sync()
+    work.folder.sync()
+
+    work.folder.remove(draft_manifest, durable: false)
+    remove_suite(work.folder, staged)
+    remove_suite(work.folder, set_aside)
+    if work.first_name() is some(other) { fail ForeignFile { name: other } }
+  } catch e {
+    obstacle: Obstacle = match e {
+      ForeignFile(file) => :foreign_file(work.folder.name_of(file.name))
+      ForeignManifest(_) => :foreign_manifest
+      io.Error(problem) => :disk(problem)
+    }
+
+    fail Leftover { folder: work.folder.name, obstacle, is_suite_saved }
+  }
+}
+
+// Removes what a run wrote there. If anything else is there, it's left, and this fails.
+fn remove_suite(parent: io.Folder, name: Str) {
+  if parent.stat(name)?.kind != :folder { return }
+
+  top = parent.subfolder(name)
+  ours = generated_files(top)
+  for entry in entries(top) {
+    if entry.stat.kind == :file and ours.has(entry.name) and entry.name != manifest.file_name {
+      top.remove(entry.name, durable: false)
+    }
+  }
+
+  // The manifest goes last, or a page that outlived it would be taken for someone else's.
+  if not top.remove_folder_if_empty(tests_folder, durable: false)
+      and top.stat(tests_folder)?.kind == :folder {
+    top.sync(tests_folder)
+  }
+
+  top.sync()
+  if ours.has(manifest.file_name) { top.remove(manifest.file_name, durable: false) }
+  if not parent.remove_folder_if_empty(name) and first_foreign(top) is some(other) {
+    fail ForeignFile { name: "{name}/{other}" }
+  }
 }
 
 fn check_replaceable(path: Path) {
@@ -54,23 +200,29 @@ fn check_replaceable(path: Path) {
   }
 
   folder = io.Folder.open_to_read(path) catch io.Error { reason: :missing, .. } { return }
+  if first_foreign(folder) is some(name) { fail ForeignFile { name } }
+}
+
+fn first_foreign(folder: io.Folder) -> Text? {
   ours = generated_files(folder)
-  for entry in folder.walk(enter: below => below == tests_folder) {
+  for entry in entries(folder) {
     is_ours = match entry.stat.kind {
       :folder => entry.name == tests_folder
       :file => ours.has(entry.name)
       else => false
     }
 
-    if not is_ours { fail ForeignFile { name: entry.name } }
+    if not is_ours { return entry.name }
   }
+
+  none
+}
+
+fn entries(folder: io.Folder) -> List<io.Entry> {
+  folder.walk(enter: below => below == tests_folder)
 }
 
 fn generated_files(folder: io.Folder) -> Set<Text> {
   saved = folder.read(manifest.file_name) catch io.Error { reason: :missing, .. } { return Set() }
   manifest.listed_files(saved) else fail ForeignManifest {}
-}
-
-fn add_file(edit tree: TreeWriter, name: Str, contents: Str) {
-  tree.add_file(name, add => add(contents))
 }
