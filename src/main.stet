@@ -70,10 +70,10 @@ fn print_summary(group: Group) {
 }
 
 fn report_leftover(leftover: output.Leftover) -> u8 {
-  outcome: LogLine = if leftover.is_suite_saved {
-    "the new suite was saved, but"
-  } else {
-    "the new suite wasn't saved, and"
+  outcome: LogLine = match leftover.outcome {
+    :not_saved => "the new suite wasn't saved, and"
+    :unsynced => "the new suite is in place but may not be saved, and"
+    :saved => "the new suite was saved, but"
   }
 
   problem: LogLine = match leftover.obstacle {

@@ -4,13 +4,14 @@ import server/scenarios as machine {
   CommandResult, check_all_or_nothing, check_concurrent, read_file, run_command, write_file,
 }
 import sim
+import tasks
 import ./browser
 
 const halves = `{"scenarios": [{"name": "halves", "target": "grow", "width": [100, 101, 200], "boxes": [{"width": 50, "grow": 1}, {"width": 50, "grow": 1}]}]}`
 const gaps = `{"scenarios": [{"name": "gaps", "target": "gap", "width": 90, "gap": 5, "boxes": [{"width": 20}, {"width": 20}]}]}`
 
 // A run of gaps.json makes fewer file operations than this, which the tests check.
-const many_operations = 150
+const many_operations = 190
 
 fn with_tool(scene: fn()) {
   machine.run(main, autostart: false, files: [("halves.json", halves), ("gaps.json", gaps)], scene)
@@ -349,7 +350,8 @@ test "whenever something of mine arrives, no run removes it, and I'm told where 
     if fate != :is_killed {
       is_input_unreadable = fate == :disk_fails and run.stderr.starts_with("flexpairs: gaps.json:")
       expect run.exit_code == if is_input_unreadable { 2 } else { 1 }
-      expect run.stderr.contains("the new suite was saved") == has_moved
+      is_unsynced = fate == :disk_fails and run.stderr.contains("is in place but may not be saved")
+      expect (is_unsynced or run.stderr.contains("the new suite was saved")) == has_moved
       if has_moved {
         // If the disk fails, the run may only know which folder beside the output it's in.
         expect run.stderr.contains(
@@ -367,5 +369,86 @@ test "whenever something of mine arrives, no run removes it, and I'm told where 
     by_hand(() => io.Folder.open_to_edit(".").remove(location))
     expect replace_suite().exit_code == 0
     expect by_hand(() => io.list_names("out")) == ["suite"] and snapshot("out/suite") == new_suite
+  })
+}
+
+// On a disk that can't swap two folders, the output is missing for a moment, as before a first run.
+test "a file that I save at the output's path is kept, even while there's no suite" with machine {
+  set_time_limit(120s)
+  has_old_suite = each(true, false)
+  operation = each(1..=many_operations)
+  with_tool(() => {
+    (_, new_suite) = old_and_new_suites()
+    machine.main_host().edit_disk((edit disk) => disk.supports_swaps = false)
+    if not has_old_suite { by_hand(() => io.remove_tree("out/suite")) }
+    (run, was_added) = sim.pause_at_file_operation(
+      operation,
+      1m,
+      replace_suite,
+      _ => write_file("out/suite/tests/mine", "my work"),
+    )
+
+    if operation == many_operations { expect was_added is none }
+    if was_added is none { return }
+
+    location = find_mine("my work")
+    if location != "out/suite/tests/mine" {
+      expect run.exit_code == 1 and run.stderr.contains(location)
+    }
+
+    expect replace_suite().exit_code == 1 and find_mine("my work") == location
+    by_hand(() => io.Folder.open_to_edit(".").remove(location))
+    expect replace_suite().exit_code == 0
+    expect by_hand(() => io.list_names("out")) == ["suite"] and snapshot("out/suite") == new_suite
+  })
+}
+
+test "whatever fails, the next run needs no help, and leaves nothing beside the suite"
+    with machine {
+  set_time_limit(120s)
+  (has_old_suite, can_swap) = each((true, true), (true, false), (false, true))
+  with_tool(() => {
+    (old_suite, new_suite) = old_and_new_suites()
+    machine.main_host().edit_disk((edit disk) => disk.supports_swaps = can_swap)
+    if not has_old_suite { by_hand(() => io.remove_tree("out/suite")) }
+
+    run = simulate(replace_suite)
+    left = snapshot("out/suite")
+    if run.stderr.contains("wasn't saved") or run.stderr.contains("can't save") {
+      expect left != new_suite
+    }
+
+    if run.exit_code == 0 or run.stderr.contains("was saved") {
+      expect left == new_suite
+    } else if left.is_empty() {
+      expect not has_old_suite or not can_swap
+    } else {
+      expect left == old_suite or left == new_suite
+    }
+
+    expect run_command("halves.json --out out/suite").exit_code == 0
+    expect by_hand(() => io.list_names("out")) == ["suite"] and snapshot("out/suite") == old_suite
+  })
+}
+
+test "runs at the same time each save a whole suite, or say that it's busy" with machine {
+  set_time_limit(120s)
+  with_tool(() => {
+    (old_suite, new_suite) = old_and_new_suites()
+    commands = [
+      "gaps.json --out out/suite",
+      "halves.json --out out/suite",
+      "gaps.json --out out/suite",
+      "gaps.json --out out/other",
+    ]
+    runs = simulate(only: [], () => tasks.map_index(commands.size, at => run_command(commands[at])))
+    for run in runs {
+      expect run.exit_code == 0 or run == refusal(1, `can't save the suite: "out/suite": it's busy`)
+    }
+
+    expect runs[..3].any(run => run.exit_code == 0) and runs[3].exit_code == 0
+    expect snapshot("out/suite") == old_suite or snapshot("out/suite") == new_suite
+    expect snapshot("out/other") == new_suite
+    expect by_hand(() => io.list_names("out")) == ["other", "suite"]
   })
 }

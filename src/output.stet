@@ -22,7 +22,10 @@ pub data ForeignManifest {}
 pub data Unreplaceable { name: Text, reason: Text }
 
 // The workspace couldn't be emptied, so it's still there, at `folder`.
-pub data Leftover { folder: Text, obstacle: Obstacle, is_suite_saved: Bool }
+pub data Leftover { folder: Text, obstacle: Obstacle, outcome: Outcome }
+
+// What became of the new suite. If it's unsynced, it's in place, but a power cut may undo that.
+pub type Outcome = not_saved | unsynced | saved
 
 // A file's path begins with the workspace's.
 pub type Obstacle = foreign_file(Text) | foreign_manifest | disk(io.Error)
@@ -45,7 +48,7 @@ pub fn save(parent: Path, folder: Path, groups: [Group]) {
 
   reach_parent(folder)
   work = workspace.open(parent, name)
-  clear(work, name, is_suite_saved: false)  // A run that was killed may have left something.
+  clear(work, name, :not_saved)  // A run that was killed may have left something.
   {
     write_suite(work, name, groups)
 
@@ -53,11 +56,15 @@ pub fn save(parent: Path, folder: Path, groups: [Group]) {
     check_replaceable(folder)
     put_in_place(work, name)
   } catch e {
-    finish(work, name, is_suite_saved: false)
+    finish(work, name, :not_saved)
     fail e
   }
 
-  finish(work, name, is_suite_saved: true)
+  work.sync() catch e {
+    fail Leftover { folder: work.folder.name, obstacle: :disk(e), outcome: :unsynced }
+  }
+
+  finish(work, name, :saved)
 }
 
 // The limits name the parent as `$--out/..`, which allows nothing until it's been reached through a
@@ -119,7 +126,7 @@ fn add_file(folder: io.Folder, name: Str, contents: Str) {
   file.close()
 }
 
-// Nothing here syncs, so a failure means that the new suite isn't in place. `clear` syncs next.
+// Nothing here syncs, so a failure means that the new suite isn't in place.
 fn put_in_place(work: Workspace, name: Str) {
   new_suite = "{work.name}/{staged}"
   if work.parent.exists(name) {
@@ -132,24 +139,24 @@ fn put_in_place(work: Workspace, name: Str) {
   work.parent.rename_new(new_suite, name, durable: false)
 }
 
-fn finish(take work: Workspace, name: Str, is_suite_saved: Bool) {
-  clear(work, name, is_suite_saved)
+fn finish(take work: Workspace, name: Str, outcome: Outcome) {
+  clear(work, name, outcome)
   folder = work.folder.name
-  work.remove() catch e { fail Leftover { folder, obstacle: :disk(e), is_suite_saved } }
+  work.remove() catch e { fail Leftover { folder, obstacle: :disk(e), outcome } }
 }
 
 // Empties the workspace, however far the run that filled it got.
-fn clear(work: Workspace, name: Str, is_suite_saved: Bool) {
+fn clear(work: Workspace, name: Str, outcome: Outcome) {
   {
     if work.folder.exists(set_aside) and work.folder.exists(staged) {
-      // The new suite never took the old one's place, so that goes back.
+      // The new suite never took the old one's place, so that goes back, even over empty folders.
+      _ = work.parent.remove_folder_if_empty("{name}/{tests_folder}")
       _ = work.parent.remove_folder_if_empty(name)
       work.parent.rename_new("{work.name}/{set_aside}", name)
     }
 
     // Otherwise a power cut could undo the swap, and bring back a suite that's partly removed.
-    work.parent.sync()
-    work.folder.sync()
+    work.sync()
 
     work.folder.remove(draft_manifest, durable: false)
     remove_suite(work.folder, staged)
@@ -162,7 +169,7 @@ fn clear(work: Workspace, name: Str, is_suite_saved: Bool) {
       io.Error(problem) => :disk(problem)
     }
 
-    fail Leftover { folder: work.folder.name, obstacle, is_suite_saved }
+    fail Leftover { folder: work.folder.name, obstacle, outcome }
   }
 }
 

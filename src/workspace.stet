@@ -62,6 +62,12 @@ fn is_ours(parent: io.Folder, name: Str) -> Bool {
   inside.has(lock_file) or (inside.is_empty() and found.mode & 0o1777 == private_and_sticky)
 }
 
+// Makes any move into or out of it durable.
+pub fn Workspace.sync(self) {
+  @parent.sync()
+  @folder.sync()
+}
+
 // The name of something in it, if it isn't empty.
 pub fn Workspace.first_name(self) -> Text? {
   @folder.list_names().first_where(name => name != lock_file)
