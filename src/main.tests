@@ -1,4 +1,5 @@
 // These tests run the real main on a simulated machine.
+import file_details
 import io
 import server/scenarios as machine {
   CommandResult, check_all_or_nothing, check_concurrent, read_file, run_command, write_file,
@@ -450,5 +451,117 @@ test "runs at the same time each save a whole suite, or say that it's busy" with
     expect snapshot("out/suite") == old_suite or snapshot("out/suite") == new_suite
     expect snapshot("out/other") == new_suite
     expect by_hand(() => io.list_names("out")) == ["other", "suite"]
+  })
+}
+
+// Watches a run to learn what it calls its temporary folder.
+fn temporary_name() -> Text {
+  before = by_hand(() => io.list_names("out"))
+  (run, during) =
+    sim.pause_at_file_operation(60, 1m, replace_suite, _ => { by_hand(() => io.list_names("out")) })
+
+  expect run.exit_code == 0
+  (during else []).first_where(name => not before.has(name)) else panic("there's no such folder")
+}
+
+// Things of mine beside the output, in the way of every name that a run tries.
+fn add_neighbors() {
+  expect run_command("halves.json --out out/other").exit_code == 0
+  write_file("out/notes.txt", "my work")
+  write_file("out/.partial-tree-of-suite/notes.txt", "my work")
+
+  empty = temporary_name()
+  by_hand(() => file_details.make_folder("out/{empty}", 0o700))
+  write_file("out/{temporary_name()}/notes.txt", "my work")
+  write_file("out/{temporary_name()}", "my work")
+  expect run_command("halves.json --out out/{temporary_name()}").exit_code == 0
+
+  holder = temporary_name()
+  by_hand(() => io.make_folders("out/{holder}"))
+  expect run_command("halves.json --out out/{holder}/suite").exit_code == 0
+
+  link = temporary_name()
+  by_hand(() => file_details.make_symlink("other", "out/{link}"))
+}
+
+// A Stat has the inode and the time, so this changes even if something is put back as it was.
+fn neighbors() -> List<(Text, io.Stat)> {
+  by_hand(() => io.Folder.open_to_read("out").walk(enter: name => name != "suite"))
+    .filter(entry => entry.name != "suite")
+    .map(entry => (entry.name, entry.stat))
+}
+
+test "nothing beside the output is changed, whatever its name and wherever a run is killed"
+    with machine {
+  set_time_limit(120s)
+  operation = each(1..=many_operations + 60)  // It has to look at each neighbor too.
+  with_tool(() => {
+    (old_suite, _) = old_and_new_suites()
+    add_neighbors()
+    before = neighbors()
+
+    (_, kill) =
+      sim.pause_at_file_operation(operation, 1m, replace_suite, process => sim.kill(process))
+    if operation == many_operations + 60 { expect kill is none }
+    expect neighbors().filter(entry => before.any(was => was.0 == entry.0)) == before
+
+    expect run_command("halves.json --out out/suite").exit_code == 0
+    expect neighbors() == before and snapshot("out/suite") == old_suite
+  })
+}
+
+test "a file that I put in a killed run's folder is kept" with machine {
+  path = each("mine", "suite/mine", "suite/tests/mine", "old/mine")
+  with_tool(() => {
+    _ = old_and_new_suites()
+    location = "out/{temporary_name()}/{path}"
+    _ = sim.pause_at_file_operation(60, 1m, replace_suite, process => sim.kill(process))
+    write_file(location, "my work")
+
+    refused = replace_suite()
+    named = location.replace("old/mine", "old")  // A folder of mine is named as a whole.
+    expect refused.exit_code == 1 and refused.stderr.contains("{named}\" isn't from a run")
+    expect refused.stderr.contains("the new suite wasn't saved")
+      and find_mine("my work") == location
+  })
+}
+
+test "a suite that's replaced is open to nobody new" with machine {
+  (before, after) = each((0o700, 0o700), (0o750, 0o750), (0o775, 0o755))
+  with_tool(() => {
+    _ = old_and_new_suites()
+    by_hand(() => file_details.chmod("out/suite", before))
+    expect replace_suite().exit_code == 0
+    expect by_hand(() => file_details.metadata("out/suite", follow: false))?.mode == after
+  })
+}
+
+test "only a folder of my own is replaced" with machine {
+  with_tool(() => {
+    _ = old_and_new_suites()
+    write_file("out/file", "my work")
+    for name in ["theirs", "shared"] {
+      expect run_command("halves.json --out out/{name}").exit_code == 0
+    }
+
+    by_hand(() => {
+      file_details.make_symlink("suite", "out/link")
+      file_details.chown("out/theirs", user: 7, group: none)
+      file_details.chown("out/shared", user: none, group: 7)
+      file_details.chmod("out/shared", 0o750)
+    })
+
+    before = neighbors()
+    for (name, message) in [
+      ("file", `"file": it's a file, and only a folder can be replaced`),
+      ("link/", `"link": it's a link, and only a folder can be replaced`),
+      ("theirs", `"theirs": it belongs to another user`),
+      ("shared", `"out/shared": access is denied`),
+    ] {
+      expect run_command("gaps.json --out out/{name}")
+        == refusal(1, "can't save the suite: {message}")
+    }
+
+    expect neighbors() == before
   })
 }

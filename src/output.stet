@@ -32,7 +32,7 @@ pub type Obstacle = foreign_file(Text) | foreign_manifest | disk(io.Error)
 
 // Names in the workspace. The staged suite is the new one until the swap, and then the old one.
 const staged = "suite"
-const set_aside = "old"
+const set_aside = "suite.set-aside"
 const draft_manifest = "manifest.draft"
 
 // Replaces an earlier suite, so that tests which are no longer generated don't linger.

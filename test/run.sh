@@ -36,3 +36,12 @@ for add in 'ln -sf ../scenarios.json again/index.html' 'mkdir again/tests/mine' 
   grep -q "isn't from an earlier run" refusal
   test -e "${add##* }"
 done
+
+# A scenario file beside the output may be a link to somewhere else, on a first run or a later one.
+mkdir parent
+ln -s ../scenarios.json parent/link.json
+for run in first later; do
+  "$PROGRAM" parent/link.json --out parent/suite > /dev/null
+  diff -r suite parent/suite
+  test "$(ls -A parent | tr '\n' ' ')" = 'link.json suite '
+done
