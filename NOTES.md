@@ -23,7 +23,11 @@
 - Two scenarios can't share a name, even in different files. If they make the same row, each keeps its own test.
 - A scenario that keeps no tests gets a warning, and the run still succeeds.
 - A scenario with over 100,000 combinations gets a warning before the work starts. It's refused only above 2^56.
-- A replaced output folder stays private if it was, but loses any write access that was given to its group.
+- A replaced output folder keeps its permissions less the umask, so it stays private if it was. It's refused if it belongs to another user, or gives special rights to a group that a new folder wouldn't have.
+- A second run on the same output exits with 1 and says that it's busy. Runs on different outputs don't wait for each other.
+- A folder beside the output is only taken for a run's own if it has a temporary folder's name, belongs to this user or the parent's owner, and either holds flexpairs.lock or is empty with mode 1700. If anything else has the name, the run uses the next number.
+- A `.partial-tree-of-…` folder that an earlier version left is never touched, since it may hold a late file.
+- If the disk fails just after the swap, the run exits with 1 and says that the new suite is in place but may not be saved.
 - A manifest with no checksum, as early versions wrote, is trusted if every file that it lists is named as a run would name it.
 - The output folder's parent has to exist, and the folder can't be `.` or a link.
 - A gallery page shows up to 50 pairs.

@@ -81,7 +81,7 @@ Proved, for every run that finishes:
 - **Twins.** A twin's picture has its row's frame and boxes, in the same order and colors, at the calculated edges with nothing rounded. Its calculated viewport crops none of them, and has no more than 8 pixels to spare on any side.
 - **Combinations.** Each comes up exactly once. A scenario's tests are all those that should be kept and no others, with none twice, and its kept and dropped cases add up to the number of combinations.
 - **Names.** A test's name comes from its scenario's name and its own values alone.
-- **Saving.** One function does all the writing and removing, and it never succeeds without having searched the old folder, unless that was missing. That this keeps your files safe isn't proved, and has the gaps that are described at the top.
+- **Saving.** One function does all the writing and removing, and it never succeeds without having searched the old folder, unless that was missing. Apart from two files of its own in the temporary folder, it only asks to remove a file that it has found listed in the manifest of the folder that it's removing it from. Reading that list, and that it has none of your files, are only tested.
 
 The proofs start once a scenario has been read, and stop at the calculated pictures. They hold the layout to our reading of CSS, which is in src/fairness.stet and src/placement.stet. **The pages haven't been tried in a real browser.**
 
@@ -93,7 +93,10 @@ Only tested:
 - That different cases get different names, and that names stay the same from one version to the next. The pinned names cover every property, keyword and color.
 - Reading scenarios, and which reason a dropped case is counted under.
 - The manifest and the gallery, including the viewport that each gives.
-- That the search of the old folder finds a file that you added, before the run or while the new pages were being written, even if you listed it in the manifest.
-- That a crash, a failing disk or a second run at the same time leaves the old suite or the new one.
+- That a file or folder that you add is kept and reported, at any moment of a run, even one that's killed, and even if you listed it in the manifest.
+- That nothing else beside the output is changed, even if it has a temporary folder's name.
+- That a crash, a failing disk or a second run at the same time leaves the old suite or the new one, and that the next run clears up. On a disk that can't swap two folders, such as NFS, the output is missing for a moment, and after a crash in that moment the next run puts it back.
 
-Checked at run time: arithmetic overflow, that no two tests get the same file, and that nothing is written outside the output folder and its temporary neighbor.
+Checked by the compiler: no call removes a folder that has anything in it, or saves or renames one file over another.
+
+Checked at run time: arithmetic overflow, that no two tests get the same file, and that nothing is written outside the output's parent folder.

@@ -40,6 +40,36 @@ pub fn save(parent: Path, folder: Path, groups: [Group]) {
   // No save succeeds without the search for other people's files. What that finds is only tested.
   claim if succeeds { check_replaceable(folder) returned _ }
 
+  // Of these calls, only `remove` can lose a file. None removes a tree or writes over a file.
+  claim never uses files except [
+    files.read,
+    file_details.make_folder,
+    io.remove_folder_if_empty,
+    io.Folder.open_to_edit,
+    io.Folder.make_folders,
+    io.Folder.remove_folder_if_empty,
+    io.Folder.remove,
+    io.Folder.rename_new,
+    io.Folder.swap,
+    io.Folder.sync,
+    io.Folder.sync_tree,
+    io.File.close,
+    io.File.lock,
+    io.Folder.open_to_write,
+    io.Folder.create_new,
+    io.File.add,
+  ]
+
+  // It removes the workspace's own two files, and those that the same folder's manifest lists.
+  claim before io.Folder.remove(from, name) {
+    any workspace.open(_, _) returned work {
+      from.handle == work.folder.handle and name is "manifest.draft" | "flexpairs.lock"
+    }
+      or any generated_files(searched) returned listed {
+        from.handle == searched.handle and listed.has(name)
+      }
+  }
+
   name = system.decode_file_name((folder.name() else fail io.error(folder, :invalid)).bytes)
   if io.stat_no_follow("{parent}/{name}") is some(found) and found.kind != :folder {
     kind = if found.kind == :link { "link" } else { "file" }
@@ -147,6 +177,11 @@ fn finish(take work: Workspace, name: Str, outcome: Outcome) {
 
 // Empties the workspace, however far the run that filled it got.
 fn clear(work: Workspace, name: Str, outcome: Outcome) {
+  // Otherwise a power cut could undo a swap, and bring back a suite that's partly removed.
+  claim before io.Folder.remove(_, _) {
+    any io.Folder.sync(synced) returned _ { synced.handle == work.parent.handle }
+  }
+
   {
     if work.folder.exists(set_aside) and work.folder.exists(staged) {
       // The new suite never took the old one's place, so that goes back, even over empty folders.
@@ -155,9 +190,7 @@ fn clear(work: Workspace, name: Str, outcome: Outcome) {
       work.parent.rename_new("{work.name}/{set_aside}", name)
     }
 
-    // Otherwise a power cut could undo the swap, and bring back a suite that's partly removed.
     work.sync()
-
     work.folder.remove(draft_manifest, durable: false)
     remove_suite(work.folder, staged)
     remove_suite(work.folder, set_aside)
