@@ -82,7 +82,8 @@ fn report_leftover(leftover: output.Leftover) -> u8 {
     :disk(failure) => "a temporary folder couldn't be cleared: {failure}"
   }
 
-  io.report(1, "flexpairs: {outcome} {problem}. Move anything of yours out of {leftover.folder}")
+  advice: LogLine = "Move anything of yours out of {leftover.folder} and then remove that folder"
+  io.report(1, "flexpairs: {outcome} {problem}. {advice}")
 }
 
 fn main() -> u8 {

@@ -373,6 +373,34 @@ test "whenever something of mine arrives, no run removes it, and I'm told where 
   })
 }
 
+test "a test of my own is kept, however late I list it in the manifest" with machine {
+  operation = each(1..=many_operations)
+  with_tool(() => {
+    _ = old_and_new_suites()
+    edited = contents("out/suite/manifest.json").replace(`"index.html"`, `"index.html", "mine"`)
+    (run, was_added) = sim.pause_at_file_operation(operation, 1m, replace_suite, _ => {
+      if contents("out/suite/manifest.json").contains("gaps") { return false }
+      write_file("out/suite/manifest.json", edited)
+      write_file("out/suite/mine", "my work")
+      true
+    })
+
+    if was_added != true { return }
+
+    location = find_mine("my work")
+    expect run.exit_code == 1 and replace_suite().exit_code == 1
+    expect find_mine("my work") == location
+    if location != "out/suite/mine" {
+      folder = location.trim_suffix("/suite/mine")
+      expect run == refusal(
+        1,
+        "the new suite was saved, but an earlier manifest was edited or isn't from a run. "
+          + "Move anything of yours out of {folder} and then remove that folder",
+      )
+    }
+  })
+}
+
 // On a disk that can't swap two folders, the output is missing for a moment, as before a first run.
 test "a file that I save at the output's path is kept, even while there's no suite" with machine {
   set_time_limit(120s)
