@@ -267,6 +267,7 @@ test "a folder that only resembles a suite is left alone" with machine {
 }
 
 test "whatever fails, the suite is the old one or the new one" with machine {
+  set_time_limit(120s)
   with_tool(() => {
     expect run_command("halves.json --out suite").exit_code == 0
     check_all_or_nothing("gaps.json --out suite")
@@ -462,8 +463,10 @@ test "whatever fails, the next run needs no help, and leaves nothing beside the 
 
 test "runs at the same time each save a whole suite, or say that it's busy" with machine {
   set_time_limit(120s)
+  has_old_suite = each(true, false)
   with_tool(() => {
     (old_suite, new_suite) = old_and_new_suites()
+    if not has_old_suite { by_hand(() => io.remove_tree("out/suite")) }
     commands = [
       "gaps.json --out out/suite",
       "halves.json --out out/suite",
@@ -479,6 +482,31 @@ test "runs at the same time each save a whole suite, or say that it's busy" with
     expect snapshot("out/suite") == old_suite or snapshot("out/suite") == new_suite
     expect snapshot("out/other") == new_suite
     expect by_hand(() => io.list_names("out")) == ["other", "suite"]
+  })
+}
+
+// The empty folder is another run's stand-in, which comes and goes before that run takes its turn.
+test "a first run isn't spoiled by another that's just starting" with machine {
+  (operation, is_leaving) = (each(1..=many_operations), each(true, false))
+  with_tool(() => {
+    (_, new_suite) = old_and_new_suites()
+    by_hand(() => io.remove_tree("out/suite"))
+    if is_leaving { by_hand(() => io.make_folders("out/suite")) }
+    (run, has_turn) = sim.pause_at_file_operation(operation, 1m, replace_suite, _ => by_hand(() => {
+      if is_leaving {
+        _ = io.remove_folder_if_empty("out/suite")
+      } else {
+        io.make_folders("out/suite")
+      }
+
+      io.list_names("out").any(name => name != "suite")
+    }))
+
+    if run == refusal(1, `can't save the suite: "out/suite": it's busy`) {
+      expect has_turn == false
+    } else {
+      expect run.exit_code == 0 and snapshot("out/suite") == new_suite
+    }
   })
 }
 

@@ -105,7 +105,12 @@ fn reach_parent(folder: Path) {
     is_stand_in = false
   }
 
-  _ = io.Folder.open_to_edit("{folder}/..")
+  // If it's gone again, it was the stand-in of another run, which is now ahead of this one.
+  _ = io.Folder.open_to_edit("{folder}/..") catch io.Error { reason: :missing, .. } {
+    fail io.error(folder, :busy)
+  }
+
+  if not io.exists(folder) { fail io.error(folder, :busy) }
   if is_stand_in { _ = io.remove_folder_if_empty(folder, durable: false) }
 }
 
@@ -159,13 +164,27 @@ fn add_file(folder: io.Folder, name: Str, contents: Str) {
 // Nothing here syncs, so a failure means that the new suite isn't in place.
 fn put_in_place(work: Workspace, name: Str) {
   new_suite = "{work.name}/{staged}"
-  if work.parent.exists(name) {
-    if work.parent.swap(new_suite, name, durable: false) { return }
+  loop {
+    {
+      work.parent.rename_new(new_suite, name, durable: false)
+      return
+    } catch io.Error { reason: :exists, .. } {}
 
-    // This disk can't swap, so the name is missing for a moment.
-    work.parent.rename_new(name, "{work.name}/{set_aside}", durable: false)
+    // What had the name may be gone again, if it was another run's stand-in.
+    is_swapped = work.parent.swap(
+      new_suite,
+      name,
+      durable: false,
+    ) catch io.Error { reason: :missing, .. } {
+      continue
+    }
+
+    if is_swapped { return }
+    break
   }
 
+  // This disk can't swap, so the name is missing for a moment.
+  work.parent.rename_new(name, "{work.name}/{set_aside}", durable: false)
   work.parent.rename_new(new_suite, name, durable: false)
 }
 
@@ -240,7 +259,13 @@ fn check_replaceable(path: Path) {
   }
 
   folder = io.Folder.open_to_read(path) catch io.Error { reason: :missing, .. } { return }
-  if first_foreign(folder) is some(name) { fail ForeignFile { name } }
+  found = first_foreign(folder) catch io.Error { reason: :missing, .. } {
+    // It was removed as it was searched, as another run's stand-in is, so look again.
+    again = io.Folder.open_to_read(path) catch io.Error { reason: :missing, .. } { return }
+    first_foreign(again)
+  }
+
+  if found is some(name) { fail ForeignFile { name } }
 }
 
 fn first_foreign(folder: io.Folder) -> Text? {
