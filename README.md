@@ -16,7 +16,7 @@ Then open tmp/suite/index.html in the browser under test, at 100% zoom. You can 
 
 A new run replaces the whole folder, but refuses if it holds a file that the last run didn't write, or if you've changed which files its manifest lists. It goes by names, so edits to a generated page are lost.
 
-A run works in a temporary folder beside the output, named like `.flexpairs-0123456789abcdef-1`, and removes it when it succeeds. If a file of yours arrives too late to stop the run, it's kept in that folder, and the run says where it is and whether the new suite was saved. Later runs refuse, and say the same, until you move it away. Whatever else a killed run leaves there, the next run clears.
+A run works in a temporary folder beside the output, named like `.flexpairs-0123456789abcdef-1`, and removes it when it succeeds. A first run that's killed as it starts to save can also leave an empty output folder. If a file of yours arrives too late to stop the run, it's kept in that folder, and the run says where it is and whether the new suite was saved. Later runs refuse, and say where it is, until you move it away. Whatever else a killed run leaves there, the next run clears.
 
 The exit code is 2 for a mistake in the input, and 1 if the suite couldn't be saved or the temporary folder couldn't be cleared. If the suite was saved but the summary can't be printed, it's 101, or 141 (SIGPIPE) for a closed pipe.
 
@@ -78,7 +78,7 @@ Proved, for every run that finishes:
 - **Positions.** A row that wraps breaks just where the next box wouldn't fit, and any other has one line. Each line starts at the side that the two directions give, with its boxes in order and a gap apart. Lines are a gap apart too, from the top or from the bottom, and the frame is just tall enough for them. No two calculated boxes overlap.
 - **Turning a target off** changes what the table above says, and nothing else.
 - **Keeping a case.** It's kept just when its calculated edges are all whole, the calculated picture without its target differs at some pixel, and its calculated viewport is at most 16,384 pixels each way.
-- **Twins.** A twin's picture has its row's frame and boxes, in the same order and colors, at the calculated edges with nothing rounded. Its calculated viewport crops none of them, and has no more than 8 pixels to spare on any side.
+- **Twins.** A twin's picture has its row's frame and boxes, in the same order and colors, at the calculated edges with nothing rounded. Its calculated viewport crops none of them, and has no more than the page's margin to spare on any side. That the margin is 8 pixels is only tested.
 - **Combinations.** Each comes up exactly once. A scenario's tests are all those that should be kept and no others, with none twice, and its kept and dropped cases add up to the number of combinations.
 - **Names.** A test's name comes from its scenario's name and its own values alone.
 - **Saving.** One function does all the writing and removing, and it never succeeds without having searched the old folder, unless that was missing. Apart from two files of its own in the temporary folder, it only asks to remove a file that it has found listed in the manifest of the folder that it's removing it from. Reading that list, and that it has none of your files, are only tested.
