@@ -1,25 +1,30 @@
 # Notes
 
 ## Open questions about the spec
-- **May a first run leave an empty output folder if it's killed?** It can today. The limits can only name the parent as `$--out/..`, which allows nothing until there's a folder at `$--out`. So if there's none, a run makes an empty one and removes it at once, before it writes anything. The next run needs no help. The only way that we found to avoid this is `may edit anything`, which is wider than was allowed.
+- **May a test from an earlier suite be dropped if its only difference is out of sight?** It is today, since only pixels inside the viewport count, though a case with default alignment is meant to keep its pages. We know of one way for that to happen: a wrapping row of width 0 with no gap, whose target is `max-width`. Without the limits, a box can land on a new line below the viewport, and there's no frame to show that the row grew. No browser could fail such a test by lacking `max-width`.
 
 ## Rules that must always hold
 1. A correct browser never fails a test: each box of the twin is where CSS flexible layout puts it.
-2. A case is kept only if every edge lands on a whole pixel.
+2. A case is kept only if every edge lands on a whole pixel, top and bottom too.
 3. A twin has exactly the same boxes as its test page.
-4. A test is dropped if turning off the feature it targets would leave the picture unchanged.
-5. Every combination is tried once, and is kept unless rule 2, 4 or 8 drops it.
+4. A test is dropped if turning off the feature it targets would leave the picture unchanged inside the case's own viewport.
+5. Every combination is tried once, and is kept unless rule 2, 4, 8 or 10 drops it.
 6. My tests keep their names when other scenarios are added.
 7. No run ever deletes a file that I added under a name of my own, whenever I add it, and none leaves half a suite.
 8. No test's viewport is over 16,384 pixels either way, and every test that fits keeps its name and its two pages, byte for byte.
 9. A run changes nothing beside the output folder but its own temporary folders.
+10. No disputed case is kept. That's one where a `space-` value would have to place an overflow, of a line's boxes or of a wrapping row's lines.
+11. Heights and alignment never change a box's width or which line it's on, and no two boxes overlap.
+12. A case whose heights and alignment all have their defaults, written or not, keeps its name and its two pages, byte for byte. Cases that differ in one of those get different names.
 
 ## Other rules
-- Every box is 40 pixels tall, on a grey frame that's as wide as the row. The frame is part of the picture, and so are boxes that overflow it.
+- The boxes are on a grey frame that's the size of the row. The frame is part of the picture, and so are boxes that overflow it.
+- A box that's 0 wide or 0 tall paints nothing, but its edges have to be whole, and the viewport has its margin around it too. A line's own edges needn't be whole if its boxes' are.
 - Rows are the only direction, so there are no columns.
-- With the target off, edges may fall between pixels. They're rounded to the nearest one, and halves to the right, as a browser paints them. If every pixel is then the same, the picture is unchanged.
+- With the target off, edges may fall between pixels. They're rounded to the nearest one, and halves to the right or the bottom, as a browser paints them. The frame's top left corner stays where it was. An overflow under a `space-` value is then placed as `flex-start`, and disputes nothing.
 - A value that's listed twice counts once. A range stops short of `to` if its step doesn't land there. A `max-width` of null means none.
-- The summary only mentions cases that are too large if there are some. The manifest and the gallery always give their count.
+- The summary only mentions cases that are too large or disputed if there are some, in that order. The manifest and the gallery always give both counts.
+- A pair's caption gives each height and alignment that isn't a default, and counts boxes from 1.
 - Two scenarios can't share a name, even in different files. If they make the same row, each keeps its own test.
 - A scenario that keeps no tests gets a warning, and the run still succeeds.
 - A scenario with over 100,000 combinations gets a warning before the work starts. It's refused only above 2^56.
