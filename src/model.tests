@@ -146,6 +146,20 @@ pub fn Drawing.pixels(self) -> Map<(Int, Int), Color?> {
   pixels
 }
 
+// Those of another drawing's pixels that are within 8 of this one's frame and boxes, which are
+// whole.
+pub fn Drawing.view_of(self, other: Drawing) -> Map<(Int, Int), Color?> {
+  xs = [0, @width] + @boxes.flat_map(box => [box.left.over, box.right.over])
+  ys = [0, @height] + @boxes.flat_map(box => [box.top, box.top + 40])
+  var pixels = other.pixels()
+  pixels.retain(((x, y), _) => is_near(x, xs) and is_near(y, ys))
+  pixels
+}
+
+fn is_near(pixel: Int, edges: [Int]) -> Bool {
+  edges.any(edge => edge - 8 <= pixel) and edges.any(edge => pixel < edge + 8)
+}
+
 // What a browser that lacks a feature would draw.
 pub fn draw_lacking(take row: Row, feature: Feature) -> Drawing {
   if feature == :gap { row.gap = 0 }

@@ -1,7 +1,7 @@
 // The two pages of a test, in the form of a Web Platform Tests reftest. They show no text, so fonts
 // can't make them differ.
 import markup
-import ./pictures { Picture, Rect }
+import ./pictures { Area, Picture, Rect }
 import ./rows { BoxStyle, box_height }
 import ./suite { Test }
 
@@ -10,34 +10,54 @@ pub const tests_folder = "tests"
 const margin = 8
 
 // Where the frame begins on both pages, and the size of a window that shows all of either.
-pub data Viewport { frame_left: Int, width: Int, height: Int }
+pub data Viewport { frame_left: Int, frame_top: Int, width: Int, height: Int }
 
-// A reversed row overflows to the left, so the frame is moved right to keep that on the page.
+// Boxes can overflow to the left and upward, so the frame is moved to keep them on the page.
 pub fn viewport(picture: Picture) -> Viewport {
-  // Nothing is cropped: there's blank page on every side of the frame, and beside every box.
+  // Nothing is cropped: there's blank page on every side of the frame, and of every box.
   claim 0 < result.frame_left and result.frame_left + picture.frame_width < result.width
-  claim margin + picture.frame_height < result.height
+  claim 0 < result.frame_top and result.frame_top + picture.frame_height < result.height
   claim every box in picture.boxes {
     0 < result.frame_left + box.left and result.frame_left + box.right < result.width
   }
 
+  claim every box in picture.boxes {
+    0 < result.frame_top + box.top and result.frame_top + box.bottom < result.height
+  }
+
   // It's no larger than that needs, or a case that fits could be dropped as too large.
-  claim result.height == picture.frame_height + 2 * margin
   claim result.frame_left == margin
     or any box in picture.boxes { result.frame_left + box.left == margin }
   claim result.frame_left + picture.frame_width + margin == result.width
     or any box in picture.boxes { result.frame_left + box.right + margin == result.width }
+  claim result.frame_top == margin
+    or any box in picture.boxes { result.frame_top + box.top == margin }
+  claim result.frame_top + picture.frame_height + margin == result.height
+    or any box in picture.boxes { result.frame_top + box.bottom + margin == result.height }
 
-  var left = 0, right = picture.frame_width
+  var left = 0, top = 0, right = picture.frame_width, bottom = picture.frame_height
   for box in picture.boxes {
     left = min(left, box.left)
+    top = min(top, box.top)
     right = max(right, box.right)
+    bottom = max(bottom, box.bottom)
   }
 
   Viewport {
     frame_left: margin - left,
+    frame_top: margin - top,
     width: right - left + 2 * margin,
-    height: picture.frame_height + 2 * margin,
+    height: bottom - top + 2 * margin,
+  }
+}
+
+// The part of a picture that the window shows.
+pub fn Viewport.area(self) -> Area {
+  Area {
+    left: -@frame_left,
+    top: -@frame_top,
+    right: @width - @frame_left,
+    bottom: @height - @frame_top,
   }
 }
 
@@ -75,12 +95,13 @@ fn fixed_style(box: Rect) -> Text {
 // This is Text, because Html allows no keywords to be put in a style. The styles hold only numbers
 // and our own constants. Scrollbars are off, since the two pages needn't scroll equally far.
 fn page(head: Html, window: Viewport, frame_style: Str, box_styles: [Text]) -> Text {
+  offset = "{window.frame_top}px 0 0 {window.frame_left}px"
   """
     <!DOCTYPE html>
     <meta charset="utf-8">
     {head.text()}
     <style>html \{ overflow: hidden; background: white } body \{ margin: 0 }</style>
-    <div style="{frame_style}; margin: {margin}px 0 0 {window.frame_left}px; background: #dddddd">
+    <div style="{frame_style}; margin: {offset}; background: #dddddd">
     {box_styles.map(style => `  <div style="` + style + `"></div>`).join("\n")}
     </div>
 

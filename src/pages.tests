@@ -33,6 +33,13 @@ test "the pages hold nothing else that could move or hide a box" {
   expect twin_page(kept) == whole_twin_page.utf8()
 }
 
+test "the viewport has 8 pixels around a box that sticks out on every side" {
+  box = Rect { left: -1, top: -2, right: 13, bottom: 24, color: :blue }
+  window = viewport(Picture { frame_width: 10, frame_height: 20, boxes: [box] })
+  expect window == Viewport { frame_left: 9, frame_top: 10, width: 30, height: 42 }
+  expect window.area() == Area { left: -9, top: -10, right: 21, bottom: 32 }
+}
+
 // Otherwise a test could be kept for a difference that nobody can see.
 test "no two colors are the same, and none is the frame's or the page's" {
   colors = Color.all.map(color => "{color.css}") + ["#dddddd", "#ffffff"]
@@ -72,7 +79,8 @@ test "a browser that lacks the target draws a difference inside the viewport" (s
     window = viewport(pair.twin)
     var broken = model.draw_lacking(pair.row, target).pixels()
     broken.retain(
-      ((x, y), _) => 0 <= window.frame_left + x < window.width and margin + y < window.height
+      ((x, y), _) => 0 <= window.frame_left + x < window.width
+        and 0 <= window.frame_top + y < window.height
     )
     expect broken != model.draw(pair.row).pixels()
   }

@@ -15,7 +15,7 @@ pub type Pair { pub readonly row: Row, pub readonly target: Feature, pub readonl
     box.color == @row.boxes[at].color
       and flex.is_within_limits(@row.boxes[at], box.right - box.left, 1)
   }
-  // The viewport's height comes from the frame alone, so this is why it crops no box.
+  // No box is above or below the frame.
   claim every box in @twin.boxes { 0 <= box.top and box.bottom <= @twin.frame_height }
   // A tester can see it whole.
   claim pages.viewport(@twin).width <= 16_384 and pages.viewport(@twin).height <= 16_384
@@ -24,10 +24,14 @@ pub type Dropped = between_pixels | picture_unchanged | too_large
 
 const max_viewport_side = 16_384
 
-// Whether the case's edges are whole and the feature changes some pixel.
+// Whether the case's edges are whole and the feature changes some pixel in its own viewport.
 spec fn shows_target(row: Row, target: Feature) -> Bool {
+  picture = lay_out(row).painted()
+  window = pages.viewport(picture)
   lay_out(row).is_on_whole_pixels() and any x: Int, y: Int {
-    lay_out(row).painted().paint_at(x, y) != lay_out(without(row, target)).painted().paint_at(x, y)
+    0 <= window.frame_left + x < window.width
+      and 0 <= window.frame_top + y < window.height
+      and picture.paint_at(x, y) != lay_out(without(row, target)).painted().paint_at(x, y)
   }
 }
 
@@ -58,9 +62,11 @@ pub fn pair_up(row: Row, target: Feature) -> Pair {
   if not exact.is_on_whole_pixels() { fail Dropped.between_pixels }
 
   twin = exact.painted()
-  if twin.looks_like(lay_out(without(row, target)).painted()) { fail Dropped.picture_unchanged }
-
   window = pages.viewport(twin)
+  if twin.looks_like(lay_out(without(row, target)).painted(), window.area()) {
+    fail Dropped.picture_unchanged
+  }
+
   if max(window.width, window.height) > max_viewport_side { fail Dropped.too_large }
 
   // Nothing was rounded, so the limits on the exact widths hold for the twin's too.

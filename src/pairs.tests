@@ -35,6 +35,16 @@ test "a row that fits on one line doesn't test wrapping" {
   expect pair_up(row, :wrap) fails :picture_unchanged
 }
 
+test "a change that's only below the viewport tests nothing" {
+  // Without the limits, each box has a line to itself, and only the last is too rigid to vanish.
+  empty = BoxStyle { color: :blue, width: 0 }
+  capped = BoxStyle { color: :blue, width: 50, max_width: 0 }
+  rigid = BoxStyle { ..capped, shrink: 0 }
+  row = Row { width: 0, wrap: :wrap, boxes: [empty, capped, rigid] }
+  expect pair_up(row, :max_width) fails :picture_unchanged
+  expect pair_up(Row { ..row, boxes: [empty, rigid] }, :max_width).twin.frame_height == 40
+}
+
 test "cases are kept and dropped as the model's pixels say" (seed: u64) {
   var rng = random.new(seed)
   for target in Feature.all {
@@ -42,7 +52,7 @@ test "cases are kept and dropped as the model's pixels say" (seed: u64) {
     drawing = model.draw(row)
     if not drawing.is_whole() {
       expect pair_up(row, target) fails :between_pixels
-    } else if drawing.pixels() == model.draw_lacking(row, target).pixels() {
+    } else if drawing.pixels() == drawing.view_of(model.draw_lacking(row, target)) {
       expect pair_up(row, target) fails :picture_unchanged
     } else {
       expect pair_up(row, target).row == row

@@ -8,7 +8,7 @@ pub data Rect { left: Int, top: Int, right: Int, bottom: Int, color: Color }
 
 fn Rect.covers(self, x: Int, y: Int) -> Bool { @left <= x < @right and @top <= y < @bottom }
 
-// The frame's top left corner is at (0, 0). Boxes may stick out of it on either side.
+// The frame's top left corner is at (0, 0). Boxes may stick out of it on any side.
 pub data Picture { frame_width: Int, frame_height: Int, boxes: List<Rect> }
 
 pub type Paint = page | frame | box(Color)
@@ -18,19 +18,30 @@ pub fn Picture.paint_at(self, x: Int, y: Int) -> Paint {
   if 0 <= x < @frame_width and 0 <= y < @frame_height { :frame } else { :page }
 }
 
-// Whether every pixel is the same. Different boxes can make the same picture, since a box may be
-// empty or touch another of its color.
-pub fn Picture.looks_like(self, other: Picture) -> Bool {
-  claim result == every x: Int, y: Int { @paint_at(x, y) == other.paint_at(x, y) }
+// A part of the page, measured as a Rect is.
+pub data Area { left: Int, top: Int, right: Int, bottom: Int }
+
+pub fn Area.covers(self, x: Int, y: Int) -> Bool { @left <= x < @right and @top <= y < @bottom }
+
+// Whether every pixel in the area is the same. Different boxes can make the same picture, since a
+// box may be empty or touch another of its color.
+pub fn Picture.looks_like(self, other: Picture, area: Area) -> Bool {
+  claim result == every x: Int, y: Int {
+    if area.covers(x, y) { @paint_at(x, y) == other.paint_at(x, y) }
+  }
 
   if self == other { return true }
 
   // Paint only changes at an edge, so it's enough to look where two edges cross.
-  xs = without_repeats(@vertical_edges() + other.vertical_edges())
-  ys = without_repeats(@horizontal_edges() + other.horizontal_edges())
-  if ys.any(y => xs.any(x => @paint_at(x, y) != other.paint_at(x, y))) { return false }
+  xs = without_repeats(@vertical_edges() + other.vertical_edges() + [area.left])
+  ys = without_repeats(@horizontal_edges() + other.horizontal_edges() + [area.top])
+  if ys.any(y => xs.any(x => area.covers(x, y) and @paint_at(x, y) != other.paint_at(x, y))) {
+    return false
+  }
 
-  prove every x: Int, y: Int { @paint_at(x, y) == other.paint_at(x, y) } by {
+  prove every x: Int, y: Int {
+    if area.covers(x, y) { @paint_at(x, y) == other.paint_at(x, y) }
+  } by {
     paint_comes_from_a_corner(self, xs, ys, x, y)
     paint_comes_from_a_corner(other, xs, ys, x, y)  // It's the same corner, where they agree.
   }

@@ -1,3 +1,5 @@
+const everywhere = Area { left: -99, top: -99, right: 99, bottom: 99 }
+
 fn strip(spans: [(Int, Int, Color)]) -> Picture {
   boxes = spans.map(((left, right, color)) => Rect { left, top: 0, right, bottom: 4, color })
   Picture { frame_width: 10, frame_height: 4, boxes }
@@ -5,18 +7,26 @@ fn strip(spans: [(Int, Int, Color)]) -> Picture {
 
 test "an edge between two boxes shows only if their colors differ" {
   color = each(Color.blue, Color.pink)
-  expect strip([(0, 3, :blue), (3, 9, color)]).looks_like(strip([(0, 4, :blue), (4, 9, color)]))
+  expect strip([(0, 3, :blue), (3, 9, color)])
+      .looks_like(strip([(0, 4, :blue), (4, 9, color)]), everywhere)
     == (color == :blue)
 }
 
 test "an empty box doesn't show" {
-  expect strip([(2, 2, :blue)]).looks_like(strip([(7, 7, :blue)]))
+  expect strip([(2, 2, :blue)]).looks_like(strip([(7, 7, :blue)]), everywhere)
 }
 
 test "the frame shows, and so does what sticks out of it" {
-  expect not strip([]).looks_like(Picture { ..strip([]), frame_height: 5 })
-  expect not strip([(-1, 10, :blue)]).looks_like(strip([(0, 10, :blue)]))
-  expect not strip([(0, 10, :blue)]).looks_like(strip([(0, 11, :blue)]))
+  expect not strip([]).looks_like(Picture { ..strip([]), frame_height: 5 }, everywhere)
+  expect not strip([(-1, 10, :blue)]).looks_like(strip([(0, 10, :blue)]), everywhere)
+  expect not strip([(0, 10, :blue)]).looks_like(strip([(0, 11, :blue)]), everywhere)
+}
+
+test "only a difference inside the area counts, even if no edge is there" {
+  (x, y) = (each(-4..8), each(-2..6))
+  one_pixel = Area { left: x, top: y, right: x + 1, bottom: y + 1 }
+  expect strip([(-2, 5, :blue)]).looks_like(strip([]), one_pixel)
+    == not (-2 <= x < 5 and 0 <= y < 4)
 }
 
 // The proofs about which cases are kept take this as their definition of a picture.
