@@ -51,6 +51,18 @@ pub table Direction | css: Str {
 
 pub type TextDirection = ltr | rtl
 
+// Where spare space goes, among a line's boxes or a row's lines. Editions of CSS disagree on where
+// a value that spreads them out puts an overflow.
+pub table Distribution | css: Str | spreads: Bool {
+  stretch | "stretch" | false
+  flex_start | "flex-start" | false
+  flex_end | "flex-end" | false
+  center | "center" | false
+  space_between | "space-between" | true
+  space_around | "space-around" | true
+  space_evenly | "space-evenly" | true
+}
+
 pub data Row {
   width: Amount,
   gap: Amount = 0,  // between boxes, and between lines

@@ -1,0 +1,51 @@
+// Puts things one after another along a track, and shares out the space that they leave. It serves
+// for the boxes of a line, and for the lines of a row.
+import ./flex { Scale }
+import ./rows { Amount, Distribution }
+
+part spacing
+
+// Things start from 0, or from `length` if the track is reversed.
+pub data Track { length: Int, gap: Amount, distribution: Distribution, is_reversed: Bool }
+
+// What lies between low / scale and high / scale pixels.
+pub data Span { low: i128, high: i128, scale: Scale }
+
+// Where the spare space goes: before the first thing, into each gap, or into each thing. The unit
+// is 1 / parts of the spare space's own, so that nothing is rounded.
+pub data Spacing { before: i128 = 0, between: i128 = 0, growth: i128 = 0, parts: Scale = 1 }
+
+fn Spacing.new(distribution: Distribution, spare: i128, count: Size) -> Spacing {
+  require count > 0
+
+  match distribution {
+    :flex_end => Spacing { before: spare }
+    :center => Spacing { before: spare, parts: 2 }
+    :stretch if spare > 0 => Spacing { growth: spare, parts: count }
+    :space_between if spare > 0 and count > 1 => Spacing { between: spare, parts: count - 1 }
+    :space_around if spare > 0 => Spacing { before: spare, between: 2 * spare, parts: 2 * count }
+    :space_evenly if spare > 0 => Spacing { before: spare, between: spare, parts: count + 1 }
+    :flex_start | :stretch | :space_between | :space_around | :space_evenly => Spacing {}
+  }
+}
+
+// Gives each thing its place. Their sizes are in units of 1 / scale of a pixel.
+pub fn Track.line_up(self, sizes: [i128], scale: Scale) -> List<Span> {
+  claim @lines_up(sizes, scale, result)
+
+  if sizes.is_empty() { return [] }
+
+  spare = scale * (@length - @gap * (sizes.size - 1)) - sizes.sum()
+  spacing = Spacing(@distribution, spare, sizes.size)
+  unit = scale * spacing.parts
+  var spans = List<Span>(), offset = spacing.before
+  spans.reserve(sizes.size)
+  for size in sizes {
+    grown = size * spacing.parts + spacing.growth
+    low = if @is_reversed { unit * @length - offset - grown } else { offset }
+    spans.push(Span { low, high: low + grown, scale: unit })
+    offset += grown + unit * @gap + spacing.between
+  }
+
+  spans
+}
