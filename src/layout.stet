@@ -1,70 +1,45 @@
 // Works out exactly where a browser has to put each box of a row.
-import ./flex { Scale }
+import ./flex
 import ./pictures { Picture, Rect }
 import ./rows { BoxStyle, Color, Row, box_height }
+import ./tracks { Span, Track }
 
-part placement, proofs/layout
+part placement
 
-// A position that's scaled / scale pixels to the right of the frame's left edge.
-pub data Edge { scaled: i128, scale: Scale }
-
-pub spec fn Edge.is_at(self, pixel: Int) -> Bool { @scaled == pixel * @scale }
-
-fn Edge.is_whole(self) -> Bool { @scaled % @scale == 0 }
-
-// Halves go to the right, as they do when a browser paints.
-pub spec fn Edge.rounds_to(self, pixel: Int) -> Bool {
-  -@scale < 2 * (pixel * @scale - @scaled) <= @scale
-}
-
-fn Edge.nearest_pixel(self) -> Int {
-  claim @rounds_to(result)
-  claim @is_at(result) == @is_whole()
-
-  Int((2 * @scaled + @scale).floor_div(2 * @scale))
-}
-
-// Heights and gaps are whole, so only the left and right edges can fall between pixels.
-pub data Placed { left: Edge, right: Edge, top: Int, color: Color }
+// `across` is measured rightward from the frame's left edge.
+pub data Placed { across: Span, top: Int, color: Color }
 
 pub spec fn Placed.shows(self, box: BoxStyle) -> Bool {
-  @color == box.color
-    and @left.scale == @right.scale
-    and flex.is_within_limits(box, @right.scaled - @left.scaled, @left.scale)
+  @color == box.color and flex.is_within_limits(box, @across.high - @across.low, @across.scale)
 }
 
 pub proof fn whole_pixels_keep_limits(placed: Placed, box: BoxStyle, left: Int, right: Int) {
-  require placed.shows(box), placed.left.is_at(left), placed.right.is_at(right)
+  require placed.shows(box), placed.across.is_at(left, right)
   claim flex.is_within_limits(box, right - left, 1)
 }
 
 pub spec fn Placed.is_painted_as(self, rect: Rect) -> Bool {
-  @left.rounds_to(rect.left)
-    and @right.rounds_to(rect.right)
+  @across.rounds_to(rect.left, rect.right)
     and rect.top == @top
     and rect.bottom == @top + box_height
     and rect.color == @color
 }
 
 fn Placed.painted(self) -> Rect {
-  Rect {
-    left: @left.nearest_pixel(),
-    top: @top,
-    right: @right.nearest_pixel(),
-    bottom: @top + box_height,
-    color: @color,
-  }
+  (left, right) = @across.nearest_pixels()
+  Rect { left, top: @top, right, bottom: @top + box_height, color: @color }
 }
 
 pub data Layout { frame_width: Int, frame_height: Int, boxes: List<Placed> }
 
 pub fn Layout.is_on_whole_pixels(self) -> Bool {
-  claim result == every box in @boxes {
-    box.left.is_at(box.left.scaled / box.left.scale)
-      and box.right.is_at(box.right.scaled / box.right.scale)
-  }
+  claim result == every box in @boxes { is_on_pixels(box.across) }
 
-  @boxes.all(box => box.left.is_whole() and box.right.is_whole())
+  @boxes.all(box => box.across.is_whole())
+}
+
+pub spec fn is_on_pixels(span: Span) -> Bool {
+  span.is_at(span.low / span.scale, span.high / span.scale)
 }
 
 pub fn Layout.painted(self) -> Picture {
@@ -119,29 +94,15 @@ fn place_line(row: Row, line: [BoxStyle], top: Int) -> List<Placed> {
   claim none_overlap(result) and every box in result { box.top == top }
 
   widths = flex.share_space(line, row.width - row.gap * (line.size - 1))
-  scale = widths.scale
-  var placed = List<Placed>(), offset: i128 = 0
-  for at, box in line {
-    invariant placed.size == at and are_side_by_side(row, placed, top) and none_overlap(placed)
-    invariant every i, done in placed {
-      done.has_width(widths.scaled[i], scale) and done.color == line[i].color
-    }
-
-    invariant every done in placed { done.next_offset(row) <= offset }
-
-    width = widths.scaled[at]
-    left = if row.starts_at_right() { scale * row.width - offset - width } else { offset }
-    placed.push(Placed {
-      left: Edge { scaled: left, scale },
-      right: Edge { scaled: left + width, scale },
-      top,
-      color: box.color,
-    })
-
-    offset += width + scale * row.gap
+  track = Track {
+    length: row.width,
+    gap: row.gap,
+    distribution: row.justify_content,
+    is_reversed: row.starts_at_right(),
   }
 
-  placed
+  spans = track.line_up(widths.scaled, widths.scale)
+  List.filled_by(line.size, at => Placed { across: spans[at], top, color: line[at].color })
 }
 
 pub fn lay_out(row: Row) -> Layout {

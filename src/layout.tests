@@ -54,17 +54,32 @@ test "edges between pixels are noticed, and painted at the nearest one" {
   expect places(Row { width: 5, boxes: [growing, growing] }) == "0..3@0 3..5@0"
 }
 
-fn Edge.ratio(self) -> model.Ratio { model.ratio(Int(@scaled), Int(@scale)) }
+test "each line is justified by itself, from the side that the directions give" {
+  row = Row { ..three, width: 110, justify_content: :flex_end }
+  expect places(row) == "20..60@0 70..110@0 70..110@50"
+  expect places(Row { ..row, text_direction: :rtl }) == "50..90@0 0..40@0 0..40@50"
+  expect places(Row { ..row, justify_content: :space_between }) == "0..40@0 70..110@0 0..40@50"
+  expect places(Row { ..row, justify_content: :space_around }) == "5..45@0 65..105@0 35..75@50"
+}
+
+test "boxes grow before they're justified" {
+  growing = BoxStyle { ..plain, grow: 1 }
+  row = Row { width: 100, justify_content: :center, boxes: [growing] }
+  expect places(row) == "0..100@0"
+  expect places(Row { ..row, boxes: [BoxStyle { ..growing, max_width: 60 }] }) == "20..80@0"
+}
+
+fn Span.ratio(self, scaled: i128) -> model.Ratio { model.ratio(Int(scaled), Int(@scale)) }
 
 test "every edge is exactly where the model puts it" (seed: u64) {
   var rng = random.new(seed)
   for _ in 0..200 {
-    row = model.random_row(edit rng)
+    row = model.random_aligned_row(edit rng)
     found = lay_out(row)
     boxes = found.boxes.map(box => {
       model.Drawn {
-        left: box.left.ratio(),
-        right: box.right.ratio(),
+        left: box.across.ratio(box.across.low),
+        right: box.across.ratio(box.across.high),
         top: box.top,
         color: box.color,
       }

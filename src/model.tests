@@ -4,7 +4,7 @@
 // at a steady rate and stops at its limit, and the model finds the time at which the line is full.
 import random
 import ./features { Feature }
-import ./rows { BoxStyle, Color, Direction, Row, TextDirection, Wrap }
+import ./rows { BoxStyle, Color, Direction, Distribution, Row, TextDirection, Wrap }
 
 pub data Ratio { over: Int, under: Int }
 
@@ -73,6 +73,22 @@ fn time_when_full(movers: [Mover], row: Row) -> Ratio {
   now
 }
 
+// How far a keyword moves the thing at this index from where flex-start puts it.
+fn shift(keyword: Distribution, spare: Ratio, index: Int, count: Int) -> Ratio {
+  share = match keyword {
+    :flex_end => ratio(1)
+    :center => ratio(1, 2)
+    _ if spare.over < 0 => ratio(0)
+    :flex_start => ratio(0)
+    :stretch => ratio(index, count)
+    :space_between => if count == 1 { ratio(0) } else { ratio(index, count - 1) }
+    :space_around => ratio(2 * index + 1, 2 * count)
+    :space_evenly => ratio(index + 1, count + 1)
+  }
+
+  spare.times(share)
+}
+
 pub data Drawn { left: Ratio, right: Ratio, top: Int, color: Color }
 pub data Drawing { width: Int, height: Int, boxes: List<Drawn> }
 
@@ -94,11 +110,13 @@ pub fn draw(row: Row) -> Drawing {
     })
 
     time = time_when_full(movers, row)
+    spare = ratio(row.width).minus(length_at(movers, row.gap, time))
     var x = ratio(0)
-    for mover in movers {
-      right = x.plus(mover.width_at(time))
-      boxes.push(Drawn { left: x, right, top: y, color: mover.box.color })
-      x = right.plus(ratio(row.gap))
+    for at, mover in movers {
+      left = x.plus(shift(row.justify_content, spare, at, movers.size))
+      right = left.plus(mover.width_at(time))
+      boxes.push(Drawn { left, right, top: y, color: mover.box.color })
+      x = x.plus(mover.width_at(time)).plus(ratio(row.gap))
     }
 
     y += 40 + row.gap
@@ -195,4 +213,11 @@ pub fn random_row(edit rng: random.Rng) -> Row {
     text_direction: TextDirection.all[rng.below(2)],
     boxes,
   }
+}
+
+// The same, with any alignment. Each value keeps its default often enough to be tried alone.
+pub fn random_aligned_row(edit rng: random.Rng) -> Row {
+  var row = random_row(edit rng)
+  if rng.below(2) == 0 { row.justify_content = Distribution.all[1 + rng.below(6)] }
+  row
 }

@@ -39,8 +39,7 @@ pub fn pair_up(row: Row, target: Feature) -> Pair {
   // Nothing was rounded: each edge of the twin is exactly where the layout put it.
   claim if succeeds {
     every at, box in lay_out(row).boxes {
-      box.left.is_at(result.twin.boxes[at].left)
-        and box.right.is_at(result.twin.boxes[at].right)
+      box.across.is_at(result.twin.boxes[at].left, result.twin.boxes[at].right)
         and box.top == result.twin.boxes[at].top
     }
   }
@@ -70,9 +69,7 @@ pub fn pair_up(row: Row, target: Feature) -> Pair {
   if max(window.width, window.height) > max_viewport_side { fail Dropped.too_large }
 
   // Nothing was rounded, so the limits on the exact widths hold for the twin's too.
-  prove every at, box in twin.boxes {
-    exact.boxes[at].left.is_at(box.left) and exact.boxes[at].right.is_at(box.right)
-  }
+  prove every at, box in twin.boxes { exact.boxes[at].across.is_at(box.left, box.right) }
 
   // The prover can manage without this step, but not reliably.
   prove every at, box in twin.boxes {

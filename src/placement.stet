@@ -34,47 +34,30 @@ pub spec fn runs_rightward(row: Row) -> Bool {
   }
 }
 
-// A line's first box touches the side of the frame where the row starts.
-pub spec fn Placed.starts_line(self, row: Row) -> Bool {
-  if runs_rightward(row) { @left.is_at(0) } else { @right.is_at(row.width) }
-}
-
-// Each other box is one gap past the box before it.
-pub spec fn Placed.follows(self, previous: Placed, row: Row) -> Bool {
-  gap = row.gap * @left.scale
-  if runs_rightward(row) {
-    @left.scaled == previous.right.scaled + gap
-  } else {
-    @right.scaled == previous.left.scaled - gap
+pub spec fn track_of_boxes(row: Row) -> Track {
+  Track {
+    length: row.width,
+    gap: row.gap,
+    distribution: row.justify_content,
+    is_reversed: not runs_rightward(row),
   }
 }
 
-pub spec fn Placed.has_width(self, scaled: Int, scale: Int) -> Bool {
-  @left.scale == scale and @right.scale == scale and @right.scaled - @left.scaled == scaled
-}
-
-pub spec fn are_side_by_side(row: Row, placed: [Placed], top: Int) -> Bool {
-  every at, box in placed {
-    box.top == top and if at == 0 { box.starts_line(row) } else { box.follows(placed[at - 1], row) }
-  }
-}
-
-// The boxes have fair shares of the room that the gaps leave.
-pub spec fn have_fair_widths(
+// The boxes have fair shares of the room that the gaps leave, and are justified in what's left.
+pub spec fn are_justified(
   row: Row,
   line: [BoxStyle],
   placed: [Placed],
   widths: flex.Widths,
 ) -> Bool {
   flex.is_fair(line, row.width - row.gap * (line.size - 1), widths)
-    and widths.scaled.size == placed.size
-    and every at, box in placed { box.has_width(widths.scaled[at], widths.scale) }
+    and track_of_boxes(row).lines_up(widths.scaled, widths.scale, placed.map(box => box.across))
 }
 
 pub spec fn is_line_placed(row: Row, line: [BoxStyle], placed: [Placed], top: Int) -> Bool {
   opaque
-  are_side_by_side(row, placed, top)
-    and any widths: flex.Widths { have_fair_widths(row, line, placed, widths) }
+  every box in placed { box.top == top }
+    and any widths: flex.Widths { are_justified(row, line, placed, widths) }
 }
 
 // Lines are a gap apart. The first is at the top of the frame, or with wrap-reverse, at its bottom.
@@ -112,12 +95,7 @@ pub spec fn Layout.follows_css(self, row: Row) -> Bool {
 pub spec fn Placed.is_clear_of(self, other: Placed) -> Bool {
   @top + box_height <= other.top
     or other.top + box_height <= @top
-    or @right.is_at_or_left_of(other.left)
-    or other.right.is_at_or_left_of(@left)
-}
-
-pub spec fn Edge.is_at_or_left_of(self, other: Edge) -> Bool {
-  @scale == other.scale and @scaled <= other.scaled
+    or @across.is_clear_of(other.across)
 }
 
 pub spec fn none_overlap(placed: [Placed]) -> Bool {

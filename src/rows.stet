@@ -53,15 +53,18 @@ pub type TextDirection = ltr | rtl
 
 // Where spare space goes, among a line's boxes or a row's lines. Editions of CSS disagree on where
 // a value that spreads them out puts an overflow.
-pub table Distribution | css: Str | spreads: Bool {
-  stretch | "stretch" | false
-  flex_start | "flex-start" | false
-  flex_end | "flex-end" | false
-  center | "center" | false
-  space_between | "space-between" | true
-  space_around | "space-around" | true
-  space_evenly | "space-evenly" | true
+pub table Distribution | css: Str        | spreads: Bool {
+  stretch              | "stretch"       | false
+  flex_start           | "flex-start"    | false
+  flex_end             | "flex-end"      | false
+  center               | "center"        | false
+  space_between        | "space-between" | true
+  space_around         | "space-around"  | true
+  space_evenly         | "space-evenly"  | true
 }
+
+// Only lines stretch to fill a row. Boxes do that by growing.
+pub type Justification = Distribution where it != :stretch
 
 pub data Row {
   width: Amount,
@@ -69,6 +72,7 @@ pub data Row {
   wrap: Wrap = :nowrap,
   direction: Direction = :row,
   text_direction: TextDirection = :ltr,
+  justify_content: Justification = :flex_start,
   boxes: List<BoxStyle>,
 }
 

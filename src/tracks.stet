@@ -11,6 +11,28 @@ pub data Track { length: Int, gap: Amount, distribution: Distribution, is_revers
 // What lies between low / scale and high / scale pixels.
 pub data Span { low: i128, high: i128, scale: Scale }
 
+pub spec fn Span.is_at(self, low: Int, high: Int) -> Bool {
+  @low == low * @scale and @high == high * @scale
+}
+
+pub fn Span.is_whole(self) -> Bool { @low % @scale == 0 and @high % @scale == 0 }
+
+// Halves go to the right or the bottom, as they do when a browser paints.
+pub spec fn Span.rounds_to(self, low: Int, high: Int) -> Bool {
+  -@scale < 2 * (low * @scale - @low) <= @scale and -@scale < 2 * (high * @scale - @high) <= @scale
+}
+
+pub fn Span.nearest_pixels(self) -> (Int, Int) {
+  claim @rounds_to(result.0, result.1)
+  claim @is_at(result.0, result.1) == @is_whole()
+
+  (nearest_pixel(@low, @scale), nearest_pixel(@high, @scale))
+}
+
+fn nearest_pixel(scaled: i128, scale: Scale) -> Int {
+  Int((2 * scaled + scale).floor_div(2 * scale))
+}
+
 // Where the spare space goes: before the first thing, into each gap, or into each thing. The unit
 // is 1 / parts of the spare space's own, so that nothing is rounded.
 pub data Spacing { before: i128 = 0, between: i128 = 0, growth: i128 = 0, parts: Scale = 1 }
