@@ -87,7 +87,8 @@ fn draw_fixed(frame: Style, boxes: [Style]) -> Drawing {
     boxes: boxes.map(box => Drawn {
       left: ratio(box.length("left")),
       right: ratio(box.length("left") + box.length("width")),
-      top: box.length("top"),
+      top: ratio(box.length("top")),
+      bottom: ratio(box.length("top") + box.length("height")),
       color: box.color(),
     }),
   }

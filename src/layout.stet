@@ -1,13 +1,13 @@
 // Works out exactly where a browser has to put each box of a row.
 import ./flex
 import ./pictures { Picture, Rect }
-import ./rows { BoxStyle, Color, Row, box_height }
+import ./rows { Amount, BoxStyle, Color, Row }
 import ./tracks { Span, Track }
 
 part placement
 
-// `across` is measured rightward from the frame's left edge.
-pub data Placed { across: Span, top: Int, color: Color }
+// Both spans are measured from the frame's top left corner.
+pub data Placed { across: Span, down: Span, color: Color }
 
 pub spec fn Placed.shows(self, box: BoxStyle) -> Bool {
   @color == box.color and flex.is_within_limits(box, @across.high - @across.low, @across.scale)
@@ -20,22 +20,22 @@ pub proof fn whole_pixels_keep_limits(placed: Placed, box: BoxStyle, left: Int, 
 
 pub spec fn Placed.is_painted_as(self, rect: Rect) -> Bool {
   @across.rounds_to(rect.left, rect.right)
-    and rect.top == @top
-    and rect.bottom == @top + box_height
+    and @down.rounds_to(rect.top, rect.bottom)
     and rect.color == @color
 }
 
 fn Placed.painted(self) -> Rect {
   (left, right) = @across.nearest_pixels()
-  Rect { left, top: @top, right, bottom: @top + box_height, color: @color }
+  (top, bottom) = @down.nearest_pixels()
+  Rect { left, top, right, bottom, color: @color }
 }
 
 pub data Layout { frame_width: Int, frame_height: Int, boxes: List<Placed> }
 
 pub fn Layout.is_on_whole_pixels(self) -> Bool {
-  claim result == every box in @boxes { is_on_pixels(box.across) }
+  claim result == every box in @boxes { is_on_pixels(box.across) and is_on_pixels(box.down) }
 
-  @boxes.all(box => box.across.is_whole())
+  @boxes.all(box => box.across.is_whole() and box.down.is_whole())
 }
 
 pub spec fn is_on_pixels(span: Span) -> Bool {
@@ -88,10 +88,40 @@ fn break_lines(row: Row) -> List<List<BoxStyle>> {
   lines
 }
 
-fn place_line(row: Row, line: [BoxStyle], top: Int) -> List<Placed> {
+fn line_height(row: Row, line: [BoxStyle]) -> Amount {
+  claim is_line_height(row, line, result)
+
+  if row.wrap == :nowrap and row.height is some(height) { return height }
+  var tallest: Amount = 0
+  for box in line { tallest = max(tallest, box.height else 0) }
+  tallest
+}
+
+// Finds a box's top and bottom from its line's. The scale is doubled, so that centering is exact.
+fn align(row: Row, box: BoxStyle, band: Span) -> Span {
+  claim is_aligned(row, box, band, result)
+  claim result.scale == 2 * band.scale
+
+  alignment = box.align_self else row.align_items
+  room = band.high - band.low
+  is_stretched = alignment == :stretch and box.height is none
+  height = if is_stretched { room } else { band.scale * (box.height else 0) }
+  halves_before = match alignment {
+    :stretch | :flex_start => 0
+    :center => 1
+    :flex_end => 2
+  }
+
+  halves_above = if row.wrap == :wrap_reverse { 2 - halves_before } else { halves_before }
+  top = 2 * band.low + halves_above * (room - height)
+  Span { low: top, high: top + 2 * height, scale: 2 * band.scale }
+}
+
+// `band` runs from the line's top to its bottom.
+fn place_line(row: Row, line: [BoxStyle], band: Span) -> List<Placed> {
   claim result.size == line.size and every at, box in line { result[at].shows(box) }
-  claim is_line_placed(row, line, result, top)
-  claim none_overlap(result) and every box in result { box.top == top }
+  claim is_line_placed(row, line, result, band)
+  claim none_overlap(result)
 
   widths = flex.share_space(line, row.width - row.gap * (line.size - 1))
   track = Track {
@@ -102,7 +132,11 @@ fn place_line(row: Row, line: [BoxStyle], top: Int) -> List<Placed> {
   }
 
   spans = track.line_up(widths.scaled, widths.scale)
-  List.filled_by(line.size, at => Placed { across: spans[at], top, color: line[at].color })
+  List.filled_by(line.size, at => Placed {
+    across: spans[at],
+    down: align(row, line[at], band),
+    color: line[at].color,
+  })
 }
 
 pub fn lay_out(row: Row) -> Layout {
@@ -113,28 +147,30 @@ pub fn lay_out(row: Row) -> Layout {
   // The line breaks, and each box's width and place, are the ones that CSS gives.
   claim result.follows_css(row)
 
-  // Whatever those rules say, no box hides part of another, or is above or below the frame.
+  // Whatever those rules say, no box hides part of another, or is above or below an auto row.
   claim none_overlap(result.boxes)
-  claim every box in result.boxes { 0 <= box.top <= result.frame_height - box_height }
+  claim if row.height is none {
+    every box in result.boxes { box.down.is_within(result.frame_height) }
+  }
 
   lines = break_lines(row)
-  pitch = box_height + row.gap
-  frame_height = if lines.is_empty() { 0 } else { lines.size * pitch - row.gap }
+  heights = lines.map(line => i128(line_height(row, line)))
+  frame_height = row.height else (Int(heights.sum()) + row.gap * max(lines.size - 1, 0))
+  track = Track {
+    length: frame_height,
+    gap: row.gap,
+    distribution: row.align_content,
+    is_reversed: row.wrap == :wrap_reverse,
+  }
+
+  bands = track.line_up(heights, 1)
   var boxes = List<Placed>()
   for at, line in lines {
     invariant boxes.size == lines[..at].flat_map(done => done).size
     invariant every i, box in lines[..at].flat_map(done => done) { boxes[i].shows(box) }
-    invariant are_lines_placed(row, lines[..at], boxes, frame_height)
-    invariant every box in boxes {
-      if row.wrap == :wrap_reverse {
-        line_top(row, frame_height, at) + box_height <= box.top
-      } else {
-        box.top + box_height <= line_top(row, frame_height, at)
-      }
-    }
+    invariant are_lines_placed(row, lines[..at], bands[..at], boxes)
 
-    lines_above = if row.wrap == :wrap_reverse { lines.size - 1 - at } else { at }
-    boxes.append(place_line(row, line, lines_above * pitch))
+    boxes.append(place_line(row, line, bands[at]))
   }
 
   Layout { frame_width: row.width, frame_height, boxes }

@@ -1,6 +1,7 @@
 // The answers in the examples were worked out by hand from the CSS specification.
 import random
 import ./model
+import ./rows { Distribution }
 
 const plain = BoxStyle { color: :blue, width: 40 }
 const three = Row { width: 90, gap: 10, wrap: :wrap, boxes: [plain, plain, plain] }
@@ -69,23 +70,97 @@ test "boxes grow before they're justified" {
   expect places(Row { ..row, boxes: [BoxStyle { ..growing, max_width: 60 }] }) == "20..80@0"
 }
 
+// Describes each box as top..bottom.
+fn levels(row: Row) -> Text {
+  lay_out(row).painted().boxes.map(box => "{box.top}..{box.bottom}").join(" ")
+}
+
+const short = BoxStyle { ..plain, height: 20 }
+const auto = BoxStyle { ..plain, height: none }
+const uneven = Row { width: 200, boxes: [plain, short, auto] }
+
+test "a box sits in its line by align-items, and only an auto one stretches" {
+  expect levels(uneven) == "0..40 0..20 0..40"
+  expect levels(Row { ..uneven, align_items: :flex_start }) == "0..40 0..20 0..0"
+  expect levels(Row { ..uneven, align_items: :flex_end }) == "0..40 20..40 40..40"
+  expect levels(Row { ..uneven, align_items: :center }) == "0..40 10..30 20..20"
+}
+
+test "align-self overrides align-items" {
+  boxes = [short, auto].map(box => BoxStyle { ..box, align_self: :stretch })
+  expect levels(Row { ..uneven, align_items: :center, boxes: boxes + [plain, short] })
+    == "0..20 0..40 0..40 10..30"
+}
+
+test "a nowrap row's line has the row's height, whatever align-content says" {
+  row = Row { ..uneven, height: 30, align_content: each(Distribution.all) }
+  expect levels(row) == "0..40 0..20 0..30"
+  expect levels(Row { ..row, align_items: :center }) == "-5..35 5..25 15..15"
+  expect levels(Row { ..row, align_items: :flex_end }) == "-10..30 10..30 30..30"
+  expect lay_out(row).frame_height == 30
+}
+
+test "a wrapping row places even a single line by align-content" {
+  row = Row { ..uneven, wrap: :wrap, height: 100 }
+  expect levels(row) == "0..40 0..20 0..100"
+  expect levels(Row { ..row, align_content: :center }) == "30..70 30..50 30..70"
+  expect levels(Row { ..row, height: 30 }) == "0..40 0..20 0..40"
+}
+
+test "stretched lines gain equally, whatever their heights" {
+  row = Row { ..three, width: 40, height: 110, boxes: [plain, auto, short] }
+  expect levels(row) == "0..40 60..70 80..100"
+  expect not lay_out(Row { ..row, height: 111 }).is_on_whole_pixels()
+}
+
+test "wrap-reverse swaps top and bottom for boxes and for lines" {
+  row = Row { ..three, wrap: :wrap_reverse, boxes: [plain, short, short] }
+  expect levels(row) == "30..70 50..70 0..20"
+  expect levels(Row { ..row, align_items: :flex_end }) == "30..70 30..50 0..20"
+  expect levels(Row { ..row, height: 100, align_content: :flex_end }) == "30..70 50..70 0..20"
+  expect levels(Row { ..row, height: 50 }) == "10..50 30..50 -20..0"
+}
+
+test "halves are painted toward the bottom, above the frame too" {
+  row = Row { width: 40, align_items: :center, boxes: [plain] }
+  expect levels(Row { ..row, height: 41 }) == "1..41"
+  expect levels(Row { ..row, height: 39 }) == "0..40"
+}
+
 fn Span.ratio(self, scaled: i128) -> model.Ratio { model.ratio(Int(scaled), Int(@scale)) }
+
+fn Layout.drawing(self) -> model.Drawing {
+  boxes = @boxes.map(box => model.Drawn {
+    left: box.across.ratio(box.across.low),
+    right: box.across.ratio(box.across.high),
+    top: box.down.ratio(box.down.low),
+    bottom: box.down.ratio(box.down.high),
+    color: box.color,
+  })
+
+  model.Drawing { width: @frame_width, height: @frame_height, boxes }
+}
 
 test "every edge is exactly where the model puts it" (seed: u64) {
   var rng = random.new(seed)
   for _ in 0..200 {
-    row = model.random_aligned_row(edit rng)
-    found = lay_out(row)
-    boxes = found.boxes.map(box => {
-      model.Drawn {
-        left: box.across.ratio(box.across.low),
-        right: box.across.ratio(box.across.high),
-        top: box.top,
-        color: box.color,
-      }
-    })
+    row = model.random_row(edit rng)
+    aligned = model.realigned(row, edit rng)
+    expect lay_out(row).drawing() == model.draw(row)
+    expect lay_out(aligned).drawing() == model.draw(aligned)
+  }
+}
 
-    expect model.draw(row)
-      == model.Drawing { width: found.frame_width, height: found.frame_height, boxes }
+fn widths(row: Row) -> List<model.Ratio> {
+  lay_out(row).drawing().boxes.map(box => box.right.minus(box.left))
+}
+
+test "heights and alignment change no box's width or line" (seed: u64) {
+  var rng = random.new(seed)
+  for _ in 0..200 {
+    row = model.random_row(edit rng)
+    aligned = model.realigned(row, edit rng)
+    expect widths(aligned) == widths(row)
+    expect break_lines(aligned).map(line => line.size) == break_lines(row).map(line => line.size)
   }
 }

@@ -4,7 +4,7 @@
 // at a steady rate and stops at its limit, and the model finds the time at which the line is full.
 import random
 import ./features { Feature }
-import ./rows { BoxStyle, Color, Direction, Distribution, Row, TextDirection, Wrap }
+import ./rows { Alignment, BoxStyle, Color, Direction, Distribution, Row, TextDirection, Wrap }
 
 pub data Ratio { over: Int, under: Int }
 
@@ -17,7 +17,7 @@ fn Ratio.plus(self, r: Ratio) -> Ratio {
   ratio(@over * r.under + r.over * @under, @under * r.under)
 }
 
-fn Ratio.minus(self, r: Ratio) -> Ratio { @plus(ratio(-r.over, r.under)) }
+pub fn Ratio.minus(self, r: Ratio) -> Ratio { @plus(ratio(-r.over, r.under)) }
 fn Ratio.times(self, r: Ratio) -> Ratio { ratio(@over * r.over, @under * r.under) }
 fn Ratio.per(self, r: Ratio) -> Ratio { @times(ratio(r.under, r.over)) }
 fn Ratio.is_below(self, r: Ratio) -> Bool { @over * r.under < r.over * @under }
@@ -89,10 +89,10 @@ fn shift(keyword: Distribution, spare: Ratio, index: Int, count: Int) -> Ratio {
   spare.times(share)
 }
 
-pub data Drawn { left: Ratio, right: Ratio, top: Int, color: Color }
+pub data Drawn { left: Ratio, right: Ratio, top: Ratio, bottom: Ratio, color: Color }
 pub data Drawing { width: Int, height: Int, boxes: List<Drawn> }
 
-pub fn draw(row: Row) -> Drawing {
+fn lines_of(row: Row) -> List<List<BoxStyle>> {
   var lines = List<List<BoxStyle>>()
   for box in row.boxes {
     fits = lines.last() is some(line)
@@ -100,30 +100,65 @@ pub fn draw(row: Row) -> Drawing {
     if fits { lines[lines.size - 1].push(box) } else { lines.push([box]) }
   }
 
-  height = 40 * lines.size + row.gap * max(lines.size - 1, 0)
-  var boxes = List<Drawn>(), y = 0
-  for line in lines {
-    has_room = length_at_rest(line, row.gap) < row.width
-    movers = line.map(box => Mover {
-      box,
-      rate: if has_room { box.grow } else { -box.shrink * box.width },
-    })
+  lines
+}
 
-    time = time_when_full(movers, row)
-    spare = ratio(row.width).minus(length_at(movers, row.gap, time))
-    var x = ratio(0)
-    for at, mover in movers {
-      left = x.plus(shift(row.justify_content, spare, at, movers.size))
-      right = left.plus(mover.width_at(time))
-      boxes.push(Drawn { left, right, top: y, color: mover.box.color })
-      x = x.plus(mover.width_at(time)).plus(ratio(row.gap))
+fn tallest(line: [BoxStyle]) -> Int { line.map(box => Int(box.height else 0)).max() else 0 }
+
+fn height_of_lines(row: Row) -> Int {
+  max(lines_of(row).sum(line => tallest(line) + row.gap) - row.gap, 0)
+}
+
+// Draws a line from left to right, with its start at the top.
+fn draw_line(row: Row, line: [BoxStyle], line_top: Ratio, line_height: Ratio) -> List<Drawn> {
+  has_room = length_at_rest(line, row.gap) < row.width
+  movers =
+    line.map(box => Mover { box, rate: if has_room { box.grow } else { -box.shrink * box.width } })
+
+  time = time_when_full(movers, row)
+  spare = ratio(row.width).minus(length_at(movers, row.gap, time))
+  var boxes = List<Drawn>(), x = ratio(0)
+  for at, box in line {
+    width = movers[at].width_at(time)
+    left = x.plus(shift(row.justify_content, spare, at, line.size))
+    x = x.plus(width).plus(ratio(row.gap))
+
+    alignment = box.align_self else row.align_items
+    var height = ratio(box.height else 0), top = line_top
+    if alignment == :stretch and box.height is none { height = line_height }
+    if alignment == :flex_end { top = top.plus(line_height.minus(height)) }
+    if alignment == :center { top = top.plus(line_height.minus(height).per(ratio(2))) }
+    boxes.push(Drawn {
+      left,
+      right: left.plus(width),
+      top,
+      bottom: top.plus(height),
+      color: box.color,
+    })
+  }
+
+  boxes
+}
+
+pub fn draw(row: Row) -> Drawing {
+  lines = lines_of(row)
+  height = row.height else height_of_lines(row)
+  spare = height - height_of_lines(row)
+  var boxes = List<Drawn>(), y = 0
+  for at, line in lines {
+    var top = ratio(0), line_height = ratio(height)
+    if row.wrap != :nowrap {
+      top = ratio(y).plus(shift(row.align_content, ratio(spare), at, lines.size))
+      growth = if row.align_content == :stretch { max(spare, 0) } else { 0 }
+      line_height = ratio(tallest(line)).plus(ratio(growth, lines.size))
     }
 
-    y += 40 + row.gap
+    boxes.append(draw_line(row, line, top, line_height))
+    y += tallest(line) + row.gap
   }
 
   for edit box in boxes {
-    if row.wrap == :wrap_reverse { box.top = height - 40 - box.top }
+    if row.wrap == :wrap_reverse { box = upside_down(box, height) }
     if row.direction == :row_reverse { box = mirrored(box, row.width) }
     if row.text_direction == :rtl { box = mirrored(box, row.width) }
   }
@@ -131,22 +166,42 @@ pub fn draw(row: Row) -> Drawing {
   Drawing { width: row.width, height, boxes }
 }
 
+fn upside_down(box: Drawn, height: Int) -> Drawn {
+  Drawn { ..box, top: ratio(height).minus(box.bottom), bottom: ratio(height).minus(box.top) }
+}
+
 fn mirrored(box: Drawn, width: Int) -> Drawn {
   Drawn { ..box, left: ratio(width).minus(box.right), right: ratio(width).minus(box.left) }
 }
 
-pub fn Drawing.is_whole(self) -> Bool {
-  @boxes.all(box => box.left.under == 1 and box.right.under == 1)
+// The left and right edges of the frame and of every box.
+fn Drawing.xs(self) -> List<Ratio> {
+  [ratio(0), ratio(@width)] + @boxes.flat_map(box => [box.left, box.right])
 }
+
+fn Drawing.ys(self) -> List<Ratio> {
+  [ratio(0), ratio(@height)] + @boxes.flat_map(box => [box.top, box.bottom])
+}
+
+pub fn Drawing.is_whole(self) -> Bool { (@xs() + @ys()).all(edge => edge.under == 1) }
 
 // Whether the frame and the boxes, with 8 pixels all around, are over 16,384 pixels either way.
 pub fn Drawing.is_too_large(self) -> Bool {
-  edges = [ratio(0), ratio(@width)] + @boxes.map(box => box.left) + @boxes.map(box => box.right)
-  @height > 16_368
-    or edges.any(left => edges.any(right => ratio(16_368).is_below(right.minus(left))))
+  [@xs(), @ys()].any(edges => edges.any(a => edges.any(b => ratio(16_368).is_below(b.minus(a)))))
 }
 
-// The color of every pixel that isn't blank. A box paints the pixels whose centers it covers.
+// A box paints the pixels whose centers it covers.
+fn pixels_between(low: Ratio, high: Ratio) -> List<Int> {
+  var pixels = List<Int>()
+  for pixel in low.over.floor_div(low.under)..=high.over.floor_div(high.under) {
+    center = ratio(2 * pixel + 1, 2)
+    if low.is_below(center) and not high.is_below(center) { pixels.push(pixel) }
+  }
+
+  pixels
+}
+
+// The color of every pixel that isn't blank.
 pub fn Drawing.pixels(self) -> Map<(Int, Int), Color?> {
   var pixels = Map<(Int, Int), Color?>()
   for x in 0..@width {
@@ -154,10 +209,8 @@ pub fn Drawing.pixels(self) -> Map<(Int, Int), Color?> {
   }
 
   for box in @boxes {
-    for x in box.left.over.floor_div(box.left.under)..=box.right.over.floor_div(box.right.under) {
-      center = ratio(2 * x + 1, 2)
-      if not box.left.is_below(center) or box.right.is_below(center) { continue }
-      for y in box.top..box.top + 40 { pixels[(x, y)] = box.color }
+    for x in pixels_between(box.left, box.right) {
+      for y in pixels_between(box.top, box.bottom) { pixels[(x, y)] = box.color }
     }
   }
 
@@ -167,15 +220,14 @@ pub fn Drawing.pixels(self) -> Map<(Int, Int), Color?> {
 // Those of another drawing's pixels that are within 8 of this one's frame and boxes, which are
 // whole.
 pub fn Drawing.view_of(self, other: Drawing) -> Map<(Int, Int), Color?> {
-  xs = [0, @width] + @boxes.flat_map(box => [box.left.over, box.right.over])
-  ys = [0, @height] + @boxes.flat_map(box => [box.top, box.top + 40])
+  (xs, ys) = (@xs(), @ys())
   var pixels = other.pixels()
   pixels.retain(((x, y), _) => is_near(x, xs) and is_near(y, ys))
   pixels
 }
 
-fn is_near(pixel: Int, edges: [Int]) -> Bool {
-  edges.any(edge => edge - 8 <= pixel) and edges.any(edge => pixel < edge + 8)
+fn is_near(pixel: Int, edges: [Ratio]) -> Bool {
+  edges.any(edge => edge.over - 8 <= pixel) and edges.any(edge => pixel < edge.over + 8)
 }
 
 // What a browser that lacks a feature would draw.
@@ -215,9 +267,21 @@ pub fn random_row(edit rng: random.Rng) -> Row {
   }
 }
 
-// The same, with any alignment. Each value keeps its default often enough to be tried alone.
-pub fn random_aligned_row(edit rng: random.Rng) -> Row {
-  var row = random_row(edit rng)
+// The same, with any heights and alignment. Each keeps its default often enough to be tried alone.
+pub fn random_aligned_row(edit rng: random.Rng) -> Row { realigned(random_row(edit rng), edit rng) }
+
+pub fn realigned(take row: Row, edit rng: random.Rng) -> Row {
+  if rng.below(3) > 0 { row.height = rng.below(30) }
   if rng.below(2) == 0 { row.justify_content = Distribution.all[1 + rng.below(6)] }
+  if rng.below(3) > 0 { row.align_content = Distribution.all[rng.below(7)] }
+  if rng.below(3) > 0 { row.align_items = Alignment.all[rng.below(4)] }
+  for edit box in row.boxes {
+    if rng.below(8) > 0 {
+      box.height = if rng.below(3) == 0 { none } else { rng.below(12) }
+    }
+
+    if rng.below(3) == 0 { box.align_self = Alignment.all[rng.below(4)] }
+  }
+
   row
 }

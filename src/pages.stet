@@ -2,7 +2,7 @@
 // can't make them differ.
 import markup
 import ./pictures { Area, Picture, Rect }
-import ./rows { BoxStyle, box_height }
+import ./rows { BoxStyle, default_box_height }
 import ./suite { Test }
 
 pub const tests_folder = "tests"
@@ -77,7 +77,7 @@ pub fn test_page(kept: Test) -> Text {
 fn flexible_style(box: BoxStyle) -> Text {
   max_width = if box.max_width is some(width) { "{width}px" } else { "none" }
   "flex: {box.grow} {box.shrink} {box.width}px; min-width: {box.min_width}px; "
-    + "max-width: {max_width}; height: {box_height}px; background: {box.color.css}"
+    + "max-width: {max_width}; height: {default_box_height}px; background: {box.color.css}"
 }
 
 pub fn twin_page(kept: Test) -> Text {

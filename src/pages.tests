@@ -64,7 +64,7 @@ test "both pages draw the same boxes, all inside the viewport" (seed: u64) {
     for box in screen.drawing.boxes {
       expect 0 < screen.frame_left + box.left.over
       expect screen.frame_left + box.right.over < window.width
-      expect screen.frame_top + box.top + 40 < window.height
+      expect screen.frame_top + box.bottom.over < window.height
     }
   }
 }

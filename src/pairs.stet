@@ -15,8 +15,10 @@ pub type Pair { pub readonly row: Row, pub readonly target: Feature, pub readonl
     box.color == @row.boxes[at].color
       and flex.is_within_limits(@row.boxes[at], box.right - box.left, 1)
   }
-  // No box is above or below the frame.
-  claim every box in @twin.boxes { 0 <= box.top and box.bottom <= @twin.frame_height }
+  // An auto row's frame is tall enough for its boxes.
+  claim if @row.height is none {
+    every box in @twin.boxes { 0 <= box.top and box.bottom <= @twin.frame_height }
+  }
   // A tester can see it whole.
   claim pages.viewport(@twin).width <= 16_384 and pages.viewport(@twin).height <= 16_384
 
@@ -40,7 +42,7 @@ pub fn pair_up(row: Row, target: Feature) -> Pair {
   claim if succeeds {
     every at, box in lay_out(row).boxes {
       box.across.is_at(result.twin.boxes[at].left, result.twin.boxes[at].right)
-        and box.top == result.twin.boxes[at].top
+        and box.down.is_at(result.twin.boxes[at].top, result.twin.boxes[at].bottom)
     }
   }
 

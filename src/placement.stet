@@ -54,48 +54,85 @@ pub spec fn are_justified(
     and track_of_boxes(row).lines_up(widths.scaled, widths.scale, placed.map(box => box.across))
 }
 
-pub spec fn is_line_placed(row: Row, line: [BoxStyle], placed: [Placed], top: Int) -> Bool {
+// A line is as tall as its tallest box, unless it's the only line that a row with a height can
+// have.
+pub spec fn is_line_height(row: Row, line: [BoxStyle], height: Int) -> Bool {
+  if row.wrap == :nowrap and row.height is some(given) { return height == given }
+  every box in line { (box.height else 0) <= height }
+    and (height == 0 or any box in line { (box.height else 0) == height })
+}
+
+// Whether a box's top and bottom are right, in a line that has those of `band`.
+pub spec fn is_aligned(row: Row, box: BoxStyle, band: Span, down: Span) -> Bool {
+  above = down.low - 2 * band.low
+  below = 2 * band.high - down.high
+  (before, after) = if row.wrap == :wrap_reverse { (below, above) } else { (above, below) }
+  has_own_height = down.high - down.low == (box.height else 0) * down.scale
+  down.scale == 2 * band.scale and match box.align_self else row.align_items {
+    :stretch => before == 0 and if box.height is none { after == 0 } else { has_own_height }
+    :flex_start => before == 0 and has_own_height
+    :flex_end => after == 0 and has_own_height
+    :center => before == after and has_own_height
+  }
+}
+
+pub spec fn is_line_placed(row: Row, line: [BoxStyle], placed: [Placed], band: Span) -> Bool {
   opaque
-  every box in placed { box.top == top }
+  placed.size == line.size
+    and every at, box in line { is_aligned(row, box, band, placed[at].down) }
     and any widths: flex.Widths { are_justified(row, line, placed, widths) }
 }
 
-// Lines are a gap apart. The first is at the top of the frame, or with wrap-reverse, at its bottom.
-pub spec fn line_top(row: Row, frame_height: Int, index: Int) -> Int {
-  distance = index * (box_height + row.gap)
-  if row.wrap == :wrap_reverse { frame_height - box_height - distance } else { distance }
-}
-
-// `placed` is the boxes of each of these lines in turn, and each line is placed as it should be.
+// `placed` is the boxes of each of these lines in turn, and each line is placed in its own band.
 pub spec fn are_lines_placed(
   row: Row,
   lines: [List<BoxStyle>],
+  bands: [Span],
   placed: [Placed],
-  frame_height: Int,
 ) -> Bool {
   line = lines.last() else return placed.is_empty()
   index = lines.size - 1
   start = placed.size - line.size
   start >= 0
-    and are_lines_placed(row, lines[..index], placed[..start], frame_height)
-    and is_line_placed(row, line, placed[start..], line_top(row, frame_height, index))
+    and bands.size == lines.size
+    and are_lines_placed(row, lines[..index], bands[..index], placed[..start])
+    and is_line_placed(row, line, placed[start..], bands[index])
 }
 
-pub spec fn Layout.has_lines(self, row: Row, lines: [List<BoxStyle>]) -> Bool {
-  @frame_width == row.width
-    and @frame_height == lines.size * box_height + max(lines.size - 1, 0) * row.gap
-    and are_lines_placed(row, lines, @boxes, @frame_height)
+// The first line is at the top of the frame, or with wrap-reverse, at its bottom.
+pub spec fn track_of_lines(row: Row, frame_height: Int) -> Track {
+  Track {
+    length: frame_height,
+    gap: row.gap,
+    distribution: row.align_content,
+    is_reversed: row.wrap == :wrap_reverse,
+  }
+}
+
+pub spec fn Layout.has_lines(
+  self,
+  row: Row,
+  lines: [List<BoxStyle>],
+  heights: [i128],
+  bands: [Span],
+) -> Bool {
+  heights.size == lines.size
+    and every at, line in lines { is_line_height(row, line, heights[at]) }
+    and @frame_width == row.width
+    and @frame_height == (row.height else (heights.sum() + max(lines.size - 1, 0) * row.gap))
+    and track_of_lines(row, @frame_height).lines_up(heights, 1, bands)
+    and are_lines_placed(row, lines, bands, @boxes)
 }
 
 pub spec fn Layout.follows_css(self, row: Row) -> Bool {
   opaque
-  any lines: List<List<BoxStyle>> { are_lines_of(row, lines) and @has_lines(row, lines) }
+  any lines: List<List<BoxStyle>>, heights: List<i128>, bands: List<Span> {
+    are_lines_of(row, lines) and @has_lines(row, lines, heights, bands)
+  }
 }
 
 pub spec fn Placed.is_clear_of(self, other: Placed) -> Bool {
-  @top + box_height <= other.top
-    or other.top + box_height <= @top
-    or @across.is_clear_of(other.across)
+  @down.is_clear_of(other.down) or @across.is_clear_of(other.across)
 }
 
 pub spec fn none_overlap(placed: [Placed]) -> Bool {

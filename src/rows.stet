@@ -1,4 +1,5 @@
-// One row of boxes, as a test page styles it. The defaults are those of CSS.
+// One row of boxes, as a test page styles it. The defaults are those of CSS, but for a box's
+// height.
 
 // Browsers store lengths and shares in 32 bits, so they can't lay out much larger ones exactly.
 pub const max_amount = 1_000_000
@@ -18,6 +19,16 @@ pub table Color | css: Str {
   black         | "#000000"
 }
 
+// Where a box sits between the top and the bottom of its line.
+pub table Alignment | css: Str {
+  stretch           | "stretch"
+  flex_start        | "flex-start"
+  flex_end          | "flex-end"
+  center            | "center"
+}
+
+pub const default_box_height = 40
+
 pub data BoxStyle {
   color: Color,
   width: Amount,  // before it grows or shrinks, so this is its flex-basis
@@ -25,6 +36,8 @@ pub data BoxStyle {
   shrink: Amount = 1,
   min_width: Amount = 0,
   max_width: Amount? = none,
+  height: Amount? = default_box_height,  // none is auto
+  align_self: Alignment? = none,         // none is auto
 }
 
 // The widest that the box may be. If its limits contradict each other, CSS lets the minimum win.
@@ -34,9 +47,6 @@ pub fn BoxStyle.upper_limit(self) -> Amount? { max(try @max_width, @min_width) }
 pub fn BoxStyle.natural_width(self) -> Amount {
   max(min(@width, @max_width else @width), @min_width)
 }
-
-// Every box is this tall, in pixels.
-pub const box_height = 40
 
 pub table Wrap | css: Str {
   nowrap       | "nowrap"
@@ -72,7 +82,10 @@ pub data Row {
   wrap: Wrap = :nowrap,
   direction: Direction = :row,
   text_direction: TextDirection = :ltr,
+  height: Amount? = none,  // none is auto
   justify_content: Justification = :flex_start,
+  align_content: Distribution = :stretch,
+  align_items: Alignment = :stretch,
   boxes: List<BoxStyle>,
 }
 
