@@ -55,7 +55,8 @@ fn summary(groups: [Group]) -> Html {
 
     lines.push("""
       <tr><td>{name}</td><td>{group.target.word}</td><td>{group.tests.size}</td>
-      <td>{group.between_pixels}</td><td>{group.picture_unchanged}</td><td>{group.too_large}</td></tr>
+      <td>{group.between_pixels}</td><td>{group.picture_unchanged}</td><td>{group.too_large}</td>
+      <td>{group.disputed}</td></tr>
 
       """)
     earlier_tests += group.tests.size
@@ -65,7 +66,7 @@ fn summary(groups: [Group]) -> Html {
     <table class="summary">
     <tr><th>Scenario</th><th>Target</th><th>Kept</th>
     <th>Dropped: between pixels</th><th>Dropped: picture unchanged</th>
-    <th>Dropped: too large</th></tr>
+    <th>Dropped: too large</th><th>Dropped: disputed</th></tr>
     {lines}</table>
     """
 }

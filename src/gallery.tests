@@ -83,6 +83,7 @@ test "the counts, the values and the pictures are under the right labels" {
     between_pixels: 2,
     picture_unchanged: 3,
     too_large: 4,
+    disputed: 5,
   }
 
   shown = page([group], 0)
@@ -92,8 +93,9 @@ test "the counts, the values and the pictures are under the right labels" {
     "Dropped: between pixels",
     "Dropped: picture unchanged",
     "Dropped: too large",
+    "Dropped: disputed",
   ]
-  expect texts(shown, "td") == ["text-direction", "1", "2", "3", "4"]
+  expect texts(shown, "td") == ["text-direction", "1", "2", "3", "4", "5"]
   expect texts(shown, "p")[1] == "Width 90px, gap 4px, row, wrap, rtl. Expected box widths: 20, 66."
   expect texts(shown, "a")[1..] == ["Flexible layout", "Fixed positions"]
   expect attributes(shown, "a", "href")[1..] == ["./tests/a-0.html", "./tests/a-0-ref.html"]

@@ -42,6 +42,17 @@ pub spec fn is_on_pixels(span: Span) -> Bool {
   span.is_at(span.low / span.scale, span.high / span.scale)
 }
 
+// A line's boxes and gaps are wider than the row just when one of those boxes sticks out of it.
+pub fn Layout.overflows_sideways(self) -> Bool {
+  @boxes.any(box => not box.across.is_within(@frame_width))
+}
+
+// The same goes for the height of a wrapping row's lines, since each has a box that's as tall as
+// it.
+pub fn Layout.overflows_vertically(self) -> Bool {
+  @boxes.any(box => not box.down.is_within(@frame_height))
+}
+
 pub fn Layout.painted(self) -> Picture {
   // The picture has the same frame and boxes, with each edge at its nearest pixel.
   claim result.frame_width == @frame_width and result.frame_height == @frame_height

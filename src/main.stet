@@ -60,10 +60,11 @@ fn warn_if_large(from: Scenario) {
 
 fn print_summary(group: Group) {
   too_large = if group.too_large > 0 { ", {group.too_large} too large" } else { "" }
+  disputed = if group.disputed > 0 { ", {group.disputed} disputed" } else { "" }
   Console.print(
     "{group.name}: kept {group.tests.size} of {group.combinations()} "
       + "({group.between_pixels} between pixels, "
-      + "{group.picture_unchanged} unchanged without {group.target.word}{too_large})"
+      + "{group.picture_unchanged} unchanged without {group.target.word}{too_large}{disputed})"
   )
 
   if group.tests.is_empty() { io.print_error("flexpairs: {group.name} has no tests") }

@@ -25,6 +25,7 @@ data ScenarioEntry {
   dropped_between_pixels: Int,
   dropped_picture_unchanged: Int,
   dropped_too_large: Int = 0,  // Early versions didn't write this.
+  dropped_disputed: Int = 0,   // Nor this.
 }
 
 data TestEntry {
@@ -45,6 +46,7 @@ pub fn encode(groups: [Group]) -> Text {
     dropped_between_pixels: group.between_pixels,
     dropped_picture_unchanged: group.picture_unchanged,
     dropped_too_large: group.too_large,
+    dropped_disputed: group.disputed,
   })
 
   tests = groups.flat_map(group => group.tests.map(kept => {

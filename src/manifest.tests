@@ -26,6 +26,7 @@ fn sample() -> Text {
       between_pixels: 2,
       picture_unchanged: 3,
       too_large: 4,
+      disputed: 5,
     },
     Group { name: "wide", target: :text_direction, tests: [overflowing()] },
   ])
@@ -48,14 +49,16 @@ test "a manifest answers for the files that it names, and only if it's ours" {
   expect listed_files(sample().first_bytes(200)) is none
 }
 
-test "a manifest from before cases could be too large is still ours" {
+test "a manifest from before cases could be disputed, or too large, is still ours" {
   var earlier = sample()
-  for count in [4, 0] {
-    earlier = earlier.replace(",\n      \"dropped_too_large\": {count}", "")
-  }
+  for (reason, count) in [("disputed", 5), ("too_large", 4)] {
+    for written in [count, 0] {
+      earlier = earlier.replace(",\n      \"dropped_{reason}\": {written}", "")
+    }
 
-  expect not earlier.contains("too_large")
-  expect listed_files(earlier) is some(files) and files == listed_files(sample())
+    expect not earlier.contains(reason)
+    expect listed_files(earlier) is some(files) and files == listed_files(sample())
+  }
 }
 
 // A name that someone might give a file of their own. Some look just like the ones that we give.

@@ -109,12 +109,25 @@ fn height_of_lines(row: Row) -> Int {
   max(lines_of(row).sum(line => tallest(line) + row.gap) - row.gap, 0)
 }
 
+fn movers_of(row: Row, line: [BoxStyle]) -> List<Mover> {
+  has_room = length_at_rest(line, row.gap) < row.width
+  line.map(box => Mover { box, rate: if has_room { box.grow } else { -box.shrink * box.width } })
+}
+
+pub fn is_disputed(row: Row) -> Bool {
+  is_too_wide = lines_of(row).any(line => {
+    movers = movers_of(row, line)
+    ratio(row.width).is_below(length_at(movers, row.gap, time_when_full(movers, row)))
+  })
+
+  is_too_tall = row.height is some(height) and height_of_lines(row) > height
+  (row.justify_content.name.starts_with("space_") and is_too_wide)
+    or (row.align_content.name.starts_with("space_") and row.wrap != :nowrap and is_too_tall)
+}
+
 // Draws a line from left to right, with its start at the top.
 fn draw_line(row: Row, line: [BoxStyle], line_top: Ratio, line_height: Ratio) -> List<Drawn> {
-  has_room = length_at_rest(line, row.gap) < row.width
-  movers =
-    line.map(box => Mover { box, rate: if has_room { box.grow } else { -box.shrink * box.width } })
-
+  movers = movers_of(row, line)
   time = time_when_full(movers, row)
   spare = ratio(row.width).minus(length_at(movers, row.gap, time))
   var boxes = List<Drawn>(), x = ratio(0)

@@ -1,7 +1,7 @@
 // Decides which cases are worth a pair of pages.
 import ./features { Feature, without }
 import ./flex
-import ./layout { lay_out }
+import ./layout { Layout, lay_out }
 import ./pages
 import ./pictures { Picture }
 import ./rows { Row }
@@ -22,9 +22,15 @@ pub type Pair { pub readonly row: Row, pub readonly target: Feature, pub readonl
   // A tester can see it whole.
   claim pages.viewport(@twin).width <= 16_384 and pages.viewport(@twin).height <= 16_384
 
-pub type Dropped = between_pixels | picture_unchanged | too_large
+pub type Dropped = disputed | between_pixels | picture_unchanged | too_large
 
 const max_viewport_side = 16_384
+
+// Editions of CSS disagree on where a space- value puts an overflow, so no twin suits them all.
+fn is_disputed(row: Row, exact: Layout) -> Bool {
+  (row.justify_content.spreads and exact.overflows_sideways())
+    or (row.align_content.spreads and row.wrap != :nowrap and exact.overflows_vertically())
+}
 
 // Whether the case's edges are whole and the feature changes some pixel in its own viewport.
 spec fn shows_target(row: Row, target: Feature) -> Bool {
@@ -46,13 +52,15 @@ pub fn pair_up(row: Row, target: Feature) -> Pair {
     }
   }
 
-  // A case is kept just when it shows its target and its own viewport fits.
+  // A case is kept just when it's undisputed, it shows its target and its own viewport fits.
   claim succeeds
-    == (shows_target(row, target)
+    == (not is_disputed(row, lay_out(row))
+      and shows_target(row, target)
       and pages.viewport(lay_out(row).painted()).width <= 16_384
       and pages.viewport(lay_out(row).painted()).height <= 16_384)
 
-  // The other two reasons come first.
+  // A dispute comes before the other reasons, and size comes last.
+  claim (fails :disputed) == is_disputed(row, lay_out(row))
   claim if fails :too_large { shows_target(row, target) }
 
   claim if succeeds {
@@ -60,6 +68,7 @@ pub fn pair_up(row: Row, target: Feature) -> Pair {
   }
 
   exact = lay_out(row)
+  if is_disputed(row, exact) { fail Dropped.disputed }
   if not exact.is_on_whole_pixels() { fail Dropped.between_pixels }
 
   twin = exact.painted()

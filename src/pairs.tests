@@ -1,6 +1,6 @@
 import random
 import ./model
-import ./rows { BoxStyle }
+import ./rows { BoxStyle, Distribution }
 
 const blue = BoxStyle { color: :blue, width: 0, grow: 1 }
 const pink = BoxStyle { color: :pink, width: 0, grow: 1 }
@@ -45,12 +45,44 @@ test "a change that's only below the viewport tests nothing" {
   expect pair_up(Row { ..row, boxes: [empty, rigid] }, :max_width).twin.frame_height == 40
 }
 
+test "a space- value is disputed by a pixel of overflow, but not by an exact fit" {
+  spread = each<Distribution>(:space_between, :space_around, :space_evenly)
+  rigid = BoxStyle { color: :blue, width: 50, shrink: 0 }
+  wide = Row { width: 110, gap: 10, justify_content: spread, boxes: [rigid, rigid] }
+  expect pair_up(wide, :shrink) fails :picture_unchanged
+  expect pair_up(Row { ..wide, width: 109 }, :shrink) fails :disputed
+
+  tall = Row {
+    width: 50,
+    gap: 10,
+    height: 90,
+    wrap: :wrap,
+    align_content: spread,
+    boxes: wide.boxes,
+  }
+
+  expect pair_up(tall, :wrap).twin.frame_height == 90
+  expect pair_up(Row { ..tall, height: 89 }, :wrap) fails :disputed
+  expect pair_up(Row { ..tall, height: 9, wrap: :nowrap }, :gap).twin.frame_height == 9
+}
+
+test "an overflow is disputed even if it's only a gap before an empty box" {
+  empty = BoxStyle { color: :pink, width: 0, height: none }
+  boxes: List<BoxStyle> = [BoxStyle { color: :blue, width: 50, shrink: 0 }, empty]
+  row = Row { width: 50, gap: 1, height: 40, boxes }
+  expect pair_up(Row { ..row, justify_content: :space_between }, :gap) fails :disputed
+  expect pair_up(Row { ..row, wrap: :wrap, align_content: :space_between }, :gap) fails :disputed
+}
+
 test "cases are kept and dropped as the model's pixels say" (seed: u64) {
+  is_aligned = each(false, true)
   var rng = random.new(seed)
   for target in Feature.all {
-    row = model.random_row(edit rng)
+    row = if is_aligned { model.random_aligned_row(edit rng) } else { model.random_row(edit rng) }
     drawing = model.draw(row)
-    if not drawing.is_whole() {
+    if model.is_disputed(row) {
+      expect pair_up(row, target) fails :disputed
+    } else if not drawing.is_whole() {
       expect pair_up(row, target) fails :between_pixels
     } else if drawing.pixels() == drawing.view_of(model.draw_lacking(row, target)) {
       expect pair_up(row, target) fails :picture_unchanged
@@ -62,18 +94,27 @@ test "cases are kept and dropped as the model's pixels say" (seed: u64) {
 
 // The model's pixels would be too slow at this size, so it only judges the size.
 test "near the largest size, a case is too large just when the model says so" (seed: u64) {
+  is_aligned = each(false, true)
   var rng = random.new(seed)
   for target in Feature.all {
-    var row = model.random_row(edit rng)
-    match rng.below(3) {
+    var row = if is_aligned {
+      model.random_aligned_row(edit rng)
+    } else {
+      model.random_row(edit rng)
+    }
+
+    match rng.below(if is_aligned { 5 } else { 3 }) {
       0 => row.width += 16_350
       1 => row.gap += 16_280 / max(row.boxes.size - 1, 1)
-      else => row.boxes.push(BoxStyle { ..blue, min_width: 16_340 + rng.below(40) })
+      2 => row.boxes.push(BoxStyle { ..blue, min_width: 16_340 + rng.below(40) })
+      3 => row.height = 16_350 + rng.below(40)
+      else => row.boxes.push(BoxStyle { ..blue, height: 16_340 + rng.below(40) })
     }
 
     drawing = model.draw(row)
     _ = pair_up(row, target) catch reason {
-      expect (reason == :between_pixels) == not drawing.is_whole()
+      expect (reason == :disputed) == model.is_disputed(row)
+      if reason != :disputed { expect (reason == :between_pixels) == not drawing.is_whole() }
       if reason == :too_large { expect drawing.is_too_large() }
       continue
     }

@@ -71,5 +71,3 @@ pub spec fn Track.lines_up(self, sizes: [i128], scale: Int, spans: [Span]) -> Bo
 pub spec fn Span.is_clear_of(self, other: Span) -> Bool {
   @scale == other.scale and (@high <= other.low or other.high <= @low)
 }
-
-pub spec fn Span.is_within(self, length: Int) -> Bool { 0 <= @low and @high <= length * @scale }

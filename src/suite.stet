@@ -42,16 +42,21 @@ pub data Group {
   between_pixels: Size = 0,
   picture_unchanged: Size = 0,
   too_large: Size = 0,
+  disputed: Size = 0,
 }
 
 pub fn Group.combinations(self) -> Int {
-  @tests.size + @between_pixels + @picture_unchanged + @too_large
+  @tests.size + @between_pixels + @picture_unchanged + @too_large + @disputed
 }
 
 pub fn expand(from: Scenario) -> Group {
   claim from.count() is some(total)
     and total
-      == result.tests.size + result.between_pixels + result.picture_unchanged + result.too_large
+      == result.tests.size
+        + result.between_pixels
+        + result.picture_unchanged
+        + result.too_large
+        + result.disputed
   claim every kept in result.tests {
     kept.name == test_name(from.name, kept.pair.row) and kept.pair.target == from.target
   }
@@ -80,7 +85,11 @@ pub fn expand(from: Scenario) -> Group {
   var group = Group { name: from.name, target: from.target }
   for number in 0..count {
     invariant number
-      == group.tests.size + group.between_pixels + group.picture_unchanged + group.too_large
+      == group.tests.size
+        + group.between_pixels
+        + group.picture_unchanged
+        + group.too_large
+        + group.disputed
     invariant every kept in group.tests {
       from.offers(kept.pair.row) and from.number_of(kept.pair.row) < number
     }
@@ -102,6 +111,7 @@ pub fn expand(from: Scenario) -> Group {
 
     pair = pair_up(row, from.target) catch reason {
       match reason {
+        :disputed => group.disputed += 1
         :between_pixels => group.between_pixels += 1
         :picture_unchanged => group.picture_unchanged += 1
         :too_large => group.too_large += 1

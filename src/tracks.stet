@@ -17,6 +17,8 @@ pub spec fn Span.is_at(self, low: Int, high: Int) -> Bool {
 
 pub fn Span.is_whole(self) -> Bool { @low % @scale == 0 and @high % @scale == 0 }
 
+pub fn Span.is_within(self, length: Int) -> Bool { 0 <= @low and @high <= length * @scale }
+
 // Halves go to the right or the bottom, as they do when a browser paints.
 pub spec fn Span.rounds_to(self, low: Int, high: Int) -> Bool {
   -@scale < 2 * (low * @scale - @low) <= @scale and -@scale < 2 * (high * @scale - @high) <= @scale

@@ -7,11 +7,12 @@
     {
       "name": "tall",
       "target": "wrap",
-      "combinations": 10,
+      "combinations": 15,
       "kept": 1,
       "dropped_between_pixels": 2,
       "dropped_picture_unchanged": 3,
-      "dropped_too_large": 4
+      "dropped_too_large": 4,
+      "dropped_disputed": 5
     },
     {
       "name": "wide",
@@ -20,7 +21,8 @@
       "kept": 1,
       "dropped_between_pixels": 0,
       "dropped_picture_unchanged": 0,
-      "dropped_too_large": 0
+      "dropped_too_large": 0,
+      "dropped_disputed": 0
     }
   ],
   "tests": [
