@@ -1,7 +1,9 @@
 // Draws a page from its HTML alone, by the model, as a stand-in for a real browser.
 import html
 import ./model { Drawing, Drawn, ratio }
-import ./rows { BoxStyle, Color, Direction, Row, TextDirection, Wrap }
+import ./rows {
+  Alignment, Amount, BoxStyle, Color, Direction, Distribution, Row, TextDirection, Wrap,
+}
 
 data Style { values: Map<Text, Text> }
 
@@ -32,6 +34,25 @@ fn Style.length(self, property: Str, at: Size = 0) -> Int {
   @word(property, at).strip_suffix("px")?.to_int() else panic("that isn't in whole pixels")
 }
 
+// If a property is left out, a browser behaves as if it had this keyword.
+fn Style.keyword_or(self, property: Str, initial: Str) -> Text {
+  if @values.has(property) { @keyword(property) } else { initial }
+}
+
+fn Style.height(self) -> Amount? {
+  if @keyword_or("height", "auto") == "auto" { none } else { @length("height") }
+}
+
+fn Style.distribution(self, property: Str, initial: Str) -> Distribution {
+  Distribution.from_name(@keyword_or(property, initial)) else panic("a bad distribution")
+}
+
+fn Style.alignment(self, property: Str) -> Alignment? {
+  if not @values.has(property) { return none }
+  alignment = Alignment.from_name(@keyword(property)) else panic("a bad alignment")
+  alignment
+}
+
 fn Style.color(self) -> Color {
   Color.all.first_where(color => color.css == @word("background")) else panic("an unknown color")
 }
@@ -46,7 +67,6 @@ pub fn render(page: Str) -> Screen {
 
   frame = styles[0]
   boxes = styles[1..]
-  expect boxes.all(box => box.length("height") == 40)
   Screen {
     frame_left: frame.length("margin", 3),
     frame_top: frame.length("margin", 0),
@@ -67,6 +87,10 @@ fn draw_flexible(frame: Style, boxes: [Style]) -> Drawing {
     direction: Direction.from_name(frame.keyword("flex-flow", 0)) else panic("a bad direction"),
     wrap: Wrap.from_name(frame.keyword("flex-flow", 1)) else panic("a bad wrap"),
     text_direction: TextDirection.from_name(frame.word("direction")) else panic("a bad direction"),
+    height: frame.height(),
+    justify_content: frame.distribution("justify-content", "flex_start"),
+    align_content: frame.distribution("align-content", "stretch"),
+    align_items: frame.alignment("align-items") else :stretch,
     boxes: boxes.map(box => BoxStyle {
       color: box.color(),
       grow: box.number("flex", 0),
@@ -74,6 +98,8 @@ fn draw_flexible(frame: Style, boxes: [Style]) -> Drawing {
       width: box.length("flex", 2),
       min_width: box.length("min-width"),
       max_width: if box.word("max-width") == "none" { none } else { box.length("max-width") },
+      height: box.height(),
+      align_self: box.alignment("align-self"),
     }),
   })
 }

@@ -2,6 +2,7 @@
 // draws them. The gallery is laid out with tables, since flexible layout is what may be broken.
 import markup
 import ./pages { Viewport, tests_folder }
+import ./rows { Row }
 import ./suite { Group, Test }
 
 // Browsers stop loading frames at about a thousand on a page, and slow down well before that.
@@ -89,7 +90,7 @@ fn section(kept: Test) -> Html {
     <section id="{kept.name}">
     <h2>{kept.name}</h2>
     <p>Width {row.width}px, gap {row.gap}px, {row.direction.css}, {row.wrap.css},
-    {row.text_direction.name}. Expected box widths: {widths}.</p>
+    {row.text_direction.name}{settings_caption(row)}. Expected box widths: {widths}.</p>
     <table><tr>
     {cell("Flexible layout", kept.page_file(), window)}
     {cell("Fixed positions", kept.twin_file(), window)}
@@ -97,6 +98,18 @@ fn section(kept: Test) -> Html {
     </section>
 
     """
+}
+
+// Continues the sentence about the row, and adds one for each box that has settings of its own.
+fn settings_caption(row: Row) -> Text {
+  var caption = ""
+  for setting in row.settings() { caption.add(", {setting.property} {setting.value}") }
+  for at, box in row.boxes {
+    settings = box.settings().map(setting => "{setting.property} {setting.value}")
+    if not settings.is_empty() { caption.add(". Box {at + 1}: {settings.join(", ")}") }
+  }
+
+  caption
 }
 
 fn cell(label: Str, file: Str, window: Viewport) -> Html {

@@ -101,6 +101,31 @@ test "the counts, the values and the pictures are under the right labels" {
   expect attributes(shown, "a", "href")[1..] == ["./tests/a-0.html", "./tests/a-0-ref.html"]
 }
 
+test "a caption gives each height and alignment that isn't a default" {
+  plain = BoxStyle { color: :blue, width: 20 }
+  row = Row {
+    width: 90,
+    gap: 4,
+    height: 40,
+    justify_content: :space_between,
+    align_content: :flex_end,
+    align_items: :center,
+    boxes: [
+      BoxStyle { ..plain, height: 70 },
+      plain,
+      BoxStyle { ..plain, height: none, align_self: :stretch },
+    ],
+  }
+
+  kept = Test { name: "a-0", pair: pair_up(Row { ..row, direction: :row_reverse }, :direction) }
+  shown = page([Group { name: "a", target: :direction, tests: [kept] }], 0)
+  expect texts(shown, "p")[1]
+    == "Width 90px, gap 4px, row-reverse, nowrap, ltr, height 40px, "
+      + "justify-content space-between, align-content flex-end, align-items center. "
+      + "Box 1: height 70px. Box 3: height auto, align-self stretch. Expected box widths: 20, 20, 20."
+  expect attributes(shown, "iframe", "height") == ["86", "86"]
+}
+
 test "links lead to each scenario's first test, and from page to page" {
   groups = [group_of("a", 50), group_of("b", 0), group_of("c", 51)]
   expect attributes(page(groups, 0), "a", "href")[..3]

@@ -280,9 +280,12 @@ pub fn random_row(edit rng: random.Rng) -> Row {
   }
 }
 
-// The same, with any heights and alignment. Each keeps its default often enough to be tried alone.
-pub fn random_aligned_row(edit rng: random.Rng) -> Row { realigned(random_row(edit rng), edit rng) }
+pub fn random_case(edit rng: random.Rng, is_aligned: Bool) -> Row {
+  row = random_row(edit rng)
+  if is_aligned { realigned(row, edit rng) } else { row }
+}
 
+// The row with any heights and alignment. Each keeps its default often enough to be tried alone.
 pub fn realigned(take row: Row, edit rng: random.Rng) -> Row {
   if rng.below(3) > 0 { row.height = rng.below(30) }
   if rng.below(2) == 0 { row.justify_content = Distribution.all[1 + rng.below(6)] }

@@ -2,7 +2,7 @@
 // can't make them differ.
 import markup
 import ./pictures { Area, Picture, Rect }
-import ./rows { BoxStyle, default_box_height }
+import ./rows { BoxStyle }
 import ./suite { Test }
 
 pub const tests_folder = "tests"
@@ -69,15 +69,18 @@ pub fn test_page(kept: Test) -> Text {
     <link rel="match" href="./{kept.twin_file()}">
     """
 
-  style = "display: flex; flex-flow: {row.direction.css} {row.wrap.css}; "
+  var style = "display: flex; flex-flow: {row.direction.css} {row.wrap.css}; "
     + "direction: {row.text_direction.name}; gap: {row.gap}px; width: {row.width}px"
+  for setting in row.settings() { style.add("; {setting.property}: {setting.value}") }
+
   page(head, viewport(kept.pair.twin), style, row.boxes.map(box => flexible_style(box)))
 }
 
 fn flexible_style(box: BoxStyle) -> Text {
   max_width = if box.max_width is some(width) { "{width}px" } else { "none" }
+  align_self = if box.align_self is some(alignment) { "; align-self: {alignment.css}" } else { "" }
   "flex: {box.grow} {box.shrink} {box.width}px; min-width: {box.min_width}px; "
-    + "max-width: {max_width}; height: {default_box_height}px; background: {box.color.css}"
+    + "max-width: {max_width}; height: {box.css_height()}{align_self}; background: {box.color.css}"
 }
 
 pub fn twin_page(kept: Test) -> Text {

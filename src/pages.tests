@@ -33,6 +33,30 @@ test "the pages hold nothing else that could move or hide a box" {
   expect twin_page(kept) == whole_twin_page.utf8()
 }
 
+const aligned_test_page: [u8] = embed "golden/a-2.html"
+const aligned_twin_page: [u8] = embed "golden/a-2-ref.html"
+
+test "the test page leaves aligning and stretching to the browser" {
+  row = Row {
+    width: 100,
+    gap: 10,
+    wrap: :wrap,
+    height: 30,
+    justify_content: :space_between,
+    align_content: :flex_end,
+    align_items: :center,
+    boxes: [
+      BoxStyle { color: :blue, width: 20, height: 50 },
+      BoxStyle { color: :pink, width: 20 },
+      BoxStyle { color: :sky, width: 20, height: none, align_self: :stretch },
+    ],
+  }
+
+  kept = Test { name: "a-2", pair: pair_up(row, :wrap) }
+  expect test_page(kept) == aligned_test_page.utf8()
+  expect twin_page(kept) == aligned_twin_page.utf8()
+}
+
 test "the viewport has 8 pixels around a box that sticks out on every side" {
   box = Rect { left: -1, top: -2, right: 13, bottom: 24, color: :blue }
   window = viewport(Picture { frame_width: 10, frame_height: 20, boxes: [box] })
@@ -52,9 +76,10 @@ test "no two colors are the same, and none is the frame's or the page's" {
 }
 
 test "both pages draw the same boxes, all inside the viewport" (seed: u64) {
+  is_aligned = each(false, true)
   var rng = random.new(seed)
   for target in Feature.all {
-    pair = pair_up(model.random_row(edit rng), target) catch _ { continue }
+    pair = pair_up(model.random_case(edit rng, is_aligned), target) catch _ { continue }
     kept = Test { name: "a-1", pair }
     screen = browser.render(test_page(kept))
     expect screen == browser.render(twin_page(kept))
@@ -64,6 +89,7 @@ test "both pages draw the same boxes, all inside the viewport" (seed: u64) {
     for box in screen.drawing.boxes {
       expect 0 < screen.frame_left + box.left.over
       expect screen.frame_left + box.right.over < window.width
+      expect 0 < screen.frame_top + box.top.over
       expect screen.frame_top + box.bottom.over < window.height
     }
   }
@@ -71,10 +97,11 @@ test "both pages draw the same boxes, all inside the viewport" (seed: u64) {
 
 test "a browser that lacks the target draws a difference inside the viewport" (seed: u64) {
   extra_gap = each(0, margin)
+  is_aligned = each(false, true)
   var rng = random.new(seed)
   for target in Feature.all {
     // A gap that's wider than the margin could put the only difference out of sight.
-    row = model.random_row(edit rng)
+    row = model.random_case(edit rng, is_aligned)
     pair = pair_up(Row { ..row, gap: row.gap + extra_gap }, target) catch _ { continue }
     window = viewport(pair.twin)
     var broken = model.draw_lacking(pair.row, target).pixels()

@@ -78,7 +78,7 @@ test "cases are kept and dropped as the model's pixels say" (seed: u64) {
   is_aligned = each(false, true)
   var rng = random.new(seed)
   for target in Feature.all {
-    row = if is_aligned { model.random_aligned_row(edit rng) } else { model.random_row(edit rng) }
+    row = model.random_case(edit rng, is_aligned)
     drawing = model.draw(row)
     if model.is_disputed(row) {
       expect pair_up(row, target) fails :disputed
@@ -97,12 +97,7 @@ test "near the largest size, a case is too large just when the model says so" (s
   is_aligned = each(false, true)
   var rng = random.new(seed)
   for target in Feature.all {
-    var row = if is_aligned {
-      model.random_aligned_row(edit rng)
-    } else {
-      model.random_row(edit rng)
-    }
-
+    var row = model.random_case(edit rng, is_aligned)
     match rng.below(if is_aligned { 5 } else { 3 }) {
       0 => row.width += 16_350
       1 => row.gap += 16_280 / max(row.boxes.size - 1, 1)

@@ -27,7 +27,7 @@ pub table Alignment | css: Str {
   center            | "center"
 }
 
-pub const default_box_height = 40
+const default_box_height = 40
 
 pub data BoxStyle {
   color: Color,
@@ -91,4 +91,46 @@ pub data Row {
 
 pub fn Row.starts_at_right(self) -> Bool {
   (@direction == :row_reverse) != (@text_direction == :rtl)
+}
+
+// A height or an alignment that isn't its default, as CSS spells it. Tests' names are made from
+// these, so their spelling and order must not change.
+pub data Setting { property: Text, value: Text }
+
+pub fn Row.settings(self) -> List<Setting> {
+  var settings = List<Setting>()
+  if @height is some(height) {
+    settings.push(Setting { property: "height", value: "{height}px" })
+  }
+
+  if @justify_content != :flex_start {
+    settings.push(Setting { property: "justify-content", value: @justify_content.css })
+  }
+
+  if @align_content != :stretch {
+    settings.push(Setting { property: "align-content", value: @align_content.css })
+  }
+
+  if @align_items != :stretch {
+    settings.push(Setting { property: "align-items", value: @align_items.css })
+  }
+
+  settings
+}
+
+pub fn BoxStyle.settings(self) -> List<Setting> {
+  var settings = List<Setting>()
+  if @height != default_box_height {
+    settings.push(Setting { property: "height", value: @css_height() })
+  }
+
+  if @align_self is some(alignment) {
+    settings.push(Setting { property: "align-self", value: alignment.css })
+  }
+
+  settings
+}
+
+pub fn BoxStyle.css_height(self) -> Text {
+  if @height is some(height) { "{height}px" } else { "auto" }
 }

@@ -15,9 +15,11 @@ const hash_bytes = 8
 // text while it has its default.
 fn test_name(scenario_name: Str, row: Row) -> Text {
   var values = "{row.width} {row.gap} {row.wrap.css} {row.direction.css} {row.text_direction.name}"
+  for setting in row.settings() { values.add(" {setting.property}={setting.value}") }
   for box in row.boxes {
     values.add(";{box.color.name} {box.width} {box.grow} {box.shrink} {box.min_width}")
     if box.max_width is some(max_width) { values.add(" {max_width}") }
+    for setting in box.settings() { values.add(" {setting.property}={setting.value}") }
   }
 
   "{scenario_name}-{codec.hex(sha256.sha256(values)[..hash_bytes])}"

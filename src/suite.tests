@@ -50,6 +50,42 @@ test "every property is spelled in a name as testers have recorded it" {
     == "wide-f59c91efb099addf"
 }
 
+// These hashes came from another program too.
+test "every height and alignment is spelled in a name as testers have recorded it" {
+  box = BoxStyle { color: :blue, width: 1 }
+  row = Row {
+    width: 9,
+    height: 70,
+    justify_content: :flex_end,
+    align_content: :flex_start,
+    align_items: :center,
+    boxes: [
+      BoxStyle { ..box, height: none, align_self: :stretch },
+      BoxStyle { ..box, max_width: 5, height: 0, align_self: :flex_end },
+    ],
+  }
+
+  // 9 0 nowrap row ltr height=70px justify-content=flex-end align-content=flex-start
+  // align-items=center;blue 1 0 1 0 height=auto align-self=stretch;blue 1 0 1 0 5 height=0px
+  // align-self=flex-end
+  expect test_name("a", row) == "a-01231778c9a8bb69"
+
+  // 9 0 nowrap row ltr justify-content=space-between, and so on
+  empty = Row { width: 9, boxes: [] }
+  expect test_name("a", Row { ..empty, justify_content: :space_between }) == "a-1983297600f2c37d"
+  expect test_name("a", Row { ..empty, justify_content: :space_around }) == "a-ed76f486cb5ed329"
+  expect test_name("a", Row { ..empty, justify_content: :space_evenly }) == "a-bce140824669481f"
+}
+
+test "rows that differ only in heights and alignment have different names" {
+  var rng = random.new(1), row_by_name = Map<Text, Row>()
+  box = BoxStyle { color: :blue, width: 1 }
+  for count in 0..20_000 {
+    row = model.realigned(Row { width: 9, boxes: List.filled(count % 3, box) }, edit rng)
+    expect row_by_name.get_or_insert(test_name("a", row), row) == row
+  }
+}
+
 test "different rows have different names" {
   var rng = random.new(1), row_by_name = Map<Text, Row>()
   for _ in 0..20_000 {
