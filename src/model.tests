@@ -249,11 +249,18 @@ pub fn draw_lacking(take row: Row, feature: Feature) -> Drawing {
   if feature == :wrap { row.wrap = :nowrap }
   if feature == :direction { row.direction = :row }
   if feature == :text_direction { row.text_direction = :ltr }
+  if feature == :justify_content { row.justify_content = :flex_start }
+  if feature == :align_content { row.align_content = :stretch }
+  if feature == :align_items { row.align_items = :stretch }
+  if feature == :stretch and row.align_content == :stretch { row.align_content = :flex_start }
+  if feature == :stretch and row.align_items == :stretch { row.align_items = :flex_start }
   for edit box in row.boxes {
     if feature == :grow { box.grow = 0 }
     if feature == :shrink { box.shrink = 0 }
     if feature == :min_width { box.min_width = 0 }
     if feature == :max_width { box.max_width = none }
+    if feature == :align_self { box.align_self = none }
+    if feature == :stretch and box.align_self is some(:stretch) { box.align_self = :flex_start }
   }
 
   draw(row)

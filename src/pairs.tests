@@ -74,6 +74,27 @@ test "an overflow is disputed even if it's only a gap before an empty box" {
   expect pair_up(Row { ..row, wrap: :wrap, align_content: :space_between }, :gap) fails :disputed
 }
 
+test "each kind of stretching shows by itself" {
+  auto = BoxStyle { ..blue, height: none }
+  row = Row {
+    width: 50,
+    height: 90,
+    align_content: :flex_start,
+    align_items: :flex_start,
+    boxes: [auto],
+  }
+
+  expect pair_up(row, :stretch) fails :picture_unchanged
+
+  stretching = each(
+    Row { ..row, align_items: :stretch },
+    Row { ..row, boxes: [BoxStyle { ..auto, align_self: :stretch }] },
+    Row { ..row, wrap: :wrap, align_content: :stretch, align_items: :flex_end, boxes: [blue] },
+  )
+
+  expect pair_up(stretching, :stretch).twin.boxes[0].bottom == 90
+}
+
 test "cases are kept and dropped as the model's pixels say" (seed: u64) {
   is_aligned = each(false, true)
   var rng = random.new(seed)
