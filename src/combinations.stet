@@ -8,6 +8,8 @@ pub spec fn BoxChoices.offers(self, box: BoxStyle) -> Bool {
     and @shrink.values.has(box.shrink)
     and @min_width.values.has(box.min_width)
     and @max_width.values.has(box.max_width)
+    and @height.values.has(box.height)
+    and @align_self.values.has(box.align_self)
 }
 
 pub spec fn offer_boxes(from: [BoxChoices], boxes: [BoxStyle]) -> Bool {
@@ -21,6 +23,10 @@ pub spec fn Scenario.offers(self, row: Row) -> Bool {
     and @wrap.values.has(row.wrap)
     and @direction.values.has(row.direction)
     and @text_direction.values.has(row.text_direction)
+    and @height.values.has(row.height)
+    and @justify_content.values.has(row.justify_content)
+    and @align_content.values.has(row.align_content)
+    and @align_items.values.has(row.align_items)
     and offer_boxes(@boxes, row.boxes)
 }
 
@@ -28,7 +34,7 @@ pub spec fn BoxChoices.combinations(self) -> Int {
   claim result >= 1
 
   @width.values.size * @grow.values.size * @shrink.values.size * @min_width.values.size
-    * @max_width.values.size
+    * @max_width.values.size * @height.values.size * @align_self.values.size
 }
 
 pub spec fn box_combinations(boxes: [BoxChoices]) -> Int {
@@ -42,7 +48,8 @@ pub spec fn Scenario.frame_combinations(self) -> Int {
   claim result >= 1
 
   @width.values.size * @gap.values.size * @wrap.values.size * @direction.values.size
-    * @text_direction.values.size
+    * @text_direction.values.size * @height.values.size * @justify_content.values.size
+    * @align_content.values.size * @align_items.values.size
 }
 
 pub spec fn Scenario.combinations(self) -> Int { @frame_combinations() * box_combinations(@boxes) }

@@ -27,7 +27,7 @@ pub table Alignment | css: Str {
   center            | "center"
 }
 
-const default_box_height = 40
+pub const default_box_height = 40
 
 pub data BoxStyle {
   color: Color,

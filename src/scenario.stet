@@ -1,6 +1,9 @@
 // A scenario is a row with several choices for each value. Each combination of them is a case.
 import ./features { Feature }
-import ./rows { Amount, BoxStyle, Color, Direction, Row, TextDirection, Wrap }
+import ./rows {
+  Alignment, Amount, BoxStyle, Color, Direction, Distribution, Justification, Row, TextDirection,
+  Wrap,
+}
 
 part combinations, proofs/scenario
 
@@ -34,6 +37,8 @@ pub data BoxChoices {
   shrink: Choices<Amount>,
   min_width: Choices<Amount>,
   max_width: Choices<Amount?>,
+  height: Choices<Amount?>,
+  align_self: Choices<Alignment?>,
 }
 
 fn BoxChoices.pick_style(self, edit number: Size) -> BoxStyle {
@@ -46,6 +51,8 @@ fn BoxChoices.pick_style(self, edit number: Size) -> BoxStyle {
     shrink: pick(@shrink, edit number),
     min_width: pick(@min_width, edit number),
     max_width: pick(@max_width, edit number),
+    height: pick(@height, edit number),
+    align_self: pick(@align_self, edit number),
   }
 }
 
@@ -64,6 +71,10 @@ pub data Scenario {
   wrap: Choices<Wrap>,
   direction: Choices<Direction>,
   text_direction: Choices<TextDirection>,
+  height: Choices<Amount?>,
+  justify_content: Choices<Justification>,
+  align_content: Choices<Distribution>,
+  align_items: Choices<Alignment>,
   boxes: List<BoxChoices>,
 }
 
@@ -72,12 +83,14 @@ pub fn Scenario.count(self) -> Size? {
   claim if result is some(total) { total == @combinations() } else { @combinations() > 1 << 56 }
 
   var sizes: List<Size> = [@width.values.size, @gap.values.size, @wrap.values.size]
-  sizes.extend([@direction.values.size, @text_direction.values.size])
+  sizes.extend([@direction.values.size, @text_direction.values.size, @height.values.size])
+  sizes.extend([@justify_content.values.size, @align_content.values.size, @align_items.values.size])
   for at, box in @boxes {
     invariant product(sizes) == @frame_combinations() * box_combinations(@boxes[..at])
 
     sizes.extend([box.width.values.size, box.grow.values.size, box.shrink.values.size])
     sizes.extend([box.min_width.values.size, box.max_width.values.size])
+    sizes.extend([box.height.values.size, box.align_self.values.size])
   }
 
   var count: Size = 1
@@ -103,6 +116,10 @@ pub fn Scenario.row(self, number: Size) -> Row {
     wrap: pick(@wrap, edit rest),
     direction: pick(@direction, edit rest),
     text_direction: pick(@text_direction, edit rest),
+    height: pick(@height, edit rest),
+    justify_content: pick(@justify_content, edit rest),
+    align_content: pick(@align_content, edit rest),
+    align_items: pick(@align_items, edit rest),
     boxes: [],
   }
 

@@ -6,6 +6,8 @@ fn with_boxes(box_count: Size) -> Scenario {
     shrink: choices<Amount>([30, 31]),
     min_width: choices<Amount>([40, 41]),
     max_width: choices<Amount?>([50, none]),
+    height: choices<Amount?>([40]),
+    align_self: choices<Alignment?>([none]),
   }
 
   Scenario {
@@ -16,6 +18,10 @@ fn with_boxes(box_count: Size) -> Scenario {
     wrap: choices(Wrap.all),
     direction: choices(Direction.all),
     text_direction: choices(TextDirection.all),
+    height: choices<Amount?>([none]),
+    justify_content: choices<Justification>([:flex_start]),
+    align_content: choices<Distribution>([:stretch]),
+    align_items: choices<Alignment>([:stretch]),
     boxes: List.filled(box_count, box),
   }
 }

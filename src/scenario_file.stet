@@ -2,8 +2,22 @@
 import json { Node }
 import system
 import ./features { Feature }
-import ./rows { Amount, Color, Direction, TextDirection, Wrap, max_amount }
+import ./rows {
+  Alignment, Amount, Color, Direction, Distribution, Justification, TextDirection, Wrap,
+  default_box_height, max_amount,
+}
 import ./scenario { BoxChoices, Choices, Name, Scenario, choices }
+
+const justifications: List<Justification> = [
+  :flex_start,
+  :flex_end,
+  :center,
+  :space_between,
+  :space_around,
+  :space_evenly,
+]
+
+const self_alignments: List<Alignment?> = [none, :stretch, :flex_start, :flex_end, :center]
 
 pub fn parse(source: [u8]) -> List<Scenario> {
   document = json.parse(source)
@@ -13,7 +27,8 @@ pub fn parse(source: [u8]) -> List<Scenario> {
 
 fn read_scenario(node: Node) -> Scenario {
   node.deny_unknown_names([
-    "name", "target", "width", "gap", "wrap", "direction", "text-direction", "boxes",
+    "name", "target", "width", "gap", "wrap", "direction", "text-direction", "height",
+    "justify-content", "align-content", "align-items", "boxes",
   ])
 
   found = Scenario {
@@ -24,6 +39,10 @@ fn read_scenario(node: Node) -> Scenario {
     wrap: read_words(node.get("wrap"), Wrap.all, wrap => wrap.css),
     direction: read_words(node.get("direction"), Direction.all, direction => direction.css),
     text_direction: read_words(node.get("text-direction"), TextDirection.all, way => way.name),
+    height: read_heights(node.get("height"), none),
+    justify_content: read_words(node.get("justify-content"), justifications, way => way.css),
+    align_content: read_words(node.get("align-content"), Distribution.all, way => way.css),
+    align_items: read_words(node.get("align-items"), Alignment.all, way => way.css),
     boxes: read_boxes(node.at("boxes")),
   }
 
@@ -47,7 +66,9 @@ fn read_boxes(node: Node) -> List<BoxChoices> {
 }
 
 fn read_box(node: Node, default_color: Color) -> BoxChoices {
-  node.deny_unknown_names(["color", "width", "grow", "shrink", "min-width", "max-width"])
+  node.deny_unknown_names([
+    "color", "width", "grow", "shrink", "min-width", "max-width", "height", "align-self",
+  ])
 
   color = node.get("color").map(word => read_word(word, Color.all, each => each.name))
   BoxChoices {
@@ -57,6 +78,8 @@ fn read_box(node: Node, default_color: Color) -> BoxChoices {
     shrink: read_amounts_or(node.get("shrink"), 1),
     min_width: read_amounts_or(node.get("min-width"), 0),
     max_width: read_maximums(node.get("max-width")),
+    height: read_heights(node.get("height"), default_box_height),
+    align_self: read_words(node.get("align-self"), self_alignments, way => way?.css else "auto"),
   }
 }
 
@@ -78,16 +101,25 @@ fn read_amounts_or(node: Node?, default: Amount) -> Choices<Amount> {
 
 fn read_maximums(node: Node?) -> Choices<Amount?> {
   given = node else return choices<Amount?>([none])
-  var maximums = List<Amount?>()
-  for item in alternatives(given) {
-    if item.as_text() == "none" or not item.has_value() {
-      maximums.push(none)
+  read_optional_amounts(given, item => item.as_text() == "none" or not item.has_value())
+}
+
+fn read_heights(node: Node?, default: Amount?) -> Choices<Amount?> {
+  given = node else return choices<Amount?>([default])
+  read_optional_amounts(given, item => item.as_text() == "auto")
+}
+
+fn read_optional_amounts(node: Node, means_none: fn(Node) -> Bool) -> Choices<Amount?> {
+  var amounts = List<Amount?>()
+  for item in alternatives(node) {
+    if means_none(item) {
+      amounts.push(none)
     } else {
-      for amount in read_number_or_range(item) { maximums.push(amount) }
+      for amount in read_number_or_range(item) { amounts.push(amount) }
     }
   }
 
-  choices(maximums)
+  choices(amounts)
 }
 
 fn read_number_or_range(node: Node) -> List<Amount> {

@@ -33,6 +33,30 @@ test "what's left out has its default in CSS" {
   expect found[0].row(0) == Row { width: 5, boxes: [BoxStyle { color: :blue, width: 2 }] }
 }
 
+const aligned = `{"scenarios": [{"name": "a", "target": "stretch", "width": 5, `
+  + `"height": ["auto", {"from": 7, "to": 8}], "justify-content": ["center", "space-evenly"], `
+  + `"align-content": ["space-around", "stretch"], "align-items": ["flex-end", "stretch"], `
+  + `"boxes": [{"width": 2, "height": [0, "auto", 0], "align-self": ["center", "auto", "stretch"]}]}]}`
+
+test "heights and alignment are read, and each combination of them comes up" {
+  found = parse(aligned)[0]
+  expect found.height.values == [none, 7, 8]
+  expect found.justify_content.values == [:center, :space_evenly]
+  expect found.align_content.values == [:space_around, :stretch]
+  expect found.align_items.values == [:flex_end, :stretch]
+  expect found.boxes[0].height.values == [0, none]
+  expect found.boxes[0].align_self.values == [:center, none, :stretch]
+  expect found.count() == 144
+  expect Set.of(List.filled_by(144, number => found.row(number))).size == 144
+}
+
+test "a default height or alignment may be written out" {
+  source = `{"scenarios": [{"name": "a", "target": "gap", "width": 5, "height": "auto", `
+    + `"justify-content": "flex-start", "align-content": "stretch", "align-items": "stretch", `
+    + `"boxes": [{"width": 2, "height": 40, "align-self": "auto"}]}]}`
+  expect parse(source)[0].row(0) == Row { width: 5, boxes: [BoxStyle { color: :blue, width: 2 }] }
+}
+
 test "each target's word names its own feature" {
   target = each(Feature.all)
   source =
@@ -74,6 +98,24 @@ test "a mistake is refused, with its place" {
   expect complaint("row-reverse", "column") == ".direction must be one of row, row-reverse"
   expect complaint("all", "../x")
     == ".name must be lowercase letters, digits and hyphens, and begin with a letter"
+}
+
+fn aligned_complaint(part: Str, replacement: Str) -> Text {
+  complaint(sample, aligned.replace(part, replacement))
+}
+
+test "a height or an alignment that its key doesn't take is refused" {
+  expect aligned_complaint(`[0, "auto", 0]`, each("-1", "1000001", `"none"`))
+    == ".boxes[0].height must be a whole number from 0 to 1000000"
+  expect aligned_complaint(`[0, "auto", 0]`, "null") == ".boxes[0].height is needed"
+  expect aligned_complaint(`"space-evenly"`, `"stretch"`)
+    == ".justify-content[1] must be one of flex-start, flex-end, center, space-between, space-around, space-evenly"
+  expect aligned_complaint(`"space-around"`, `"auto"`)
+    == ".align-content[0] must be one of stretch, flex-start, flex-end, center, space-between, space-around, space-evenly"
+  expect aligned_complaint(`"flex-end"`, each(`"auto"`, `"space-between"`))
+    == ".align-items[0] must be one of stretch, flex-start, flex-end, center"
+  expect aligned_complaint(`"center", "auto"`, `"space-between"`)
+    == ".boxes[0].align-self[0] must be one of auto, stretch, flex-start, flex-end, center"
 }
 
 test "a row needs a box" {

@@ -10,7 +10,9 @@ spec fn number_with<T: Exact + Equal>(values: [T], value: T, rest: Int) -> Int {
 }
 
 spec fn BoxChoices.number(self, box: BoxStyle, rest: Int) -> Int {
-  var number = number_with(@max_width.values, box.max_width, rest)
+  var number = number_with(@align_self.values, box.align_self, rest)
+  number = number_with(@height.values, box.height, number)
+  number = number_with(@max_width.values, box.max_width, number)
   number = number_with(@min_width.values, box.min_width, number)
   number = number_with(@shrink.values, box.shrink, number)
   number = number_with(@grow.values, box.grow, number)
@@ -26,7 +28,11 @@ spec fn boxes_number(from: [BoxChoices], boxes: [BoxStyle], rest: Int) -> Int {
 }
 
 spec fn Scenario.frame_number(self, row: Row, rest: Int) -> Int {
-  var number = number_with(@text_direction.values, row.text_direction, rest)
+  var number = number_with(@align_items.values, row.align_items, rest)
+  number = number_with(@align_content.values, row.align_content, number)
+  number = number_with(@justify_content.values, row.justify_content, number)
+  number = number_with(@height.values, row.height, number)
+  number = number_with(@text_direction.values, row.text_direction, number)
   number = number_with(@direction.values, row.direction, number)
   number = number_with(@wrap.values, row.wrap, number)
   number = number_with(@gap.values, row.gap, number)
