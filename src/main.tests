@@ -135,6 +135,149 @@ test "a case is kept if it's only too large with its target off" with machine {
   })
 }
 
+// Runs these scenarios, and returns the summary. Each pair that's written has to look the same.
+fn summary_of(scenarios: [Text]) -> Text {
+  write_file("s.json", `{"scenarios": [` + scenarios.join(", ") + "]}")
+  run = run_command("s.json --out suite")
+  expect run.exit_code == 0
+  for entry in json.parse(contents("suite/manifest.json")).at("tests").items() {
+    expect browser.render(contents("suite/" + entry.at("test").text()))
+      == browser.render(contents("suite/" + entry.at("reference").text()))
+  }
+
+  run.stdout
+}
+
+test "boxes are justified in the space that growing leaves" with machine {
+  scenarios: List<Text> = [
+    `{"name": "spaced", "target": "justify-content", "width": [100, 101, 130], `
+      + `"justify-content": ["flex-start", "flex-end", "center", "space-between", `
+      + `"space-around", "space-evenly"], "boxes": [{"width": 20}, {"width": 30}]}`,
+    `{"name": "leftover", "target": "justify-content", "width": 200, `
+      + `"justify-content": ["center", "space-between"], "direction": ["row", "row-reverse"], `
+      + `"boxes": [{"width": 20, "grow": 1, "max-width": [100, 101, "none"]}]}`,
+  ]
+
+  with_tool(() => {
+    expect summary_of(scenarios) == """
+      spaced: kept 10 of 18 (5 between pixels, 3 unchanged without justify-content)
+      leftover: kept 2 of 12 (2 between pixels, 8 unchanged without justify-content)
+
+      """
+  })
+}
+
+test "an overflow under a space- value is disputed, but not with the target off" with machine {
+  scenarios: List<Text> = [
+    `{"name": "overflow", "target": "justify-content", "width": [60, 61, 100, 140], `
+      + `"justify-content": ["center", "space-between", "space-around"], "boxes": [{"width": 50, `
+      + `"shrink": 0}, {"width": 50, "shrink": 0}]}`,
+    `{"name": "squeezed", "target": "shrink", "width": 60, `
+      + `"justify-content": "space-evenly", "boxes": [{"width": 50, `
+      + `"shrink": [0, 1]}, {"width": 50, "shrink": 0}]}`,
+  ]
+
+  with_tool(() => {
+    expect summary_of(scenarios) == """
+      overflow: kept 4 of 12 (1 between pixels, 3 unchanged without justify-content, 4 disputed)
+      squeezed: kept 1 of 2 (0 between pixels, 0 unchanged without shrink, 1 disputed)
+
+      """
+  })
+}
+
+test "align-items and align-self are targets" with machine {
+  scenarios: List<Text> = [
+    `{"name": "items", "target": "align-items", "width": 100, "height": ["auto", 100], `
+      + `"align-items": ["stretch", "flex-start", "flex-end", "center"], `
+      + `"boxes": [{"width": 30}, {"width": 30, "height": [21, 40, "auto"]}]}`,
+    `{"name": "self", "target": "align-self", "width": 100, "height": 20, "wrap": ["nowrap", `
+      + `"wrap"], "align-items": "flex-end", "boxes": [{"width": 30, "align-self": ["auto", `
+      + `"stretch", "flex-end", "center"]}]}`,
+  ]
+
+  with_tool(() => {
+    expect summary_of(scenarios) == """
+      items: kept 10 of 24 (2 between pixels, 12 unchanged without align-items)
+      self: kept 2 of 8 (0 between pixels, 6 unchanged without align-self)
+
+      """
+  })
+}
+
+test "align-content only places the lines of a row that wraps" with machine {
+  scenarios: List<Text> = [
+    `{"name": "lines", "target": "align-content", "width": 100, "gap": 10, `
+      + `"height": [70, 90, 130], "wrap": ["nowrap", "wrap", "wrap-reverse"], `
+      + `"align-content": ["stretch", "flex-start", "flex-end", "center", "space-between", `
+      + `"space-around", "space-evenly"], "boxes": [{"width": 60}, {"width": 60}]}`,
+    `{"name": "one-line", "target": "align-content", "width": 100, "height": 100, `
+      + `"wrap": "wrap", "align-content": ["flex-start", "space-between", "space-evenly"], `
+      + `"boxes": [{"width": 60, "height": [40, "auto"]}]}`,
+  ]
+
+  with_tool(() => {
+    expect summary_of(scenarios) == """
+      lines: kept 14 of 63 (2 between pixels, 41 unchanged without align-content, 6 disputed)
+      one-line: kept 4 of 6 (0 between pixels, 2 unchanged without align-content)
+
+      """
+  })
+}
+
+test "stretching is a target, and wrap-reverse turns a single line over" with machine {
+  scenarios: List<Text> = [
+    `{"name": "stretched", "target": "stretch", "width": 100, "height": ["auto", 100, 101], `
+      + `"wrap": ["nowrap", "wrap"], "boxes": [{"width": 60, "height": [40, `
+      + `"auto"]}, {"width": 60}]}`,
+    `{"name": "flipped", "target": "wrap", "width": 100, "wrap": ["wrap", "wrap-reverse"], `
+      + `"boxes": [{"width": 30}, {"width": 30, "height": [20, 40]}]}`,
+  ]
+
+  with_tool(() => {
+    expect summary_of(scenarios) == """
+      stretched: kept 5 of 12 (2 between pixels, 5 unchanged without stretch)
+      flipped: kept 1 of 4 (0 between pixels, 3 unchanged without wrap)
+
+      """
+  })
+}
+
+test "disputed cases are counted last" with machine {
+  scenarios: List<Text> = [
+    `{"name": "tall", "target": "align-content", "width": 100, "height": 40, "wrap": "wrap", `
+      + `"align-content": ["flex-end", "space-around"], "boxes": [{"width": 50, `
+      + `"height": [16368, 16369]}]}`,
+  ]
+
+  with_tool(() => {
+    expect summary_of(scenarios) == """
+      tall: kept 1 of 4 (0 between pixels, 0 unchanged without align-content, 1 too large, 2 disputed)
+
+      """
+  })
+}
+
+test "only whole pixels inside the viewport count as a change" with machine {
+  scenarios: List<Text> = [
+    `{"name": "out-of-sight", "target": "shrink", "width": 100, "boxes": [{"width": 100, `
+      + `"shrink": 0}, {"width": [7, 8], "height": 0}, {"width": 50}]}`,
+    `{"name": "halves", "target": "align-self", "width": 100, "height": 41, `
+      + `"align-items": "center", "boxes": [{"width": 30, "align-self": "flex-end"}]}`,
+    `{"name": "halves-top", "target": "align-self", "width": 100, "height": 41, `
+      + `"align-items": "center", "boxes": [{"width": 30, "align-self": "flex-start"}]}`,
+  ]
+
+  with_tool(() => {
+    expect summary_of(scenarios) == """
+      out-of-sight: kept 1 of 2 (0 between pixels, 1 unchanged without shrink)
+      halves: kept 0 of 1 (0 between pixels, 1 unchanged without align-self)
+      halves-top: kept 1 of 1 (0 between pixels, 0 unchanged without align-self)
+
+      """
+  })
+}
+
 fn refusal(exit_code: u8, message: Str) -> CommandResult {
   CommandResult { exit_code, stderr: "flexpairs: {message}\n" }
 }
@@ -149,6 +292,17 @@ test "a mistake in any input is reported, and nothing is written" with machine {
       == refusal(2, "gaps.json: another scenario is already named gaps")
     expect run_command("--out suite").exit_code == 2
     expect read_file("suite/manifest.json") is none
+  })
+}
+
+test "a keyword that belongs to another key is refused" with machine {
+  fields = `"target": "align-items", "width": 100, "align-items": ["center", "space-between"], `
+    + `"boxes": [{"width": 30}]`
+  with_tool(() => {
+    expect run_scenario("wrong", fields) == refusal(
+      2,
+      `s.json: "scenarios[0].align-items[1]": must be one of stretch, flex-start, flex-end, center`,
+    )
   })
 }
 
