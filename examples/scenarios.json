@@ -61,6 +61,53 @@
       "wrap": "wrap",
       "text-direction": "rtl",
       "boxes": [{"width": 70}, {"width": 80}, {"width": 90}]
+    },
+    {
+      "name": "justified",
+      "target": "justify-content",
+      "width": [150, 310],
+      "gap": 5,
+      "direction": ["row", "row-reverse"],
+      "justify-content": ["flex-end", "center", "space-between", "space-around", "space-evenly"],
+      "boxes": [{"width": 40, "shrink": 0}, {"width": 60, "shrink": 0}, {"width": 80, "shrink": 0}]
+    },
+    {
+      "name": "aligned-lines",
+      "target": "align-content",
+      "width": 200,
+      "height": [70, 210],
+      "gap": 10,
+      "wrap": ["wrap", "wrap-reverse"],
+      "align-content": ["flex-start", "flex-end", "center", "space-between", "space-around", "space-evenly"],
+      "boxes": [{"width": 80}, {"width": 80, "height": 20}, {"width": 120}]
+    },
+    {
+      "name": "aligned-boxes",
+      "target": "align-items",
+      "width": 240,
+      "height": ["auto", 40, 120],
+      "align-items": ["flex-end", "center"],
+      "boxes": [{"width": 60, "height": 20}, {"width": 60, "height": 80}, {"width": 60}]
+    },
+    {
+      "name": "odd-one-out",
+      "target": "align-self",
+      "width": 240,
+      "height": 100,
+      "align-items": "center",
+      "boxes": [
+        {"width": 60},
+        {"width": 60, "height": [20, "auto"], "align-self": ["stretch", "flex-start", "flex-end"]},
+        {"width": 60}
+      ]
+    },
+    {
+      "name": "stretched",
+      "target": "stretch",
+      "width": 200,
+      "height": ["auto", 160],
+      "wrap": ["nowrap", "wrap", "wrap-reverse"],
+      "boxes": [{"width": 80}, {"width": 80, "height": "auto"}, {"width": 120, "height": 20}]
     }
   ]
 }
