@@ -1,13 +1,13 @@
 # Notes
 
 ## Open questions about the spec
-- **May a test from an earlier suite be dropped if its only difference is out of sight?** It is today, since only pixels inside the viewport count, though a case with default alignment is meant to keep its pages. We know of one way for that to happen: a wrapping row of width 0 with no gap, whose target is `max-width`. Without the limits, a box can land on a new line below the viewport, and there's no frame to show that the row grew. No browser could fail such a test by lacking `max-width`.
+- **Should an earlier suite's test be dropped if its only difference is out of sight?** It's kept today. Only pixels inside the viewport are meant to count, but a case with default heights and alignment must keep its pages, so for those a change anywhere still counts. We know of one kind of row where the two rules clash: it wraps, has a width and a gap of 0, and targets `max-width`. Without the limits, a box can land on a new line below the viewport, and there's no frame to show that the row grew. A correct browser passes such a test, but so does one that lacks `max-width`. To drop them, remove `Row.is_plain`.
 
 ## Rules that must always hold
 1. A correct browser never fails a test: each box of the twin is where CSS flexible layout puts it.
 2. A case is kept only if every edge lands on a whole pixel, top and bottom too.
 3. A twin has exactly the same boxes as its test page.
-4. A test is dropped if turning off the feature it targets would leave the picture unchanged inside the case's own viewport.
+4. A test is dropped if turning off the feature it targets would leave the picture unchanged inside the case's own viewport. Where this clashes with rule 12, that wins.
 5. Every combination is tried once, and is kept unless rule 2, 4, 8 or 10 drops it.
 6. My tests keep their names when other scenarios are added.
 7. No run ever deletes a file that I added under a name of my own, whenever I add it, and none leaves half a suite.

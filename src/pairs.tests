@@ -35,14 +35,25 @@ test "a row that fits on one line doesn't test wrapping" {
   expect pair_up(row, :wrap) fails :picture_unchanged
 }
 
-test "a change that's only below the viewport tests nothing" {
+test "a change that's only below the viewport tests nothing, unless earlier suites had the test" {
   // Without the limits, each box has a line to itself, and only the last is too rigid to vanish.
   empty = BoxStyle { color: :blue, width: 0 }
   capped = BoxStyle { color: :blue, width: 50, max_width: 0 }
   rigid = BoxStyle { ..capped, shrink: 0 }
   row = Row { width: 0, wrap: :wrap, boxes: [empty, capped, rigid] }
-  expect pair_up(row, :max_width) fails :picture_unchanged
-  expect pair_up(Row { ..row, boxes: [empty, rigid] }, :max_width).twin.frame_height == 40
+  expect pair_up(row, :max_width).row == row
+
+  aligned = each(
+    Row { ..row, height: 40 },
+    Row { ..row, justify_content: :center },
+    Row { ..row, align_content: :center },
+    Row { ..row, align_items: :center },
+    Row { ..row, boxes: [BoxStyle { ..empty, height: 41 }, capped, rigid] },
+    Row { ..row, boxes: [empty, capped, BoxStyle { ..rigid, align_self: :center }] },
+  )
+
+  expect pair_up(aligned, :max_width) fails :picture_unchanged
+  expect pair_up(Row { ..aligned, boxes: [empty, rigid] }, :max_width).twin.frame_height == 40
 }
 
 test "a space- value is disputed by a pixel of overflow, but not by an exact fit" {
@@ -101,11 +112,13 @@ test "cases are kept and dropped as the model's pixels say" (seed: u64) {
   for target in Feature.all {
     row = model.random_case(edit rng, is_aligned)
     drawing = model.draw(row)
+    lacking = model.draw_lacking(row, target)
+    compared = if model.is_plain(row) { lacking.pixels() } else { drawing.view_of(lacking) }
     if model.is_disputed(row) {
       expect pair_up(row, target) fails :disputed
     } else if not drawing.is_whole() {
       expect pair_up(row, target) fails :between_pixels
-    } else if drawing.pixels() == drawing.view_of(model.draw_lacking(row, target)) {
+    } else if drawing.pixels() == compared {
       expect pair_up(row, target) fails :picture_unchanged
     } else {
       expect pair_up(row, target).row == row

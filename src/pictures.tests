@@ -1,5 +1,3 @@
-const everywhere = Area { left: -99, top: -99, right: 99, bottom: 99 }
-
 fn strip(spans: [(Int, Int, Color)]) -> Picture {
   boxes = spans.map(((left, right, color)) => Rect { left, top: 0, right, bottom: 4, color })
   Picture { frame_width: 10, frame_height: 4, boxes }
