@@ -82,10 +82,10 @@ fn line_end(row: Row, start: Size) -> Size {
   row.boxes.size
 }
 
-fn break_lines(row: Row) -> List<List<BoxStyle>> {
+fn break_lines(row: Row) -> List<[BoxStyle]> {
   claim are_lines_of(row, result)
 
-  var lines = List<List<BoxStyle>>(), start = 0
+  var lines = List<[BoxStyle]>(), start = 0
   while start < row.boxes.size {
     invariant if lines.last() is some(line) and start < row.boxes.size {
       must_break(row, line, row.boxes[start])
@@ -176,6 +176,7 @@ pub fn lay_out(row: Row) -> Layout {
 
   bands = track.line_up(heights, 1)
   var boxes = List<Placed>()
+  boxes.reserve(row.boxes.size)
   for at, line in lines {
     invariant boxes.size == lines[..at].flat_map(done => done).size
     invariant every i, box in lines[..at].flat_map(done => done) { boxes[i].shows(box) }

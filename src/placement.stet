@@ -19,7 +19,7 @@ pub spec fn must_break(row: Row, line: [BoxStyle], next: BoxStyle) -> Bool {
 }
 
 // The lines have the row's boxes in order, and a line only ends where the next box wouldn't fit.
-pub spec fn are_lines_of(row: Row, lines: [List<BoxStyle>]) -> Bool {
+pub spec fn are_lines_of(row: Row, lines: [[BoxStyle]]) -> Bool {
   lines.flat_map(line => line) == row.boxes
     and every line in lines { can_be_a_line(row, line) }
     and every at in 1..lines.size {
@@ -86,7 +86,7 @@ pub spec fn is_line_placed(row: Row, line: [BoxStyle], placed: [Placed], band: S
 // `placed` is the boxes of each of these lines in turn, and each line is placed in its own band.
 pub spec fn are_lines_placed(
   row: Row,
-  lines: [List<BoxStyle>],
+  lines: [[BoxStyle]],
   bands: [Span],
   placed: [Placed],
 ) -> Bool {
@@ -112,7 +112,7 @@ pub spec fn track_of_lines(row: Row, frame_height: Int) -> Track {
 pub spec fn Layout.has_lines(
   self,
   row: Row,
-  lines: [List<BoxStyle>],
+  lines: [[BoxStyle]],
   heights: [i128],
   bands: [Span],
 ) -> Bool {
@@ -126,7 +126,7 @@ pub spec fn Layout.has_lines(
 
 pub spec fn Layout.follows_css(self, row: Row) -> Bool {
   opaque
-  any lines: List<List<BoxStyle>>, heights: List<i128>, bands: List<Span> {
+  any lines: List<[BoxStyle]>, heights: List<i128>, bands: List<Span> {
     are_lines_of(row, lines) and @has_lines(row, lines, heights, bands)
   }
 }

@@ -25,6 +25,7 @@ pub fn choices<T: Key + Copy>(values: [T]) -> Choices<T> {
 fn pick<T: Key + Copy>(from: Choices<T>, edit number: Size) -> T {
   claim from.values.has(result) and old number == number_with(from.values, result, number)
 
+  if from.values.size == 1 { return from.values[0] }  // This saves a slow division.
   digit = number % from.values.size
   number /= from.values.size
   from.values[digit]

@@ -15,7 +15,9 @@ pub spec fn Span.is_at(self, low: Int, high: Int) -> Bool {
   @low == low * @scale and @high == high * @scale
 }
 
-pub fn Span.is_whole(self) -> Bool { @low % @scale == 0 and @high % @scale == 0 }
+pub fn Span.is_whole(self) -> Bool {
+  is_whole_pixel(@low, @scale) and is_whole_pixel(@high, @scale)
+}
 
 pub fn Span.is_within(self, length: Int) -> Bool { 0 <= @low and @high <= length * @scale }
 
@@ -31,7 +33,14 @@ pub fn Span.nearest_pixels(self) -> (Int, Int) {
   (nearest_pixel(@low, @scale), nearest_pixel(@high, @scale))
 }
 
+// Most edges are in whole or half pixels, and these two avoid a slow division for those.
+fn is_whole_pixel(scaled: i128, scale: Scale) -> Bool {
+  if scale == 1 { true } else if scale == 2 { scaled % 2 == 0 } else { scaled % scale == 0 }
+}
+
 fn nearest_pixel(scaled: i128, scale: Scale) -> Int {
+  if scale == 1 { return Int(scaled) }
+  if scale == 2 { return Int((scaled + 1) >> 1) }
   Int((2 * scaled + scale).floor_div(2 * scale))
 }
 
