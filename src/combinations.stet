@@ -44,12 +44,20 @@ pub spec fn box_combinations(boxes: [BoxChoices]) -> Int {
   box_combinations(boxes[..boxes.size - 1]) * last.combinations()
 }
 
+pub spec fn Scenario.alignment_combinations(self) -> Int {
+  opaque
+
+  claim result >= 1
+
+  @height.values.size * @justify_content.values.size * @align_content.values.size
+    * @align_items.values.size
+}
+
 pub spec fn Scenario.frame_combinations(self) -> Int {
   claim result >= 1
 
   @width.values.size * @gap.values.size * @wrap.values.size * @direction.values.size
-    * @text_direction.values.size * @height.values.size * @justify_content.values.size
-    * @align_content.values.size * @align_items.values.size
+    * @text_direction.values.size * @alignment_combinations()
 }
 
 pub spec fn Scenario.combinations(self) -> Int { @frame_combinations() * box_combinations(@boxes) }

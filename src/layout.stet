@@ -4,7 +4,7 @@ import ./pictures { Picture, Rect }
 import ./rows { Amount, BoxStyle, Color, Row }
 import ./tracks { Span, Track }
 
-part placement
+part placement, proofs/layout
 
 // Both spans are measured from the frame's top left corner.
 pub data Placed { across: Span, down: Span, color: Color }
@@ -44,13 +44,17 @@ pub spec fn is_on_pixels(span: Span) -> Bool {
 
 // A line's boxes and gaps are wider than the row just when one of those boxes sticks out of it.
 pub fn Layout.overflows_sideways(self) -> Bool {
-  @boxes.any(box => not box.across.is_within(@frame_width))
+  claim result == any box in @boxes { not box.across.is_within(@frame_width) }
+
+  @boxes.any(box => box.across.sticks_out_of(@frame_width))
 }
 
 // The same goes for the height of a wrapping row's lines, since each has a box that's as tall as
 // it.
 pub fn Layout.overflows_vertically(self) -> Bool {
-  @boxes.any(box => not box.down.is_within(@frame_height))
+  claim result == any box in @boxes { not box.down.is_within(@frame_height) }
+
+  @boxes.any(box => box.down.sticks_out_of(@frame_height))
 }
 
 pub fn Layout.painted(self) -> Picture {
@@ -112,6 +116,8 @@ fn line_height(row: Row, line: [BoxStyle]) -> Amount {
 fn align(row: Row, box: BoxStyle, band: Span) -> Span {
   claim is_aligned(row, box, band, result)
   claim result.scale == 2 * band.scale
+  claim if spare_height(box, band) >= 0 { lies_in(result, band) }
+  claim if spare_height(box, band) == 0 { fills(result, band) }
 
   alignment = box.align_self else row.align_items
   room = band.high - band.low
@@ -133,6 +139,11 @@ fn place_line(row: Row, line: [BoxStyle], band: Span) -> List<Placed> {
   claim result.size == line.size and every at, box in line { result[at].shows(box) }
   claim is_line_placed(row, line, result, band)
   claim none_overlap(result)
+  claim every at, box in line {
+    result[at].down.scale == 2 * band.scale
+      and (spare_height(box, band) < 0 or lies_in(result[at].down, band))
+      and (spare_height(box, band) != 0 or fills(result[at].down, band))
+  }
 
   widths = flex.share_space(line, row.width - row.gap * (line.size - 1))
   track = Track {
@@ -143,11 +154,22 @@ fn place_line(row: Row, line: [BoxStyle], band: Span) -> List<Placed> {
   }
 
   spans = track.line_up(widths.scaled, widths.scale)
-  List.filled_by(line.size, at => Placed {
+  prove every at, box in line {
+    flex.is_within_limits(box, spans[at].high - spans[at].low, spans[at].scale)
+  } by {
+    rescaling_keeps_limits(box, widths.scaled[at], widths.scale, spans[at])
+  }
+
+  placed = List.filled_by(line.size, at => Placed {
     across: spans[at],
     down: align(row, line[at], band),
     color: line[at].color,
   })
+
+  prove placed.map(box => box.across) == spans
+  prove track == track_of_boxes(row)
+  prove are_justified(row, line, placed, widths)
+  placed
 }
 
 pub fn lay_out(row: Row) -> Layout {
@@ -175,14 +197,54 @@ pub fn lay_out(row: Row) -> Layout {
   }
 
   bands = track.line_up(heights, 1)
+  spec holds_boxes = row.wrap != :nowrap or row.height is none
+  spec is_overfull = track.is_overfull(heights, 1)
+  prove row.wrap != :nowrap or lines.size <= 1
+  prove every at, line in lines { is_line_height(row, line, heights[at]) }
+  prove if row.height is none { not is_overfull }
+  prove every at, line in lines {
+    if holds_boxes { has_room_for(line, bands[at]) }
+  } by {
+    band_has_room(row, line, heights[at], bands[at])
+  }
+
+  prove every at, line in lines {
+    if holds_boxes and is_overfull { is_filled_by(line, bands[at]) }
+  } by {
+    band_is_filled(row, line, heights[at], bands[at])
+  }
+
   var boxes = List<Placed>()
   boxes.reserve(row.boxes.size)
   for at, line in lines {
     invariant boxes.size == lines[..at].flat_map(done => done).size
     invariant every i, box in lines[..at].flat_map(done => done) { boxes[i].shows(box) }
     invariant are_lines_placed(row, lines[..at], bands[..at], boxes)
+    invariant none_overlap(boxes)
+    invariant if at < lines.size {
+      every box in boxes { comes_before(track, box.down, bands[at]) }
+    }
 
-    boxes.append(place_line(row, line, bands[at]))
+    invariant if holds_boxes and not is_overfull {
+      every box in boxes { box.down.is_within(frame_height) }
+    }
+
+    invariant if holds_boxes
+        and is_overfull
+        and every box in boxes { box.down.is_within(frame_height) } {
+      every band in bands[..at] { band.is_within(frame_height) }
+    }
+
+    placed = place_line(row, line, bands[at])
+    prove if holds_boxes {
+      every box in placed { lies_in(box.down, bands[at]) }
+    }
+
+    prove if holds_boxes and is_overfull {
+      any box in placed { fills(box.down, bands[at]) }
+    }
+
+    boxes.append(placed)
   }
 
   Layout { frame_width: row.width, frame_height, boxes }

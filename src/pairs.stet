@@ -19,6 +19,14 @@ pub type Pair { pub readonly row: Row, pub readonly target: Feature, pub readonl
   claim if @row.height is none {
     every box in @twin.boxes { 0 <= box.top and box.bottom <= @twin.frame_height }
   }
+  // No box overflows where a space- value placed it, so every edition of CSS gives this picture.
+  claim if @row.justify_content is :space_between | :space_around | :space_evenly {
+    every box in @twin.boxes { 0 <= box.left and box.right <= @twin.frame_width }
+  }
+  claim if @row.wrap != :nowrap
+      and @row.align_content is :space_between | :space_around | :space_evenly {
+        every box in @twin.boxes { 0 <= box.top and box.bottom <= @twin.frame_height }
+      }
   // A tester can see it whole.
   claim pages.viewport(@twin).width <= 16_384 and pages.viewport(@twin).height <= 16_384
 
@@ -28,6 +36,13 @@ const max_viewport_side = 16_384
 
 // Editions of CSS disagree on where a space- value puts an overflow, so no twin suits them all.
 fn is_disputed(row: Row, exact: Layout) -> Bool {
+  claim result
+    == ((row.justify_content is :space_between | :space_around | :space_evenly
+        and any box in exact.boxes { not box.across.is_within(exact.frame_width) })
+      or (row.align_content is :space_between | :space_around | :space_evenly
+        and row.wrap != :nowrap
+        and any box in exact.boxes { not box.down.is_within(exact.frame_height) }))
+
   (row.justify_content.spreads and exact.overflows_sideways())
     or (row.align_content.spreads and row.wrap != :nowrap and exact.overflows_vertically())
 }

@@ -52,6 +52,8 @@ pub spec fn are_justified(
 ) -> Bool {
   flex.is_fair(line, row.width - row.gap * (line.size - 1), widths)
     and track_of_boxes(row).lines_up(widths.scaled, widths.scale, placed.map(box => box.across))
+    and track_of_boxes(row).is_overfull(widths.scaled, widths.scale)
+      == any box in placed { not box.across.is_within(row.width) }
 }
 
 // A line is as tall as its tallest box, unless it's the only line that a row with a height can
@@ -122,6 +124,9 @@ pub spec fn Layout.has_lines(
     and @frame_height == (row.height else (heights.sum() + max(lines.size - 1, 0) * row.gap))
     and track_of_lines(row, @frame_height).lines_up(heights, 1, bands)
     and are_lines_placed(row, lines, bands, @boxes)
+    and (row.wrap == :nowrap
+      or track_of_lines(row, @frame_height).is_overfull(heights, 1)
+        == any box in @boxes { not box.down.is_within(@frame_height) })
 }
 
 pub spec fn Layout.follows_css(self, row: Row) -> Bool {
@@ -138,5 +143,41 @@ pub spec fn Placed.is_clear_of(self, other: Placed) -> Bool {
 pub spec fn none_overlap(placed: [Placed]) -> Bool {
   every later in 0..placed.size {
     every earlier in 0..later { placed[earlier].is_clear_of(placed[later]) }
+  }
+}
+
+// Whether two lists of boxes differ in nothing but their heights and alignment.
+pub spec fn match_sideways(a: [BoxStyle], b: [BoxStyle]) -> Bool {
+  a.size == b.size and every at, box in a {
+    b[at] == BoxStyle { ..box, height: b[at].height, align_self: b[at].align_self }
+  }
+}
+
+// Heights and alignment never change where a line ends.
+pub proof fn line_breaks_ignore_alignment(a: Row, b: Row, start: Size) {
+  require a.width == b.width, a.gap == b.gap, a.wrap == b.wrap, match_sideways(a.boxes, b.boxes)
+  require start < a.boxes.size
+  claim line_end(a, start) == line_end(b, start)
+
+  if line_end(a, start) returns end_a and line_end(b, start) returns end_b {
+    lengths_match(a.boxes[start..end_a], b.boxes[start..end_a], a.gap)
+    lengths_match(a.boxes[start..end_b], b.boxes[start..end_b], a.gap)
+    if end_a < end_b {
+      length_only_grows(b.boxes[start..end_b], end_a - start, a.gap)
+    }
+
+    if end_b < end_a {
+      length_only_grows(a.boxes[start..end_a], end_b - start, a.gap)
+    }
+  }
+}
+
+// Nor do they change the widths of a line's boxes.
+pub proof fn widths_ignore_alignment(a: [BoxStyle], b: [BoxStyle], room: Int, widths: flex.Widths) {
+  require match_sideways(a, b)
+  claim flex.is_fair(a, room, widths) == flex.is_fair(b, room, widths)
+
+  prove every rate: i128 {
+    flex.is_fair_at_rate(a, room, widths, rate) == flex.is_fair_at_rate(b, room, widths, rate)
   }
 }

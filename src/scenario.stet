@@ -42,6 +42,20 @@ pub data BoxChoices {
   align_self: Choices<Alignment?>,
 }
 
+fn BoxChoices.sizes(self) -> List<Size> {
+  claim product(result) == @combinations() and every size in result { size >= 1 }
+
+  [
+    @width.values.size,
+    @grow.values.size,
+    @shrink.values.size,
+    @min_width.values.size,
+    @max_width.values.size,
+    @height.values.size,
+    @align_self.values.size,
+  ]
+}
+
 fn BoxChoices.pick_style(self, edit number: Size) -> BoxStyle {
   claim @offers(result) and old number == @number(result, number)
 
@@ -79,19 +93,33 @@ pub data Scenario {
   boxes: List<BoxChoices>,
 }
 
+fn Scenario.frame_sizes(self) -> List<Size> {
+  claim product(result) == @frame_combinations() and every size in result { size >= 1 }
+
+  [
+    @width.values.size,
+    @gap.values.size,
+    @wrap.values.size,
+    @direction.values.size,
+    @text_direction.values.size,
+    @height.values.size,
+    @justify_content.values.size,
+    @align_content.values.size,
+    @align_items.values.size,
+  ]
+}
+
 // How many combinations there are, or none if that doesn't fit in a Size.
 pub fn Scenario.count(self) -> Size? {
   claim if result is some(total) { total == @combinations() } else { @combinations() > 1 << 56 }
 
-  var sizes: List<Size> = [@width.values.size, @gap.values.size, @wrap.values.size]
-  sizes.extend([@direction.values.size, @text_direction.values.size, @height.values.size])
-  sizes.extend([@justify_content.values.size, @align_content.values.size, @align_items.values.size])
+  var sizes = @frame_sizes()
   for at, box in @boxes {
     invariant product(sizes) == @frame_combinations() * box_combinations(@boxes[..at])
 
-    sizes.extend([box.width.values.size, box.grow.values.size, box.shrink.values.size])
-    sizes.extend([box.min_width.values.size, box.max_width.values.size])
-    sizes.extend([box.height.values.size, box.align_self.values.size])
+    more = box.sizes()
+    proof product_of_join(sizes, more)
+    sizes.append(more)
   }
 
   var count: Size = 1

@@ -71,3 +71,13 @@ pub spec fn Track.lines_up(self, sizes: [i128], scale: Int, spans: [Span]) -> Bo
 pub spec fn Span.is_clear_of(self, other: Span) -> Bool {
   @scale == other.scale and (@high <= other.low or other.high <= @low)
 }
+
+pub spec fn Track.has_in_order(self, earlier: Span, later: Span) -> Bool {
+  earlier.scale == later.scale
+    and if @is_reversed { later.high <= earlier.low } else { earlier.high <= later.low }
+}
+
+// How much longer the span is than size / scale pixels, multiplied by both scales.
+pub spec fn Span.length_over(self, size: Int, scale: Int) -> Int {
+  (@high - @low) * scale - size * @scale
+}

@@ -44,37 +44,80 @@ pub spec fn Scenario.number_of(self, row: Row) -> Int {
   @frame_number(row, boxes_number(@boxes, row.boxes, 0))
 }
 
-proof fn digit_is_bounded<T: Exact + Equal>(values: [T], value: T, rest: Int, count: Int) {
-  require values.size > 0, 0 <= rest < count
-  claim number_with(values, value, rest) < values.size * count
+// Some digits, which can make `count` numbers. They make `alone` by themselves, and `number` when
+// they follow the digits of a `rest`.
+spec data Digits { number: Int, alone: Int, count: Int }
+
+spec fn Digits.split_from(self, rest: Int) -> Bool {
+  opaque
+  @number == @alone + @count * rest and 0 <= @alone < @count
+}
+
+spec fn with_digit<T: Exact + Equal>(values: [T], value: T, digits: Digits, rest: Int) -> Digits {
+  claim if values.size > 0 and digits.split_from(rest) { result.split_from(rest) }
+
+  Digits {
+    number: number_with(values, value, digits.number),
+    alone: number_with(values, value, digits.alone),
+    count: values.size * digits.count,
+  }
+}
+
+spec fn box_digits(from: BoxChoices, box: BoxStyle, rest: Int) -> Digits {
+  claim result.count == from.combinations()
+
+  var digits = Digits { number: rest, alone: 0, count: 1 }
+  digits = with_digit(from.align_self.values, box.align_self, digits, rest)
+  digits = with_digit(from.height.values, box.height, digits, rest)
+  digits = with_digit(from.max_width.values, box.max_width, digits, rest)
+  digits = with_digit(from.min_width.values, box.min_width, digits, rest)
+  digits = with_digit(from.shrink.values, box.shrink, digits, rest)
+  digits = with_digit(from.grow.values, box.grow, digits, rest)
+  with_digit(from.width.values, box.width, digits, rest)
 }
 
 proof fn box_number_splits(from: BoxChoices, box: BoxStyle, rest: Int) {
   claim from.number(box, rest) == from.number(box, 0) + from.combinations() * rest
   claim 0 <= from.number(box, 0) < from.combinations()
 
-  // Each digit multiplies the bound by its base. The prover needs help with the fourth.
-  max_width = number_with(from.max_width.values, box.max_width, 0)
-  max_width_count = from.max_width.values.size
-  min_width = number_with(from.min_width.values, box.min_width, max_width)
-  min_width_count = from.min_width.values.size * max_width_count
-  shrink = number_with(from.shrink.values, box.shrink, min_width)
-  shrink_count = from.shrink.values.size * min_width_count
-  digit_is_bounded(from.grow.values, box.grow, shrink, shrink_count)
+  digits = box_digits(from, box, rest)
+  prove Digits { number: rest, alone: 0, count: 1 }.split_from(rest)
+  prove digits.split_from(rest)
+  prove digits.number == from.number(box, rest) and digits.alone == from.number(box, 0)
+}
+
+// Nine digits are too many for the prover to multiply at once, so the last four have their own
+// step.
+spec fn alignment_digits(from: Scenario, row: Row, rest: Int) -> Digits {
+  claim result.count == from.alignment_combinations()
+  claim result.split_from(rest)
+
+  var digits = Digits { number: rest, alone: 0, count: 1 }
+  digits = with_digit(from.align_items.values, row.align_items, digits, rest)
+  digits = with_digit(from.align_content.values, row.align_content, digits, rest)
+  digits = with_digit(from.justify_content.values, row.justify_content, digits, rest)
+  with_digit(from.height.values, row.height, digits, rest)
+}
+
+spec fn frame_digits(from: Scenario, row: Row, rest: Int) -> Digits {
+  claim result.count == from.frame_combinations()
+
+  var digits = alignment_digits(from, row, rest)
+  digits = with_digit(from.text_direction.values, row.text_direction, digits, rest)
+  digits = with_digit(from.direction.values, row.direction, digits, rest)
+  digits = with_digit(from.wrap.values, row.wrap, digits, rest)
+  digits = with_digit(from.gap.values, row.gap, digits, rest)
+  with_digit(from.width.values, row.width, digits, rest)
 }
 
 proof fn frame_number_splits(from: Scenario, row: Row, rest: Int) {
   claim from.frame_number(row, rest) == from.frame_number(row, 0) + from.frame_combinations() * rest
   claim 0 <= from.frame_number(row, 0) < from.frame_combinations()
 
-  // This goes as it does for a box.
-  text_direction = number_with(from.text_direction.values, row.text_direction, 0)
-  text_direction_count = from.text_direction.values.size
-  direction = number_with(from.direction.values, row.direction, text_direction)
-  direction_count = from.direction.values.size * text_direction_count
-  wrap = number_with(from.wrap.values, row.wrap, direction)
-  wrap_count = from.wrap.values.size * direction_count
-  digit_is_bounded(from.gap.values, row.gap, wrap, wrap_count)
+  digits = frame_digits(from, row, rest)
+  prove Digits { number: rest, alone: 0, count: 1 }.split_from(rest)
+  prove digits.split_from(rest)
+  prove digits.number == from.frame_number(row, rest) and digits.alone == from.frame_number(row, 0)
 }
 
 proof fn boxes_number_splits(from: [BoxChoices], boxes: [BoxStyle], rest: Int) {
@@ -129,6 +172,12 @@ proof fn boxes_numbers_differ(
 spec fn product(sizes: [Size]) -> Int {
   last = sizes.last() else return 1
   product(sizes[..sizes.size - 1]) * last
+}
+
+proof fn product_of_join(a: [Size], b: [Size]) {
+  claim product(a + b) == product(a) * product(b)
+
+  if b.size > 0 { product_of_join(a, b[..b.size - 1]) }
 }
 
 proof fn product_only_grows(sizes: [Size], count: Int) {
