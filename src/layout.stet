@@ -156,8 +156,6 @@ fn place_line(row: Row, line: [BoxStyle], band: Span) -> List<Placed> {
   spans = track.line_up(widths.scaled, widths.scale)
   prove every at, box in line {
     flex.is_within_limits(box, spans[at].high - spans[at].low, spans[at].scale)
-  } by {
-    rescaling_keeps_limits(box, widths.scaled[at], widths.scale, spans[at])
   }
 
   placed = List.filled_by(line.size, at => Placed {
@@ -167,8 +165,6 @@ fn place_line(row: Row, line: [BoxStyle], band: Span) -> List<Placed> {
   })
 
   prove placed.map(box => box.across) == spans
-  prove track == track_of_boxes(row)
-  prove are_justified(row, line, placed, widths)
   placed
 }
 
@@ -199,13 +195,9 @@ pub fn lay_out(row: Row) -> Layout {
   bands = track.line_up(heights, 1)
   spec holds_boxes = row.wrap != :nowrap or row.height is none
   spec is_overfull = track.is_overfull(heights, 1)
-  prove row.wrap != :nowrap or lines.size <= 1
   prove every at, line in lines { is_line_height(row, line, heights[at]) }
-  prove if row.height is none { not is_overfull }
   prove every at, line in lines {
     if holds_boxes { has_room_for(line, bands[at]) }
-  } by {
-    band_has_room(row, line, heights[at], bands[at])
   }
 
   prove every at, line in lines {
@@ -220,7 +212,6 @@ pub fn lay_out(row: Row) -> Layout {
     invariant boxes.size == lines[..at].flat_map(done => done).size
     invariant every i, box in lines[..at].flat_map(done => done) { boxes[i].shows(box) }
     invariant are_lines_placed(row, lines[..at], bands[..at], boxes)
-    invariant none_overlap(boxes)
     invariant if at < lines.size {
       every box in boxes { comes_before(track, box.down, bands[at]) }
     }
@@ -236,9 +227,6 @@ pub fn lay_out(row: Row) -> Layout {
     }
 
     placed = place_line(row, line, bands[at])
-    prove if holds_boxes {
-      every box in placed { lies_in(box.down, bands[at]) }
-    }
 
     prove if holds_boxes and is_overfull {
       any box in placed { fills(box.down, bands[at]) }

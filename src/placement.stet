@@ -162,13 +162,6 @@ pub proof fn line_breaks_ignore_alignment(a: Row, b: Row, start: Size) {
   if line_end(a, start) returns end_a and line_end(b, start) returns end_b {
     lengths_match(a.boxes[start..end_a], b.boxes[start..end_a], a.gap)
     lengths_match(a.boxes[start..end_b], b.boxes[start..end_b], a.gap)
-    if end_a < end_b {
-      length_only_grows(b.boxes[start..end_b], end_a - start, a.gap)
-    }
-
-    if end_b < end_a {
-      length_only_grows(a.boxes[start..end_a], end_b - start, a.gap)
-    }
   }
 }
 
@@ -176,8 +169,4 @@ pub proof fn line_breaks_ignore_alignment(a: Row, b: Row, start: Size) {
 pub proof fn widths_ignore_alignment(a: [BoxStyle], b: [BoxStyle], room: Int, widths: flex.Widths) {
   require match_sideways(a, b)
   claim flex.is_fair(a, room, widths) == flex.is_fair(b, room, widths)
-
-  prove every rate: i128 {
-    flex.is_fair_at_rate(a, room, widths, rate) == flex.is_fair_at_rate(b, room, widths, rate)
-  }
 }

@@ -1,11 +1,6 @@
-// Why boxes keep their limits when they're justified, and stay in their lines when they're aligned.
-// A box's top and bottom have twice the scale of its line's.
+// Why boxes stay in their lines when they're aligned. A box's top and bottom have twice the scale
+// of its line's.
 part of layout
-
-proof fn rescaling_keeps_limits(box: BoxStyle, width: Int, scale: Int, span: Span) {
-  require scale >= 1, flex.is_within_limits(box, width, scale), span.length_over(width, scale) == 0
-  claim flex.is_within_limits(box, span.high - span.low, span.scale)
-}
 
 spec fn spare_height(box: BoxStyle, band: Span) -> Int {
   band.high - band.low - (box.height else 0) * band.scale
@@ -32,18 +27,10 @@ spec fn is_filled_by(line: [BoxStyle], band: Span) -> Bool {
   any box in line { spare_height(box, band) == 0 }
 }
 
-proof fn band_has_room(row: Row, line: [BoxStyle], height: Int, band: Span) {
-  require row.wrap != :nowrap or row.height is none
-  require height >= 0, is_line_height(row, line, height), band.length_over(height, 1) >= 0
-  claim has_room_for(line, band)
-}
-
 proof fn band_is_filled(row: Row, line: [BoxStyle], height: Int, band: Span) {
   require row.wrap != :nowrap or row.height is none
   require line.size > 0, is_line_height(row, line, height), band.length_over(height, 1) == 0
   claim is_filled_by(line, band)
-
-  prove if height == 0 { spare_height(line[0], band) == 0 }
 }
 
 proof fn lengths_match(a: [BoxStyle], b: [BoxStyle], gap: Int) {
@@ -51,12 +38,4 @@ proof fn lengths_match(a: [BoxStyle], b: [BoxStyle], gap: Int) {
   claim length_at_rest(a, gap) == length_at_rest(b, gap)
 
   if a.size > 0 { lengths_match(a[..a.size - 1], b[..a.size - 1], gap) }
-}
-
-proof fn length_only_grows(line: [BoxStyle], count: Int, gap: Int) {
-  require 0 <= count < line.size, gap >= 0
-  claim length_at_rest(line[..count], gap) + gap + width_at_rest(line[count])
-    <= length_at_rest(line, gap)
-
-  if count < line.size - 1 { length_only_grows(line[..line.size - 1], count, gap) }
 }

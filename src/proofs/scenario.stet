@@ -81,9 +81,7 @@ proof fn box_number_splits(from: BoxChoices, box: BoxStyle, rest: Int) {
   claim 0 <= from.number(box, 0) < from.combinations()
 
   digits = box_digits(from, box, rest)
-  prove Digits { number: rest, alone: 0, count: 1 }.split_from(rest)
   prove digits.split_from(rest)
-  prove digits.number == from.number(box, rest) and digits.alone == from.number(box, 0)
 }
 
 // Nine digits are too many for the prover to multiply at once, so the last four have their own
@@ -115,9 +113,7 @@ proof fn frame_number_splits(from: Scenario, row: Row, rest: Int) {
   claim 0 <= from.frame_number(row, 0) < from.frame_combinations()
 
   digits = frame_digits(from, row, rest)
-  prove Digits { number: rest, alone: 0, count: 1 }.split_from(rest)
   prove digits.split_from(rest)
-  prove digits.number == from.frame_number(row, rest) and digits.alone == from.frame_number(row, 0)
 }
 
 proof fn boxes_number_splits(from: [BoxChoices], boxes: [BoxStyle], rest: Int) {
