@@ -22,3 +22,21 @@ range: kept 16 of 1000001 (999000 between pixels, 1 unchanged without grow, 984 
 long: kept 1 of 2 (0 between pixels, 0 unchanged without shrink, 1 too large)
 END
 test "$(grep -c 'width: 1px' suite/tests/long-*-ref.html)" -eq 10000
+
+# A staircase of 10,000 boxes, and 10,000 lines that are spread over a row or are too tall for it.
+awk 'BEGIN {
+  printf "{\"scenarios\": [{\"name\": \"stairs\", \"target\": \"align-items\", \"width\": 10000, "
+  printf "\"align-items\": \"flex-end\", \"boxes\": ["
+  for (i = 0; i < 10000; i++) printf "%s{\"width\": 1, \"height\": %d}", i ? "," : "", i + 1
+  printf "]}, {\"name\": \"lines\", \"target\": \"align-content\", \"width\": 1000000, \"wrap\": \"wrap\", "
+  printf "\"gap\": 98, \"height\": [5, 999901, 1000000], \"align-content\": \"space-between\", \"boxes\": ["
+  for (i = 0; i < 10000; i++) printf "%s{\"width\": 1000000, \"height\": 1}", i ? "," : ""
+  print "]}]}"
+}' > aligned.json
+
+"$PROGRAM" aligned.json --out suite > summary 2> warnings
+diff - summary <<'END'
+stairs: kept 1 of 1 (0 between pixels, 0 unchanged without align-items)
+lines: kept 0 of 3 (1 between pixels, 0 unchanged without align-content, 1 too large, 1 disputed)
+END
+grep -q 'left: 0px; top: 9999px; width: 1px; height: 1px' suite/tests/stairs-*-ref.html
