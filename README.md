@@ -40,7 +40,7 @@ Every combination is tried, so this prints:
 
     capped: kept 8 of 24 (9 between pixels, 7 unchanged without max-width)
 
-Any number can be a range, which includes its ends and has a step of 1 by default, or a list of numbers and ranges. Numbers are whole, from 0 to 1,000,000, and lengths are in pixels. `wrap`, `direction` and `text-direction` can be lists too.
+Any number can be a range, which includes its ends and has a step of 1 by default, or a list of numbers and ranges. Numbers are whole, from 0 to 1,000,000, and lengths are in pixels. Keywords can be lists too, apart from `target` and `color`, and a list of heights can include `"auto"`.
 
 | A scenario's | Means | Default |
 |-|-|-|
@@ -51,6 +51,10 @@ Any number can be a range, which includes its ends and has a step of 1 by defaul
 | `wrap` | `nowrap`, `wrap` or `wrap-reverse` | `nowrap` |
 | `direction` | `row` or `row-reverse` | `row` |
 | `text-direction` | `ltr` or `rtl` | `ltr` |
+| `height` | The row's height. An `auto` row just holds its lines and gaps | `auto` |
+| `justify-content` | Where a line's boxes go in the space that's left: `flex-start`, `flex-end`, `center`, `space-between`, `space-around` or `space-evenly` | `flex-start` |
+| `align-content` | Where the lines go, unless the row is `nowrap`: `stretch`, or those six | `stretch` |
+| `align-items` | Where a box sits in its line: `stretch`, `flex-start`, `flex-end` or `center` | `stretch` |
 | `boxes` | One or more boxes | required |
 
 | A box's | Means | Default |
@@ -58,39 +62,50 @@ Any number can be a range, which includes its ends and has a step of 1 by defaul
 | `width` | Its width before it grows or shrinks (`flex-basis`) | required |
 | `grow`, `shrink` | Its shares of spare and of missing space | 0, 1 |
 | `min-width`, `max-width` | Its limits | 0, `"none"` |
+| `height` | Its height. An `auto` box is as tall as its line if it's stretched, and otherwise 0 | 40 |
+| `align-self` | Its own value for `align-items`, or `auto` | `auto` |
 | `color` | `blue`, `orange`, `green`, `pink`, `sky`, `yellow` or `black` | those, by position |
 
-A case is dropped if an edge falls between pixels, if turning its target off would leave every pixel the same, or if it's too large. It's counted under the first of those that applies. Too large means that its own viewport, which has 8 pixels around the picture, is over 16,384 pixels wide or tall.
+What doesn't fit overflows the frame, as in CSS. A case's viewport has 8 pixels around the frame and every box. A case is dropped, and counted under the first reason that applies, if it's:
+1. **Disputed.** `justify-content` is a `space-` value and a line's boxes and gaps are wider than the row, or `align-content` is one and a wrapping row's lines and gaps are taller than the row. Editions of CSS disagree on where those go.
+2. **Between pixels.** Some edge of a box isn't whole.
+3. **Unchanged.** Turning its target off would leave every pixel in its viewport the same. If its heights and alignment all have their defaults, a change beyond the viewport counts too, so that no earlier test is lost (see NOTES.md).
+4. **Too large.** Its viewport is over 16,384 pixels wide or tall.
 
 | `target` | Turned off, it's |
 |-|-|
 | `grow`, `shrink`, `min-width` | 0 on every box |
 | `max-width` | none on every box |
-| `gap`, `wrap`, `direction`, `text-direction` | its default |
+| `gap`, `wrap`, `direction`, `text-direction`, `justify-content`, `align-content`, `align-items` | its default |
+| `align-self` | `auto` on every box |
+| `stretch` | `flex-start` in place of every `stretch`, written or default |
 
-A test's name is its scenario's name and a hash of its own values. It stays the same when you add or reorder scenarios, or add choices to its own.
+A test's name is its scenario's name and a hash of its own values. It stays the same when you add or reorder scenarios, or add choices to its own. Writing out a default doesn't change it.
 
 ## How sure it is
 
 Proved, for every run that finishes:
 - **Sharing space.** Boxes that are short of their limits gain or lose space in proportion to their shares, with shrink shares weighted by width. A box is held at a limit only if its share would reach or pass it. Space is left over only if no box can grow further, and a line overflows only if no box can shrink further. Only one set of widths meets the rule in src/fairness.stet, and the rounds that find it always end.
 - **Limits.** No box is narrower than its minimum or wider than its maximum. If the two conflict, the minimum wins.
-- **Positions.** A row that wraps breaks just where the next box wouldn't fit, and any other has one line. Each line starts at the side that the two directions give, with its boxes in order and a gap apart. Lines are a gap apart too, from the top or from the bottom, and the frame is just tall enough for them. No two calculated boxes overlap.
+- **Positions.** A row that wraps breaks just where the next box wouldn't fit, and any other has one line. Each line has its boxes in order from the side that the two directions give, and spaced as the gap and `justify-content` say. A line is as tall as its tallest box, or as a `nowrap` row that has a height. Lines run from the top or from the bottom, spaced or stretched as the gap and `align-content` say, and each box sits in its line by its alignment. The frame has the row's height, or is just tall enough for its lines. No two calculated boxes overlap.
+- **Heights and alignment** change neither where a line ends nor which widths are fair for its boxes.
+- **Disputes.** A case is dropped as disputed just when a box sticks out of the frame in a direction that a `space-` value governs, and one sticks out just when the boxes or the lines don't fit. No twin has such a box.
 - **Turning a target off** changes what the table above says, and nothing else.
-- **Keeping a case.** It's kept just when its calculated edges are all whole, the calculated picture without its target differs at some pixel, and its calculated viewport is at most 16,384 pixels each way.
+- **Keeping a case.** It's kept just when it isn't disputed, its calculated edges are all whole, the calculated picture without its target differs at some pixel that counts, and its calculated viewport is at most 16,384 pixels each way. Telling which rows have only default heights and alignment, where pixels beyond the viewport count, is only tested.
 - **Twins.** A twin's picture has its row's frame and boxes, in the same order and colors, at the calculated edges with nothing rounded. Its calculated viewport crops none of them, and has no more than the page's margin to spare on any side. That the margin is 8 pixels is only tested.
 - **Combinations.** Each comes up exactly once. A scenario's tests are all those that should be kept and no others, with none twice, and its kept and dropped cases add up to the number of combinations.
 - **Names.** A test's name comes from its scenario's name and its own values alone.
 - **Saving.** One function does all the writing and removing, and it never succeeds without having searched the old folder, unless that was missing. Apart from two files of its own in the temporary folder, it only asks to remove a file that it has found listed in the manifest of the folder that it's removing it from. Reading that list, and that it has none of your files, are only tested.
 
-The proofs start once a scenario has been read, and stop at the calculated pictures. They hold the layout to our reading of CSS, which is in src/fairness.stet and src/placement.stet. **The pages haven't been tried in a real browser.**
+The proofs start once a scenario has been read, and stop at the calculated pictures. They hold the layout to our reading of CSS, which is in src/fairness.stet, src/spacing.stet and src/placement.stet. **The pages haven't been tried in a real browser.**
 
 Only tested:
 - That this reading of CSS is right. It's compared with examples worked out by hand, and with a model that uses another method than the program's.
 - Which pixels a box paints. The proofs take that as their definition, and it's compared with the model and with a picture drawn by hand.
-- That the HTML says what was calculated. The tests read both pages back and draw them by the model, and one pair is pinned byte for byte.
-- That a browser which lacks the target draws its difference inside the viewport.
+- That the HTML says what was calculated. The tests read both pages back and draw them by the model, and two pairs are pinned byte for byte.
+- That a browser which lacks the target draws its difference inside the viewport, but for the one kind of row in NOTES.md.
 - That different cases get different names, and that names stay the same from one version to the next. The pinned names cover every property, keyword and color.
+- That a case with default heights and alignment has the same name and pages as before those could be set.
 - Reading scenarios, and which reason a dropped case is counted under.
 - The manifest and the gallery, including the viewport that each gives.
 - That a file or folder that you add is kept and reported, at any moment of a run, even one that's killed, and even if you listed it in the manifest.
