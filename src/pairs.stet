@@ -19,7 +19,7 @@ pub type Pair { pub readonly row: Row, pub readonly target: Feature, pub readonl
   claim if @row.height is none {
     every box in @twin.boxes { 0 <= box.top and box.bottom <= @twin.frame_height }
   }
-  // No box overflows where a space- value placed it, so every edition of CSS gives this picture.
+  // No box overflows in a direction where a space- value placed it.
   claim if @row.justify_content is :space_between | :space_around | :space_evenly {
     every box in @twin.boxes { 0 <= box.left and box.right <= @twin.frame_width }
   }
