@@ -1,13 +1,13 @@
 # Notes
 
 ## Open questions about the spec
-- **Should an earlier suite's test be dropped if its only difference is out of sight?** It's kept today. Only pixels inside the viewport are meant to count, but a case with default heights and alignment must keep its pages, so for those a change anywhere still counts. We know of one kind of row where the two rules clash: it wraps, has a width and a gap of 0, and targets `max-width`. Without the limits, a box can land on a new line below the viewport, and there's no frame to show that the row grew. A correct browser passes such a test, but so does one that lacks `max-width`. To drop them, remove `Row.is_plain`.
+None.
 
 ## Rules that must always hold
 1. A correct browser never fails a test: each box of the twin is where CSS flexible layout puts it.
 2. A case is kept only if every edge lands on a whole pixel, top and bottom too.
 3. A twin has exactly the same boxes as its test page.
-4. A test is dropped if turning off the feature it targets would leave the picture unchanged inside the case's own viewport. Where this clashes with rule 12, that wins.
+4. A test is dropped if turning off the feature it targets would leave the picture unchanged inside the case's own viewport.
 5. Every combination is tried once, and is kept unless rule 2, 4, 8 or 10 drops it.
 6. My tests keep their names when other scenarios are added.
 7. No run ever deletes a file that I added under a name of my own, whenever I add it, and none leaves half a suite.
@@ -15,10 +15,14 @@
 9. A run changes nothing beside the output folder but its own temporary folders.
 10. No disputed case is kept. That's one where a `space-` value would have to place an overflow, of a line's boxes or of a wrapping row's lines.
 11. Heights and alignment never change a box's width or which line it's on, and no two boxes overlap.
-12. A case whose heights and alignment all have their defaults, written or not, keeps its name and its two pages, byte for byte. Cases that differ in one of those get different names.
+12. A test whose heights and alignment all have their defaults, written or not, keeps its name and its two pages, byte for byte, unless rule 4 drops it. Cases that differ in one of those get different names.
+13. Each box has the color that I gave it, on both pages of its pair. Cases that differ in a box's color get different names.
+14. A scenario with only named colors keeps its tests, their names and their pages, byte for byte, but for those whose only difference was out of sight, which rule 4 drops.
 
 ## Other rules
 - The boxes are on a grey frame that's the size of the row. The frame is part of the picture, and so are boxes that overflow it.
+- Pictures are compared by the color of each pixel, whatever painted it. So a `#dddddd` box doesn't show on the frame, nor a `#ffffff` one on the page. Any other color shows, however close it is.
+- A named color and its six digits are one color, so `blue` and `#0072b2` give the same names and pages. Only the digits may be capitals, and `Blue` is a mistake.
 - A box that's 0 wide or 0 tall paints nothing, but its edges have to be whole, and the viewport has its margin around it too. A line's own edges needn't be whole if its boxes' are.
 - Rows are the only direction, so there are no columns.
 - With the target off, edges may fall between pixels. They're rounded to the nearest one, and halves to the right or the bottom, as a browser paints them. The frame's top left corner stays where it was. An overflow under a `space-` value is then placed as `flex-start`, and disputes nothing.
