@@ -69,7 +69,7 @@ Any number can be a range, which includes its ends and has a step of 1 by defaul
 What doesn't fit overflows the frame, as in CSS. A case's viewport has 8 pixels around the frame and every box. A case is dropped, and counted under the first reason that applies, if it's:
 1. **Disputed.** `justify-content` is a `space-` value and a line's boxes and gaps are wider than the row, or `align-content` is one and a wrapping row's lines and gaps are taller than the row. Editions of CSS disagree on where those go.
 2. **Between pixels.** Some edge of a box isn't whole.
-3. **Unchanged.** Turning its target off would leave every pixel in its viewport the same. If its heights and alignment all have their defaults, a change beyond the viewport counts too, so that no earlier test is lost (see NOTES.md).
+3. **Unchanged.** Turning its target off would leave every pixel in its viewport the same.
 4. **Too large.** Its viewport is over 16,384 pixels wide or tall.
 
 | `target` | Turned off, it's |
@@ -91,7 +91,7 @@ Proved, for every run that finishes:
 - **Heights and alignment** change neither where a line ends nor which widths are fair for its boxes.
 - **Disputes.** A case is dropped as disputed just when a box sticks out of the frame in a direction that a `space-` value governs, and one sticks out just when the boxes or the lines don't fit. No twin has such a box.
 - **Turning a target off** changes what the table above says, and nothing else.
-- **Keeping a case.** It's kept just when it isn't disputed, its calculated edges are all whole, the calculated picture without its target differs at some pixel that counts, and its calculated viewport is at most 16,384 pixels each way. Telling which rows have only default heights and alignment, where pixels beyond the viewport count, is only tested.
+- **Keeping a case.** It's kept just when it isn't disputed, its calculated edges are all whole, the calculated picture without its target differs at some pixel in its calculated viewport, and that viewport is at most 16,384 pixels each way.
 - **Twins.** A twin's picture has its row's frame and boxes, in the same order and colors, at the calculated edges with nothing rounded. Its calculated viewport crops none of them, and has no more than the page's margin to spare on any side. That the margin is 8 pixels is only tested.
 - **Combinations.** Each comes up exactly once. A scenario's tests are all those that should be kept and no others, with none twice, and its kept and dropped cases add up to the number of combinations.
 - **Names.** A test's name comes from its scenario's name and its own values alone.
@@ -103,9 +103,9 @@ Only tested:
 - That this reading of CSS is right. It's compared with examples worked out by hand, and with a model that uses another method than the program's.
 - Which pixels a box paints. The proofs take that as their definition, and it's compared with the model and with a picture drawn by hand.
 - That the HTML says what was calculated. The tests read both pages back and draw them by the model, and two pairs are pinned byte for byte.
-- That a browser which lacks the target draws its difference inside the viewport, but for the one kind of row in NOTES.md.
+- That a browser which lacks the target draws its difference inside the viewport.
 - That different cases get different names, and that names stay the same from one version to the next. The pinned names cover every property, keyword and color.
-- That a case with default heights and alignment has the same name and pages as before those could be set.
+- That a test with default heights and alignment has the same name and pages as before those could be set.
 - Reading scenarios, and which reason a dropped case is counted under.
 - The manifest and the gallery, including the viewport that each gives.
 - That a file or folder that you add is kept and reported, at any moment of a run, even one that's killed, and even if you listed it in the manifest.

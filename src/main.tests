@@ -278,6 +278,19 @@ test "only whole pixels inside the viewport count as a change" with machine {
   })
 }
 
+test "default heights and alignment don't save a test whose change is out of sight" with machine {
+  scenarios: List<Text> = [
+    `{"name": "unseen", "target": "max-width", "width": 0, "wrap": "wrap", "boxes": [`
+      + `{"width": 10, "max-width": 0}, {"width": 10, "max-width": 0, "shrink": [0, 1]}, `
+      + `{"width": 10, "max-width": 0, "shrink": 0}]}`,
+  ]
+
+  with_tool(() => {
+    expect summary_of(scenarios)
+      == "unseen: kept 1 of 2 (0 between pixels, 1 unchanged without max-width)\n"
+  })
+}
+
 fn refusal(exit_code: u8, message: Str) -> CommandResult {
   CommandResult { exit_code, stderr: "flexpairs: {message}\n" }
 }

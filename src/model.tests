@@ -114,13 +114,6 @@ fn movers_of(row: Row, line: [BoxStyle]) -> List<Mover> {
   line.map(box => Mover { box, rate: if has_room { box.grow } else { -box.shrink * box.width } })
 }
 
-// Whether the row could be written before there were heights and alignment.
-pub fn is_plain(row: Row) -> Bool {
-  Row { width, gap, wrap, direction, text_direction, boxes, .. } = row
-  row == Row { width, gap, wrap, direction, text_direction, boxes }
-    and boxes.all(box => box == BoxStyle { ..box, height: 40, align_self: none })
-}
-
 pub fn is_disputed(row: Row) -> Bool {
   is_too_wide = lines_of(row).any(line => {
     movers = movers_of(row, line)

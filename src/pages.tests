@@ -104,10 +104,6 @@ test "a browser that lacks the target draws a difference inside the viewport" (s
     row = model.random_case(edit rng, is_aligned)
     pair = pair_up(Row { ..row, gap: row.gap + extra_gap }, target) catch _ { continue }
 
-    // These rows are kept only because earlier suites had them, as NOTES.md explains.
-    has_no_frame = pair.row.width == 0 and pair.row.gap == 0 and pair.row.wrap != :nowrap
-    if has_no_frame and target == :max_width and model.is_plain(pair.row) { continue }
-
     window = viewport(pair.twin)
     var broken = model.draw_lacking(pair.row, target).pixels()
     broken.retain(

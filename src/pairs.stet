@@ -47,15 +47,13 @@ fn is_disputed(row: Row, exact: Layout) -> Bool {
     or (row.align_content.spreads and row.wrap != :nowrap and exact.overflows_vertically())
 }
 
-// Whether the case's edges are whole and the feature changes some pixel in its own viewport, or for
-// a plain row, anywhere.
+// Whether the case's edges are whole and the feature changes some pixel in its own viewport.
 spec fn shows_target(row: Row, target: Feature) -> Bool {
   picture = lay_out(row).painted()
   window = pages.viewport(picture)
   lay_out(row).is_on_whole_pixels() and any x: Int, y: Int {
-    is_in_view =
-      0 <= window.frame_left + x < window.width and 0 <= window.frame_top + y < window.height
-    (is_in_view or row.is_plain())
+    0 <= window.frame_left + x < window.width
+      and 0 <= window.frame_top + y < window.height
       and picture.paint_at(x, y) != lay_out(without(row, target)).painted().paint_at(x, y)
   }
 }
@@ -90,10 +88,7 @@ pub fn pair_up(row: Row, target: Feature) -> Pair {
 
   twin = exact.painted()
   window = pages.viewport(twin)
-
-  // Earlier suites kept a few plain rows for a change that's out of sight, and those must stay.
-  area = if row.is_plain() { pictures.everywhere } else { window.area() }
-  if twin.looks_like(lay_out(without(row, target)).painted(), area) {
+  if twin.looks_like(lay_out(without(row, target)).painted(), window.area()) {
     fail Dropped.picture_unchanged
   }
 

@@ -35,15 +35,14 @@ test "a row that fits on one line doesn't test wrapping" {
   expect pair_up(row, :wrap) fails :picture_unchanged
 }
 
-test "a change that's only below the viewport tests nothing, unless earlier suites had the test" {
+test "a change that's only below the viewport tests nothing" {
   // Without the limits, each box has a line to itself, and only the last is too rigid to vanish.
   empty = BoxStyle { color: :blue, width: 0 }
   capped = BoxStyle { color: :blue, width: 50, max_width: 0 }
   rigid = BoxStyle { ..capped, shrink: 0 }
   row = Row { width: 0, wrap: :wrap, boxes: [empty, capped, rigid] }
-  expect pair_up(row, :max_width).row == row
-
-  aligned = each(
+  unseen = each(
+    row,
     Row { ..row, height: 40 },
     Row { ..row, justify_content: :center },
     Row { ..row, align_content: :center },
@@ -52,8 +51,8 @@ test "a change that's only below the viewport tests nothing, unless earlier suit
     Row { ..row, boxes: [empty, capped, BoxStyle { ..rigid, align_self: :center }] },
   )
 
-  expect pair_up(aligned, :max_width) fails :picture_unchanged
-  expect pair_up(Row { ..aligned, boxes: [empty, rigid] }, :max_width).twin.frame_height == 40
+  expect pair_up(unseen, :max_width) fails :picture_unchanged
+  expect pair_up(Row { ..unseen, boxes: [empty, rigid] }, :max_width).twin.frame_height == 40
 }
 
 test "a space- value is disputed by a pixel of overflow, but not by an exact fit" {
@@ -113,12 +112,11 @@ test "cases are kept and dropped as the model's pixels say" (seed: u64) {
     row = model.random_case(edit rng, is_aligned)
     drawing = model.draw(row)
     lacking = model.draw_lacking(row, target)
-    compared = if model.is_plain(row) { lacking.pixels() } else { drawing.view_of(lacking) }
     if model.is_disputed(row) {
       expect pair_up(row, target) fails :disputed
     } else if not drawing.is_whole() {
       expect pair_up(row, target) fails :between_pixels
-    } else if drawing.pixels() == compared {
+    } else if drawing.pixels() == drawing.view_of(lacking) {
       expect pair_up(row, target) fails :picture_unchanged
     } else {
       expect pair_up(row, target).row == row

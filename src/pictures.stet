@@ -21,13 +21,6 @@ pub fn Picture.paint_at(self, x: Int, y: Int) -> Paint {
 // A part of the page, measured as a Rect is.
 pub data Area { left: Int, top: Int, right: Int, bottom: Int }
 
-pub const everywhere = Area {
-  left: Int.min_value(),
-  top: Int.min_value(),
-  right: Int.max_value(),
-  bottom: Int.max_value(),
-}
-
 pub fn Area.covers(self, x: Int, y: Int) -> Bool { @left <= x < @right and @top <= y < @bottom }
 
 // Whether every pixel in the area is the same. Different boxes can make the same picture, since a

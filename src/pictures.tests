@@ -1,3 +1,10 @@
+const everywhere = Area {
+  left: Int.min_value(),
+  top: Int.min_value(),
+  right: Int.max_value(),
+  bottom: Int.max_value(),
+}
+
 fn strip(spans: [(Int, Int, Color)]) -> Picture {
   boxes = spans.map(((left, right, color)) => Rect { left, top: 0, right, bottom: 4, color })
   Picture { frame_width: 10, frame_height: 4, boxes }

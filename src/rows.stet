@@ -93,15 +93,6 @@ pub fn Row.starts_at_right(self) -> Bool {
   (@direction == :row_reverse) != (@text_direction == :rtl)
 }
 
-// Whether every height and alignment has its default, as in all rows before those could be set.
-pub fn Row.is_plain(self) -> Bool {
-  @height is none
-    and @justify_content == :flex_start
-    and @align_content == :stretch
-    and @align_items == :stretch
-    and @boxes.all(box => box.height == default_box_height and box.align_self is none)
-}
-
 // A height or an alignment that isn't its default, as CSS spells it. Tests' names are made from
 // these, so their spelling and order must not change.
 pub data Setting { property: Text, value: Text }
