@@ -1,9 +1,8 @@
 // Draws a page from its HTML alone, by the model, as a stand-in for a real browser.
 import html
+import ./colors { Color }
 import ./model { Drawing, Drawn, ratio }
-import ./rows {
-  Alignment, Amount, BoxStyle, Color, Direction, Distribution, Row, TextDirection, Wrap,
-}
+import ./rows { Alignment, Amount, BoxStyle, Direction, Distribution, Row, TextDirection, Wrap }
 
 data Style { values: Map<Text, Text> }
 
@@ -54,7 +53,10 @@ fn Style.alignment(self, property: Str) -> Alignment? {
 }
 
 fn Style.color(self) -> Color {
-  Color.all.first_where(color => color.css == @word("background")) else panic("an unknown color")
+  background = @word("background")
+  digits = background.strip_prefix("#") else panic("a color has no #")
+  expect digits.size == 6 and digits.bytes.all(digit => digit is '0'..='9' | 'a'..='f')
+  Color { rgb: u32(digits.parse_digits(16) else panic("a bad color")) }
 }
 
 pub data Screen { frame_left: Int, frame_top: Int, frame_color: Text, drawing: Drawing }

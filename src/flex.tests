@@ -1,7 +1,9 @@
 // Each answer here was worked out by hand from the CSS specification.
 
-const plain = BoxStyle { color: :blue, width: 100 }
-const growing = BoxStyle { color: :blue, width: 0, grow: 1 }
+import ./colors { Color }
+
+const plain = BoxStyle { color: Color.named(:blue), width: 100 }
+const growing = BoxStyle { color: Color.named(:blue), width: 0, grow: 1 }
 
 fn widths(boxes: [BoxStyle], room: Int) -> Text {
   Widths { scaled, scale } = share_space(boxes, room)
@@ -47,6 +49,7 @@ test "a minimum beats a smaller maximum" {
 }
 
 test "the largest amounts don't overflow" {
-  huge = BoxStyle { color: :blue, width: rows.max_amount, shrink: rows.max_amount }
+  huge = BoxStyle { color: Color.named(:blue), width: rows.max_amount, shrink: rows.max_amount }
+
   expect widths(List.filled(1000, huge), rows.max_amount) == "1000 ".repeat(1000).trim()
 }

@@ -1,10 +1,14 @@
 import html
+import ./colors { Color }
 import ./pairs { pair_up }
 import ./rows { BoxStyle, Row }
 import ./scenario { Name }
 
 fn group_of(name: Name, count: Size) -> Group {
-  pair = pair_up(Row { width: 30, boxes: [BoxStyle { color: :blue, width: 0, grow: 1 }] }, :grow)
+  pair = pair_up(
+    Row { width: 30, boxes: [BoxStyle { color: Color.named(:blue), width: 0, grow: 1 }] },
+    :grow,
+  )
   Group {
     name,
     target: :grow,
@@ -41,7 +45,7 @@ test "every test is shown once, beside its twin, however the pages fall" {
 }
 
 test "both frames of a pair are large enough for its whole picture" {
-  rigid = BoxStyle { color: :blue, width: 70, shrink: 0 }
+  rigid = BoxStyle { color: Color.named(:blue), width: 70, shrink: 0 }
   row = Row { width: 100, gap: 5, boxes: [rigid, rigid] }
   tests: List<Test> = [
     Test { name: "two-lines", pair: pair_up(Row { ..row, wrap: :wrap }, :gap) },  // 100 by 85
@@ -71,8 +75,8 @@ fn texts(source: Html, tag_name: Str) -> List<Text> {
 
 test "the counts, the values and the pictures are under the right labels" {
   boxes: List<BoxStyle> = [
-    BoxStyle { color: :blue, width: 20 },
-    BoxStyle { color: :pink, width: 0, grow: 1 },
+    BoxStyle { color: Color.named(:blue), width: 20 },
+    BoxStyle { color: Color.named(:pink), width: 0, grow: 1 },
   ]
   pair =
     pair_up(Row { width: 90, gap: 4, wrap: :wrap, text_direction: :rtl, boxes }, :text_direction)
@@ -102,7 +106,7 @@ test "the counts, the values and the pictures are under the right labels" {
 }
 
 test "a caption gives each height and alignment that isn't a default" {
-  plain = BoxStyle { color: :blue, width: 20 }
+  plain = BoxStyle { color: Color.named(:blue), width: 20 }
   row = Row {
     width: 90,
     gap: 4,

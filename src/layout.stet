@@ -1,7 +1,8 @@
 // Works out exactly where a browser has to put each box of a row.
+import ./colors { Color }
 import ./flex
 import ./pictures { Picture, Rect }
-import ./rows { Amount, BoxStyle, Color, Row }
+import ./rows { Amount, BoxStyle, Row }
 import ./tracks { Span, Track }
 
 part placement, proofs/layout

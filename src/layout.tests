@@ -3,7 +3,7 @@ import random
 import ./model
 import ./rows { Distribution }
 
-const plain = BoxStyle { color: :blue, width: 40 }
+const plain = BoxStyle { color: Color.named(:blue), width: 40 }
 const three = Row { width: 90, gap: 10, wrap: :wrap, boxes: [plain, plain, plain] }
 
 // Describes each box as left..right@top.
@@ -47,7 +47,7 @@ test "a reversed row overflows to the left" {
 }
 
 test "edges between pixels are noticed, and painted at the nearest one" {
-  growing = BoxStyle { color: :blue, width: 0, grow: 1 }
+  growing = BoxStyle { color: Color.named(:blue), width: 0, grow: 1 }
   thirds = Row { width: 100, boxes: [growing, growing, growing] }
   expect not lay_out(thirds).is_on_whole_pixels()
   expect lay_out(Row { ..thirds, width: 99 }).is_on_whole_pixels()

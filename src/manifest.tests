@@ -1,10 +1,11 @@
 import random
+import ./colors { Color }
 import ./pairs { pair_up }
 import ./rows { BoxStyle, Row }
 import ./scenario_file
 import ./suite { Test }
 
-const rigid = BoxStyle { color: :blue, width: 70, shrink: 0 }
+const rigid = BoxStyle { color: Color.named(:blue), width: 70, shrink: 0 }
 const crowded = Row { width: 100, gap: 5, boxes: [rigid, rigid] }
 
 // Its picture is 100 by 85.

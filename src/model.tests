@@ -3,8 +3,9 @@
 // It reaches the widths by another road than CSS's rounds of freezing. Every box grows or shrinks
 // at a steady rate and stops at its limit, and the model finds the time at which the line is full.
 import random
+import ./colors { Color }
 import ./features { Feature }
-import ./rows { Alignment, BoxStyle, Color, Direction, Distribution, Row, TextDirection, Wrap }
+import ./rows { Alignment, BoxStyle, Direction, Distribution, Row, TextDirection, Wrap }
 
 pub data Ratio { over: Int, under: Int }
 
@@ -214,11 +215,14 @@ fn pixels_between(low: Ratio, high: Ratio) -> List<Int> {
   pixels
 }
 
-// The color of every pixel that isn't blank.
-pub fn Drawing.pixels(self) -> Map<(Int, Int), Color?> {
-  var pixels = Map<(Int, Int), Color?>()
+const grey = Color { rgb: 0xdddddd }
+const white = Color { rgb: 0xffffff }
+
+// The color of every pixel that isn't white, as the blank page is.
+pub fn Drawing.pixels(self) -> Map<(Int, Int), Color> {
+  var pixels = Map<(Int, Int), Color>()
   for x in 0..@width {
-    for y in 0..@height { pixels[(x, y)] = none }
+    for y in 0..@height { pixels[(x, y)] = grey }
   }
 
   for box in @boxes {
@@ -227,12 +231,13 @@ pub fn Drawing.pixels(self) -> Map<(Int, Int), Color?> {
     }
   }
 
+  pixels.retain((_, color) => color != white)
   pixels
 }
 
 // Those of another drawing's pixels that are within 8 of this one's frame and boxes, which are
 // whole.
-pub fn Drawing.view_of(self, other: Drawing) -> Map<(Int, Int), Color?> {
+pub fn Drawing.view_of(self, other: Drawing) -> Map<(Int, Int), Color> {
   (xs, ys) = (@xs(), @ys())
   var pixels = other.pixels()
   pixels.retain(((x, y), _) => is_near(x, xs) and is_near(y, ys))
@@ -266,10 +271,18 @@ pub fn draw_lacking(take row: Row, feature: Feature) -> Drawing {
   draw(row)
 }
 
-// A row with small numbers and two colors, so that ties, limits and hidden edges are common.
+// A row with small numbers and two colors, so that ties, limits and hidden edges are common. In
+// half of the rows, either color may be the frame's, the page's or any at all.
 pub fn random_row(edit rng: random.Rng) -> Row {
+  var pair = [Color.named(:blue), Color.named(:orange)]
+  if rng.below(2) == 0 {
+    for edit color in pair {
+      color = [color, grey, white, Color { rgb: u32(rng.below(0x1000000)) }][rng.below(4)]
+    }
+  }
+
   boxes = List.filled_by(rng.below(6), _ => BoxStyle {
-    color: Color.all[rng.below(2)],
+    color: pair[rng.below(2)],
     width: rng.below(12),
     grow: rng.below(4),
     shrink: rng.below(3),

@@ -1,6 +1,7 @@
 // The two pages of a test, in the form of a Web Platform Tests reftest. They show no text, so fonts
 // can't make them differ.
 import markup
+import ./colors { frame_color }
 import ./pictures { Area, Picture, Rect }
 import ./rows { BoxStyle }
 import ./suite { Test }
@@ -80,7 +81,7 @@ fn flexible_style(box: BoxStyle) -> Text {
   max_width = if box.max_width is some(width) { "{width}px" } else { "none" }
   align_self = if box.align_self is some(alignment) { "; align-self: {alignment.css}" } else { "" }
   "flex: {box.grow} {box.shrink} {box.width}px; min-width: {box.min_width}px; "
-    + "max-width: {max_width}; height: {box.css_height()}{align_self}; background: {box.color.css}"
+    + "max-width: {max_width}; height: {box.css_height()}{align_self}; background: {box.color.css()}"
 }
 
 pub fn twin_page(kept: Test) -> Text {
@@ -92,11 +93,12 @@ pub fn twin_page(kept: Test) -> Text {
 
 fn fixed_style(box: Rect) -> Text {
   "position: absolute; left: {box.left}px; top: {box.top}px; width: {box.right - box.left}px; "
-    + "height: {box.bottom - box.top}px; background: {box.color.css}"
+    + "height: {box.bottom - box.top}px; background: {box.color.css()}"
 }
 
-// This is Text, because Html allows no keywords to be put in a style. The styles hold only numbers
-// and our own constants. Scrollbars are off, since the two pages needn't scroll equally far.
+// This is Text, because Html allows no keywords to be put in a style. The styles hold only numbers,
+// colors' digits and our own constants. Scrollbars are off, since the two pages needn't scroll
+// equally far.
 fn page(head: Html, window: Viewport, frame_style: Str, box_styles: [Text]) -> Text {
   offset = "{window.frame_top}px 0 0 {window.frame_left}px"
   """
@@ -104,7 +106,7 @@ fn page(head: Html, window: Viewport, frame_style: Str, box_styles: [Text]) -> T
     <meta charset="utf-8">
     {head.text()}
     <style>html \{ overflow: hidden; background: white } body \{ margin: 0 }</style>
-    <div style="{frame_style}; margin: {offset}; background: #dddddd">
+    <div style="{frame_style}; margin: {offset}; background: {frame_color.css()}">
     {box_styles.map(style => `  <div style="` + style + `"></div>`).join("\n")}
     </div>
 

@@ -1,12 +1,13 @@
 import random
 import ./browser
+import ./colors { Color, Palette }
 import ./features { Feature }
 import ./model
 import ./pairs { pair_up }
-import ./rows { Color, Row }
+import ./rows { Row }
 
 test "the test page names its twin, which uses no flexible layout" {
-  row = Row { width: 30, boxes: [BoxStyle { color: :blue, width: 0, grow: 1 }] }
+  row = Row { width: 30, boxes: [BoxStyle { color: Color.named(:blue), width: 0, grow: 1 }] }
   kept = Test { name: "a-1", pair: pair_up(row, :grow) }
   expect test_page(kept).starts_with("<!DOCTYPE html>\n")
   expect test_page(kept).contains(`<link rel="match" href="./a-1-ref.html">`)
@@ -20,8 +21,8 @@ const whole_twin_page: [u8] = embed "golden/a-1-ref.html"
 
 test "the pages hold nothing else that could move or hide a box" {
   boxes: List<BoxStyle> = [
-    BoxStyle { color: :blue, width: 90, grow: 2, shrink: 3, min_width: 70 },
-    BoxStyle { color: :pink, width: 60, shrink: 0, max_width: 50 },
+    BoxStyle { color: Color.named(:blue), width: 90, grow: 2, shrink: 3, min_width: 70 },
+    BoxStyle { color: Color.named(:pink), width: 60, shrink: 0, max_width: 50 },
   ]
 
   kept = Test {
@@ -46,9 +47,9 @@ test "the test page leaves aligning and stretching to the browser" {
     align_content: :flex_end,
     align_items: :center,
     boxes: [
-      BoxStyle { color: :blue, width: 20, height: 50 },
-      BoxStyle { color: :pink, width: 20 },
-      BoxStyle { color: :sky, width: 20, height: none, align_self: :stretch },
+      BoxStyle { color: Color.named(:blue), width: 20, height: 50 },
+      BoxStyle { color: Color.named(:pink), width: 20 },
+      BoxStyle { color: Color.named(:sky), width: 20, height: none, align_self: :stretch },
     ],
   }
 
@@ -58,17 +59,17 @@ test "the test page leaves aligning and stretching to the browser" {
 }
 
 test "the viewport has 8 pixels around a box that sticks out on every side" {
-  box = Rect { left: -1, top: -2, right: 13, bottom: 24, color: :blue }
+  box = Rect { left: -1, top: -2, right: 13, bottom: 24, color: Color.named(:blue) }
   window = viewport(Picture { frame_width: 10, frame_height: 20, boxes: [box] })
   expect window == Viewport { frame_left: 9, frame_top: 10, width: 30, height: 42 }
   expect window.area() == Area { left: -9, top: -10, right: 21, bottom: 32 }
 }
 
-// Otherwise a test could be kept for a difference that nobody can see.
-test "no two colors are the same, and none is the frame's or the page's" {
-  colors = Color.all.map(color => "{color.css}") + ["#dddddd", "#ffffff"]
-  expect Set.of(colors).size == colors.size
-  for css in colors {
+// Otherwise a scenario with only named colors would lose tests.
+test "no two named colors are the same, and none is the frame's or the page's" {
+  backgrounds = Palette.all.map(entry => Color.named(entry).css()) + ["#dddddd", "#ffffff"]
+  expect Set.of(backgrounds).size == backgrounds.size
+  for css in backgrounds {
     expect css.size == 7
       and css.starts_with("#")
       and css.bytes[1..].all(byte => byte is '0'..='9' | 'a'..='f')

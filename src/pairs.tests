@@ -1,9 +1,10 @@
 import random
+import ./colors { Color }
 import ./model
 import ./rows { BoxStyle, Distribution }
 
-const blue = BoxStyle { color: :blue, width: 0, grow: 1 }
-const pink = BoxStyle { color: :pink, width: 0, grow: 1 }
+const blue = BoxStyle { color: Color.named(:blue), width: 0, grow: 1 }
+const pink = BoxStyle { color: Color.named(:pink), width: 0, grow: 1 }
 
 test "a case with an edge between pixels is dropped" {
   expect pair_up(Row { width: 100, boxes: [blue, pink] }, :grow).twin.boxes[1].left == 50
@@ -30,6 +31,23 @@ test "reversing a row that's the same both ways tests nothing" {
   expect pair_up(row, :direction) fails :picture_unchanged
 }
 
+test "a box that only grows over its own color tests nothing" {
+  grey = BoxStyle { ..blue, color: Color { rgb: 0xdddddd } }
+  white = BoxStyle { ..blue, color: Color { rgb: 0xffffff } }
+  expect pair_up(Row { width: 90, boxes: [grey] }, :grow) fails :picture_unchanged
+  expect pair_up(Row { width: 90, boxes: [white] }, :grow).twin.boxes[0].right == 90
+
+  // These overflow onto the page if they don't shrink.
+  expect pair_up(
+    Row { width: 90, boxes: [BoxStyle { ..white, width: 99 }] },
+    :shrink,
+  ) fails :picture_unchanged
+  expect pair_up(
+    Row { width: 90, boxes: [BoxStyle { ..grey, width: 99 }] },
+    :shrink,
+  ).twin.boxes[0].right == 90
+}
+
 test "a row that fits on one line doesn't test wrapping" {
   row = Row { width: 90, wrap: each(:wrap, :wrap_reverse), boxes: [blue, pink] }
   expect pair_up(row, :wrap) fails :picture_unchanged
@@ -37,8 +55,8 @@ test "a row that fits on one line doesn't test wrapping" {
 
 test "a change that's only below the viewport tests nothing" {
   // Without the limits, each box has a line to itself, and only the last is too rigid to vanish.
-  empty = BoxStyle { color: :blue, width: 0 }
-  capped = BoxStyle { color: :blue, width: 50, max_width: 0 }
+  empty = BoxStyle { color: Color.named(:blue), width: 0 }
+  capped = BoxStyle { color: Color.named(:blue), width: 50, max_width: 0 }
   rigid = BoxStyle { ..capped, shrink: 0 }
   row = Row { width: 0, wrap: :wrap, boxes: [empty, capped, rigid] }
   unseen = each(
@@ -57,7 +75,7 @@ test "a change that's only below the viewport tests nothing" {
 
 test "a space- value is disputed by a pixel of overflow, but not by an exact fit" {
   spread = each<Distribution>(:space_between, :space_around, :space_evenly)
-  rigid = BoxStyle { color: :blue, width: 50, shrink: 0 }
+  rigid = BoxStyle { color: Color.named(:blue), width: 50, shrink: 0 }
   wide = Row { width: 110, gap: 10, justify_content: spread, boxes: [rigid, rigid] }
   expect pair_up(wide, :shrink) fails :picture_unchanged
   expect pair_up(Row { ..wide, width: 109 }, :shrink) fails :disputed
@@ -77,8 +95,8 @@ test "a space- value is disputed by a pixel of overflow, but not by an exact fit
 }
 
 test "an overflow is disputed even if it's only a gap before an empty box" {
-  empty = BoxStyle { color: :pink, width: 0, height: none }
-  boxes: List<BoxStyle> = [BoxStyle { color: :blue, width: 50, shrink: 0 }, empty]
+  empty = BoxStyle { color: Color.named(:pink), width: 0, height: none }
+  boxes: List<BoxStyle> = [BoxStyle { color: Color.named(:blue), width: 50, shrink: 0 }, empty]
   row = Row { width: 50, gap: 1, height: 40, boxes }
   expect pair_up(Row { ..row, justify_content: :space_between }, :gap) fails :disputed
   expect pair_up(Row { ..row, wrap: :wrap, align_content: :space_between }, :gap) fails :disputed

@@ -1,5 +1,5 @@
 // What a tester sees: colored rectangles on whole pixels, over the row's grey frame.
-import ./rows { Color }
+import ./colors { Color, frame_color, page_color }
 
 part proofs/pictures
 
@@ -11,11 +11,9 @@ fn Rect.covers(self, x: Int, y: Int) -> Bool { @left <= x < @right and @top <= y
 // The frame's top left corner is at (0, 0). Boxes may stick out of it on any side.
 pub data Picture { frame_width: Int, frame_height: Int, boxes: List<Rect> }
 
-pub type Paint = page | frame | box(Color)
-
-pub fn Picture.paint_at(self, x: Int, y: Int) -> Paint {
-  if @boxes.find_last_where(box => box.covers(x, y)) is some(at) { return :box(@boxes[at].color) }
-  if 0 <= x < @frame_width and 0 <= y < @frame_height { :frame } else { :page }
+pub fn Picture.paint_at(self, x: Int, y: Int) -> Color {
+  if @boxes.find_last_where(box => box.covers(x, y)) is some(at) { return @boxes[at].color }
+  if 0 <= x < @frame_width and 0 <= y < @frame_height { frame_color } else { page_color }
 }
 
 // A part of the page, measured as a Rect is.
@@ -24,7 +22,8 @@ pub data Area { left: Int, top: Int, right: Int, bottom: Int }
 pub fn Area.covers(self, x: Int, y: Int) -> Bool { @left <= x < @right and @top <= y < @bottom }
 
 // Whether every pixel in the area is the same. Different boxes can make the same picture, since a
-// box may be empty or touch another of its color.
+// box may be empty, touch another of its color, or have the color of the frame or the page behind
+// it.
 pub fn Picture.looks_like(self, other: Picture, area: Area) -> Bool {
   claim result == every x: Int, y: Int {
     if area.covers(x, y) { @paint_at(x, y) == other.paint_at(x, y) }

@@ -1,23 +1,12 @@
 // One row of boxes, as a test page styles it. The defaults are those of CSS, but for a box's
 // height.
+import ./colors { Color }
 
 // Browsers store lengths and shares in 32 bits, so they can't lay out much larger ones exactly.
 pub const max_amount = 1_000_000
 
 // A length in pixels, or a share of a line's spare or missing space.
 pub type Amount = Int where 0 <= it <= max_amount
-
-// Okabe and Ito's palette, whose colors stay distinct for color-blind testers. Its red is left out,
-// since red means failure in browser test suites.
-pub table Color | css: Str {
-  blue          | "#0072b2"
-  orange        | "#e69f00"
-  green         | "#009e73"
-  pink          | "#cc79a7"
-  sky           | "#56b4e9"
-  yellow        | "#f0e442"
-  black         | "#000000"
-}
 
 // Where a box sits between the top and the bottom of its line.
 pub table Alignment | css: Str {

@@ -1,8 +1,8 @@
 // A scenario is a row with several choices for each value. Each combination of them is a case.
+import ./colors { Color }
 import ./features { Feature }
 import ./rows {
-  Alignment, Amount, BoxStyle, Color, Direction, Distribution, Justification, Row, TextDirection,
-  Wrap,
+  Alignment, Amount, BoxStyle, Direction, Distribution, Justification, Row, TextDirection, Wrap,
 }
 
 part combinations, proofs/scenario

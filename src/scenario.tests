@@ -1,6 +1,6 @@
 fn with_boxes(box_count: Size) -> Scenario {
   box = BoxChoices {
-    color: :blue,
+    color: Color.named(:blue),
     width: choices<Amount>([10, 11]),
     grow: choices<Amount>([20, 21]),
     shrink: choices<Amount>([30, 31]),
@@ -37,7 +37,9 @@ test "every combination comes up exactly once" {
     expect row.width is 100 | 200 and row.gap is 0 | 5 and row.boxes.size == 2
     for box in row.boxes {
       expect box.width is 10 | 11 and box.grow is 20 | 21 and box.shrink is 30 | 31
-      expect box.min_width is 40 | 41 and box.max_width is some(50) | none and box.color == :blue
+      expect box.min_width is 40 | 41
+        and box.max_width is some(50) | none
+        and box.color == Color.named(:blue)
     }
 
     seen.add(row)

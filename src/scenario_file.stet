@@ -1,9 +1,10 @@
 // Reads scenarios from JSON. A mistake fails with a json.Error that says where it is.
 import json { Node }
 import system
+import ./colors { Color, Palette }
 import ./features { Feature }
 import ./rows {
-  Alignment, Amount, Color, Direction, Distribution, Justification, TextDirection, Wrap,
+  Alignment, Amount, Direction, Distribution, Justification, TextDirection, Wrap,
   default_box_height, max_amount,
 }
 import ./scenario { BoxChoices, Choices, Name, Scenario, choices }
@@ -58,7 +59,7 @@ fn read_name(node: Node) -> Name {
 fn read_boxes(node: Node) -> List<BoxChoices> {
   var boxes = List<BoxChoices>()
   for item in node.items() {
-    boxes.push(read_box(item, Color.all[boxes.size % Color.all.size]))
+    boxes.push(read_box(item, Color.named(Palette.all[boxes.size % Palette.all.size])))
   }
 
   if boxes.is_empty() { fail node.error("must have at least one box") }
@@ -70,7 +71,8 @@ fn read_box(node: Node, default_color: Color) -> BoxChoices {
     "color", "width", "grow", "shrink", "min-width", "max-width", "height", "align-self",
   ])
 
-  color = node.get("color").map(word => read_word(word, Color.all, each => each.name))
+  color =
+    node.get("color").map(word => Color.named(read_word(word, Palette.all, each => each.name)))
   BoxChoices {
     color: color else default_color,
     width: read_amounts(node.at("width")),

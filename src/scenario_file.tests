@@ -21,8 +21,15 @@ test "numbers, ranges, words and lists of them are read" {
   expect found.direction.values == [:row_reverse] and found.text_direction.values == [:rtl]
   expect found.boxes[0].max_width.values == [8, none]
   expect found.row(0).boxes == [
-    BoxStyle { color: :black, width: 9, grow: 2, shrink: 3, min_width: 7, max_width: 8 },
-    BoxStyle { color: :orange, width: 1 },
+    BoxStyle {
+      color: Color.named(:black),
+      width: 9,
+      grow: 2,
+      shrink: 3,
+      min_width: 7,
+      max_width: 8,
+    },
+    BoxStyle { color: Color.named(:orange), width: 1 },
   ]
 }
 
@@ -30,7 +37,8 @@ test "what's left out has its default in CSS" {
   found =
     parse(`{"scenarios": [{"name": "a", "target": "gap", "width": 5, "boxes": [{"width": 2}]}]}`)
   expect found[0].count() == 1
-  expect found[0].row(0) == Row { width: 5, boxes: [BoxStyle { color: :blue, width: 2 }] }
+  expect found[0].row(0)
+    == Row { width: 5, boxes: [BoxStyle { color: Color.named(:blue), width: 2 }] }
 }
 
 const aligned = `{"scenarios": [{"name": "a", "target": "stretch", "width": 5, `
@@ -54,7 +62,8 @@ test "a default height or alignment may be written out" {
   source = `{"scenarios": [{"name": "a", "target": "gap", "width": 5, "height": "auto", `
     + `"justify-content": "flex-start", "align-content": "stretch", "align-items": "stretch", `
     + `"boxes": [{"width": 2, "height": 40, "align-self": "auto"}]}]}`
-  expect parse(source)[0].row(0) == Row { width: 5, boxes: [BoxStyle { color: :blue, width: 2 }] }
+  expect parse(source)[0].row(0)
+    == Row { width: 5, boxes: [BoxStyle { color: Color.named(:blue), width: 2 }] }
 }
 
 test "each target's word names its own feature" {
@@ -68,8 +77,8 @@ test "each target's word names its own feature" {
 test "boxes take seven colors in turn" {
   source = `{"scenarios": [{"name": "a", "target": "gap", "width": 5, "boxes": [BOXES]}]}`
   found = parse(source.replace("BOXES", `{"width": 2}, `.repeat(7) + `{"width": 2}`))
-  expect found[0].boxes.map(box => box.color)
-    == [:blue, :orange, :green, :pink, :sky, :yellow, :black, :blue]
+  expect found[0].boxes.map(box => box.color.word())
+    == ["blue", "orange", "green", "pink", "sky", "yellow", "black", "blue"]
 }
 
 // The message for the sample with one part replaced.

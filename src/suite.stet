@@ -17,7 +17,7 @@ fn test_name(scenario_name: Str, row: Row) -> Text {
   var values = "{row.width} {row.gap} {row.wrap.css} {row.direction.css} {row.text_direction.name}"
   for setting in row.settings() { values.add(" {setting.property}={setting.value}") }
   for box in row.boxes {
-    values.add(";{box.color.name} {box.width} {box.grow} {box.shrink} {box.min_width}")
+    values.add(";{box.color.word()} {box.width} {box.grow} {box.shrink} {box.min_width}")
     if box.max_width is some(max_width) { values.add(" {max_width}") }
     for setting in box.settings() { values.add(" {setting.property}={setting.value}") }
   }

@@ -1,6 +1,7 @@
 import random
+import ./colors { Color, Palette }
 import ./model
-import ./rows { BoxStyle, Color }
+import ./rows { BoxStyle }
 import ./scenario_file
 
 fn halves(widths: Str) -> Group {
@@ -27,8 +28,15 @@ test "a test keeps its name when its scenario's choices are widened or reordered
 // that the one above lacks, every color, and a different number in each place.
 test "every property is spelled in a name as testers have recorded it" {
   boxes: List<BoxStyle> = [
-    BoxStyle { color: :blue, width: 11, grow: 2, shrink: 3, min_width: 14, max_width: 15 },
-    BoxStyle { color: :orange, width: 21, grow: 4, shrink: 5, min_width: 24 },
+    BoxStyle {
+      color: Color.named(:blue),
+      width: 11,
+      grow: 2,
+      shrink: 3,
+      min_width: 14,
+      max_width: 15,
+    },
+    BoxStyle { color: Color.named(:orange), width: 21, grow: 4, shrink: 5, min_width: 24 },
   ]
   turned = Row {
     width: 300,
@@ -42,7 +50,7 @@ test "every property is spelled in a name as testers have recorded it" {
   // 300 7 wrap-reverse row-reverse rtl;blue 11 2 3 14 15;orange 21 4 5 24
   expect test_name("turned", turned) == "turned-5c7eff0a5d1ff788"
 
-  var colored = Color.all[2..7].map(color => BoxStyle { color, width: 0 })
+  var colored = Palette.all[2..7].map(entry => BoxStyle { color: Color.named(entry), width: 0 })
   colored[0].max_width = 0
 
   // 1000000 0 wrap row ltr;green 0 0 1 0 0;pink 0 0 1 0;sky 0 0 1 0;yellow 0 0 1 0;black 0 0 1 0
@@ -52,7 +60,7 @@ test "every property is spelled in a name as testers have recorded it" {
 
 // These hashes came from another program too.
 test "every height and alignment is spelled in a name as testers have recorded it" {
-  box = BoxStyle { color: :blue, width: 1 }
+  box = BoxStyle { color: Color.named(:blue), width: 1 }
   row = Row {
     width: 9,
     height: 70,
@@ -79,7 +87,7 @@ test "every height and alignment is spelled in a name as testers have recorded i
 
 test "rows that differ only in heights and alignment have different names" {
   var rng = random.new(1), row_by_name = Map<Text, Row>()
-  box = BoxStyle { color: :blue, width: 1 }
+  box = BoxStyle { color: Color.named(:blue), width: 1 }
   for count in 0..20_000 {
     row = model.realigned(Row { width: 9, boxes: List.filled(count % 3, box) }, edit rng)
     expect row_by_name.get_or_insert(test_name("a", row), row) == row

@@ -28,6 +28,6 @@ proof fn paint_comes_from_a_corner(picture: Picture, xs: [Int], ys: [Int], x: In
   claim if edge_before(xs, x) is some(left) and edge_before(ys, y) is some(top) {
     picture.paint_at(x, y) == picture.paint_at(left, top)
   } else {
-    picture.paint_at(x, y) == :page
+    picture.paint_at(x, y) == page_color
   }
 }

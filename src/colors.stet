@@ -1,0 +1,35 @@
+// The colors of boxes, and of what's behind them.
+
+pub type Rgb = u32 where it <= 0xffffff
+
+// A color has no other form than this, so two are equal just when a browser paints them alike.
+pub data Color { rgb: Rgb }
+
+// Okabe and Ito's palette, whose colors stay distinct for color-blind testers. Its red is left out,
+// since red means failure in browser test suites.
+pub table Palette | rgb: Rgb {
+  blue            | 0x0072b2
+  orange          | 0xe69f00
+  green           | 0x009e73
+  pink            | 0xcc79a7
+  sky             | 0x56b4e9
+  yellow          | 0xf0e442
+  black           | 0x000000
+}
+
+pub fn Color.named(entry: Palette) -> Color { Color { rgb: entry.rgb } }
+
+pub const frame_color = Color { rgb: 0xdddddd }
+pub const page_color = Color { rgb: 0xffffff }  // The pages' style sheet calls this `white`.
+
+pub fn Color.css(self) -> Text { "#{Int(@rgb).hex(6)}" }
+
+// The color's name if it has one, and otherwise its digits. Tests' names are made from this, so
+// adding to the palette would rename the tests that already use that color.
+pub fn Color.word(self) -> Text {
+  if Palette.all.first_where(entry => entry.rgb == @rgb) is some(entry) {
+    entry.name
+  } else {
+    @css()
+  }
+}
