@@ -64,7 +64,9 @@ Any number can be a range, which includes its ends and has a step of 1 by defaul
 | `min-width`, `max-width` | Its limits | 0, `"none"` |
 | `height` | Its height. An `auto` box is as tall as its line if it's stretched, and otherwise 0 | 40 |
 | `align-self` | Its own value for `align-items`, or `auto` | `auto` |
-| `color` | `blue`, `orange`, `green`, `pink`, `sky`, `yellow` or `black` | those, by position |
+| `color` | `blue`, `orange`, `green`, `pink`, `sky`, `yellow`, `black`, or `#` and six hexadecimal digits, such as `"#008000"` | those seven, by position |
+
+A row can mix named colors and others. Capital digits make no difference, and both pages write them in lowercase. The frame is `#dddddd` and the page is `#ffffff`, so a box of either color doesn't show against it, and a case whose only change is hidden that way is dropped as unchanged.
 
 What doesn't fit overflows the frame, as in CSS. A case's viewport has 8 pixels around the frame and every box. A case is dropped, and counted under the first reason that applies, if it's:
 1. **Disputed.** `justify-content` is a `space-` value and a line's boxes and gaps are wider than the row, or `align-content` is one and a wrapping row's lines and gaps are taller than the row. Editions of CSS disagree on where those go.

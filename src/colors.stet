@@ -22,6 +22,13 @@ pub fn Color.named(entry: Palette) -> Color { Color { rgb: entry.rgb } }
 pub const frame_color = Color { rgb: 0xdddddd }
 pub const page_color = Color { rgb: 0xffffff }  // The pages' style sheet calls this `white`.
 
+// Reads `#` and six hexadecimal digits, in either case.
+pub fn Color.from_css(text: Str) -> Color? {
+  digits = try text.strip_prefix("#")
+  if digits.size != 6 { return none }
+  Color { rgb: u32(try digits.parse_digits(16)) }
+}
+
 pub fn Color.css(self) -> Text { "#{Int(@rgb).hex(6)}" }
 
 // The color's name if it has one, and otherwise its digits. Tests' names are made from this, so

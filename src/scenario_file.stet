@@ -71,10 +71,8 @@ fn read_box(node: Node, default_color: Color) -> BoxChoices {
     "color", "width", "grow", "shrink", "min-width", "max-width", "height", "align-self",
   ])
 
-  color =
-    node.get("color").map(word => Color.named(read_word(word, Palette.all, each => each.name)))
   BoxChoices {
-    color: color else default_color,
+    color: node.get("color").map(given => read_color(given)) else default_color,
     width: read_amounts(node.at("width")),
     grow: read_amounts_or(node.get("grow"), 0),
     shrink: read_amounts_or(node.get("shrink"), 1),
@@ -82,6 +80,17 @@ fn read_box(node: Node, default_color: Color) -> BoxChoices {
     max_width: read_maximums(node.get("max-width")),
     height: read_heights(node.get("height"), default_box_height),
     align_self: read_words(node.get("align-self"), self_alignments, way => way?.css else "auto"),
+  }
+}
+
+fn read_color(node: Node) -> Color {
+  text = node.text()
+  if Palette.from_name(text) is some(entry) { return Color.named(entry) }
+
+  names = system.unquoted_line(Palette.all.map(entry => entry.name).join(", "))
+  Color.from_css(text) else fail json.Error {
+    ..node.error(""),
+    reason: "must be one of {names}, or # and six hexadecimal digits, such as #008000",
   }
 }
 

@@ -81,6 +81,14 @@ test "boxes take seven colors in turn" {
     == ["blue", "orange", "green", "pink", "sky", "yellow", "black", "blue"]
 }
 
+test "a box with no color takes the one for its position, whatever the others have" {
+  source = `{"scenarios": [{"name": "a", "target": "gap", "width": 5, "boxes": [`
+    + `{"width": 2, "color": "#AA3377"}, {"width": 2}, {"width": 2, "color": "black"}, `
+    + `{"width": 2, "color": "#56b4e9"}, {"width": 2}]}]}`
+  expect parse(source)[0].boxes.map(box => box.color.css())
+    == ["#aa3377", "#e69f00", "#000000", "#56b4e9", "#56b4e9"]
+}
+
 // The message for the sample with one part replaced.
 fn complaint(part: Str, replacement: Str) -> Text {
   _ = parse(sample.replace(part, replacement)) catch e {
@@ -107,6 +115,42 @@ test "a mistake is refused, with its place" {
   expect complaint("row-reverse", "column") == ".direction must be one of row, row-reverse"
   expect complaint("all", "../x")
     == ".name must be lowercase letters, digits and hyphens, and begin with a letter"
+}
+
+test "any other string is refused as a color, with the names and the form that it may have" {
+  wrong = each(
+    "",
+    "#",
+    "#080",
+    "#00800",
+    "#0080000",
+    "#008000ff",
+    "008000",
+    "0008000",
+    "##08000",
+    "#00800g",
+    "#+08000",
+    "#-08000",
+    "#0x8000",
+    "#00_800",
+    "# 08000",
+    " #008000",
+    "#008000 ",
+    "#0080é",
+    "red",
+    "Blue",
+    "white",
+    "rgb(0,128,0)",
+  )
+
+  expect complaint("black", wrong)
+    == ".boxes[0].color must be one of blue, orange, green, pink, sky, yellow, black, "
+      + "or # and six hexadecimal digits, such as #008000"
+}
+
+test "a color is one string" {
+  expect complaint(`"black"`, each(`["#008000"]`, `["blue", "sky"]`, "8000"))
+    == ".boxes[0].color must be a string"
 }
 
 fn aligned_complaint(part: Str, replacement: Str) -> Text {

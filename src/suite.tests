@@ -85,6 +85,22 @@ test "every height and alignment is spelled in a name as testers have recorded i
   expect test_name("a", Row { ..empty, justify_content: :space_evenly }) == "a-bce140824669481f"
 }
 
+test "a color with no name is spelled in a name by its digits" {
+  boxes: List<BoxStyle> = [
+    BoxStyle { color: Color { rgb: 0x00ab34 }, width: 1 },
+    BoxStyle { color: Color { rgb: 0x0072b2 }, width: 2 },
+  ]
+
+  // 9 0 nowrap row ltr;#00ab34 1 0 1 0;blue 2 0 1 0
+  expect test_name("a", Row { width: 9, boxes }) == "a-6f77d617efbdfb56"
+}
+
+test "rows that differ only in one bit of a color have different names" (color: Color) {
+  other = Color { rgb: color.rgb ^ (u32(1) << each(0..24)) }
+  expect test_name("a", Row { width: 9, boxes: [BoxStyle { color, width: 1 }] })
+    != test_name("a", Row { width: 9, boxes: [BoxStyle { color: other, width: 1 }] })
+}
+
 test "rows that differ only in heights and alignment have different names" {
   var rng = random.new(1), row_by_name = Map<Text, Row>()
   box = BoxStyle { color: Color.named(:blue), width: 1 }
