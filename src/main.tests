@@ -291,6 +291,79 @@ test "default heights and alignment don't save a test whose change is out of sig
   })
 }
 
+// The boxes' backgrounds on each page of the suite, as they're written there.
+fn box_colors() -> List<Text> {
+  var found = List<Text>()
+  for entry in json.parse(contents("suite/manifest.json")).at("tests").items() {
+    for key in ["test", "reference"] {
+      page = contents("suite/" + entry.at(key).text())
+      boxes = page.lines().filter(line => line.starts_with("  <div"))
+      found.push(boxes.map(line => line.trim_suffix(`"></div>`).last_bytes(7)).join(" "))
+    }
+  }
+
+  found
+}
+
+test "each box has its own color on both pages" with machine {
+  capped = `{"name": "capped", "target": "max-width", "width": {"from": 200, "to": 400, `
+    + `"step": 100}, "gap": [0, 5], "boxes": [{"width": 40, "grow": [1, 2], `
+    + `"max-width": [80, "none"], "color": "#008000"}, {"width": 40, "grow": 1, `
+    + `"color": "#aa3377"}, {"width": 60, "grow": 1, "color": "#001234"}]}`
+  swapped = `{"name": "swapped", "target": "direction", "width": 100, "direction": ["row", `
+    + `"row-reverse"], "boxes": [{"width": 50, "color": "#008000"}, {"width": 50, "color": "#800080"}]}`
+  with_tool(() => {
+    expect summary_of([capped])
+      == "capped: kept 8 of 24 (9 between pixels, 7 unchanged without max-width)\n"
+    expect box_colors() == List.filled(16, "#008000 #aa3377 #001234")
+    expect summary_of([swapped])
+      == "swapped: kept 1 of 2 (0 between pixels, 1 unchanged without direction)\n"
+    expect box_colors() == List.filled(2, "#008000 #800080")
+  })
+}
+
+test "colors can be mixed, and how one is spelled changes no name or page" with machine {
+  mixed = `{"name": "mixed", "target": "justify-content", "width": [100, 120, 121, 200], `
+    + `"justify-content": ["center", "space-between"], "boxes": [{"width": 40, "shrink": 0, `
+    + `"color": "#AA3377"}, {"width": 40, "shrink": 0}, {"width": 40, "shrink": 0, "color": "sky"}]}`
+  respelled = each(mixed.replace("#AA3377", "#aa3377"), mixed.replace("sky", "#56B4E9"))
+  with_tool(() => {
+    expect summary_of([mixed])
+      == "mixed: kept 3 of 8 (2 between pixels, 2 unchanged without justify-content, 1 disputed)\n"
+    expect box_colors() == List.filled(6, "#aa3377 #e69f00 #56b4e9")
+
+    write_file("s.json", `{"scenarios": [` + respelled + "]}")
+    expect run_command("s.json --out again").exit_code == 0
+    expect contents("again/manifest.json") == contents("suite/manifest.json")
+    for entry in json.parse(contents("suite/manifest.json")).at("tests").items() {
+      for key in ["test", "reference"] {
+        path = entry.at(key).text()
+        expect contents("again/" + path) == contents("suite/" + path)
+      }
+    }
+  })
+}
+
+test "a change that a box's color hides is no change" with machine {
+  scenarios: List<Text> = [
+    `{"name": "as-frame", "target": "grow", "width": 100, `
+      + `"boxes": [{"width": 10, "grow": 1, "color": "#DDDDDD"}]}`,
+    `{"name": "as-page", "target": "shrink", "width": 100, `
+      + `"boxes": [{"width": 150, "color": "#ffffff"}]}`,
+    `{"name": "as-neighbor", "target": "direction", "width": 100, "direction": "row-reverse", `
+      + `"boxes": [{"width": 30}, {"width": 70, "color": "#0072b2"}]}`,
+  ]
+
+  with_tool(() => {
+    expect summary_of(scenarios) == """
+      as-frame: kept 0 of 1 (0 between pixels, 1 unchanged without grow)
+      as-page: kept 0 of 1 (0 between pixels, 1 unchanged without shrink)
+      as-neighbor: kept 0 of 1 (0 between pixels, 1 unchanged without direction)
+
+      """
+  })
+}
+
 fn refusal(exit_code: u8, message: Str) -> CommandResult {
   CommandResult { exit_code, stderr: "flexpairs: {message}\n" }
 }
@@ -316,6 +389,23 @@ test "a keyword that belongs to another key is refused" with machine {
       2,
       `s.json: "scenarios[0].align-items[1]": must be one of stretch, flex-start, flex-end, center`,
     )
+  })
+}
+
+test "a wrong color is reported with its place, and nothing is written" with machine {
+  forms = "one of blue, orange, green, pink, sky, yellow, black, "
+    + "or # and six hexadecimal digits, such as #008000"
+  color = each(`"#080"`, `"#008000ff"`, `"#00800g"`, `["#008000", "#aa3377"]`)
+  fields = `"target": "grow", "width": 100, `
+    + `"boxes": [{"width": 10, "grow": 1}, {"width": 10, "color": `
+    + color
+    + "}]"
+  with_tool(() => {
+    wanted = if color.starts_with("[") { "a string" } else { forms }
+    expect run_scenario("bad", fields)
+      == refusal(2, `s.json: "scenarios[0].boxes[1].color": must be ` + wanted)
+    expect not machine.main_host()
+      .edit_disk((edit disk) => disk.files.any((path, _) => path.contains("suite")))
   })
 }
 

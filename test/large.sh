@@ -40,3 +40,22 @@ stairs: kept 1 of 1 (0 between pixels, 0 unchanged without align-items)
 lines: kept 0 of 3 (1 between pixels, 0 unchanged without align-content, 1 too large, 1 disputed)
 END
 grep -q 'left: 0px; top: 9999px; width: 1px; height: 1px' suite/tests/stairs-*-ref.html
+
+# 10,000 boxes that each have a color of their own, and as many that the frame hides.
+awk 'BEGIN {
+  printf "{\"scenarios\": [{\"name\": \"colored\", \"target\": \"grow\", \"width\": 10000, \"boxes\": ["
+  for (i = 0; i < 10000; i++) printf "%s{\"width\": 0, \"grow\": 1, \"color\": \"#%06X\"}", i ? "," : "", i * 1677
+  printf "]}, {\"name\": \"hidden\", \"target\": \"grow\", \"width\": 10000, \"boxes\": ["
+  for (i = 0; i < 10000; i++) printf "%s{\"width\": 0, \"grow\": 1, \"color\": \"#dddddd\"}", i ? "," : ""
+  print "]}]}"
+}' > colors.json
+
+"$PROGRAM" colors.json --out suite > summary 2> warnings
+diff - summary <<'END'
+colored: kept 1 of 1 (0 between pixels, 0 unchanged without grow)
+hidden: kept 0 of 1 (0 between pixels, 1 unchanged without grow)
+END
+awk 'BEGIN { for (i = 0; i < 10000; i++) printf "#%06x\n", i * 1677 }' > given
+for page in suite/tests/colored-*; do
+  sed -n 's/^  <div.*background: \(.*\)"><\/div>$/\1/p' "$page" | diff given -
+done
