@@ -82,7 +82,7 @@ What doesn't fit overflows the frame, as in CSS. A case's viewport has 8 pixels 
 | `align-self` | `auto` on every box |
 | `stretch` | `flex-start` in place of every `stretch`, written or default |
 
-A test's name is its scenario's name and a hash of its own values. It stays the same when you add or reorder scenarios, or add choices to its own. Writing out a default doesn't change it.
+A test's name is its scenario's name and a hash of its own values. It stays the same when you add or reorder scenarios, or add choices to its own. Writing out a default doesn't change it, and nor does writing a named color as its digits.
 
 ## How sure it is
 
@@ -95,19 +95,21 @@ Proved, for every run that finishes:
 - **Turning a target off** changes what the table above says, and nothing else.
 - **Keeping a case.** It's kept just when it isn't disputed, its calculated edges are all whole, the calculated picture without its target differs at some pixel in its calculated viewport, and that viewport is at most 16,384 pixels each way.
 - **Twins.** A twin's picture has its row's frame and boxes, in the same order and colors, at the calculated edges with nothing rounded. Its calculated viewport crops none of them, and has no more than the page's margin to spare on any side. That the margin is 8 pixels is only tested.
+- **Colors.** The reader of `#` colors takes a string just when it's `#` and six hexadecimal digits, in either case, and gives the red, green and blue that they spell. Passing it a box's `color`, and writing that color on the pages, are only tested.
 - **Combinations.** Each comes up exactly once. A scenario's tests are all those that should be kept and no others, with none twice, and its kept and dropped cases add up to the number of combinations.
 - **Names.** A test's name comes from its scenario's name and its own values alone.
 - **Saving.** One function does all the writing and removing, and it never succeeds without having searched the old folder, unless that was missing. Apart from two files of its own in the temporary folder, it only asks to remove a file that it has found listed in the manifest of the folder that it's removing it from. Reading that list, and that it has none of your files, are only tested.
 
-The proofs start once a scenario has been read, and stop at the calculated pictures. They hold the layout to our reading of CSS, which is in src/fairness.stet, src/spacing.stet and src/placement.stet. **The pages haven't been tried in a real browser.**
+But for that reader, the proofs start once a scenario has been read, and stop at the calculated pictures. They hold the layout to our reading of CSS, which is in src/fairness.stet, src/spacing.stet and src/placement.stet. **The pages haven't been tried in a real browser.**
 
 Only tested:
 - That this reading of CSS is right. It's compared with examples worked out by hand, and with a model that uses another method than the program's.
-- Which pixels a box paints. The proofs take that as their definition, and it's compared with the model and with a picture drawn by hand.
+- Which color each pixel gets from the boxes, the frame and the page. The proofs take that as their definition, and it's compared with the model and with a picture drawn by hand.
 - That the HTML says what was calculated. The tests read both pages back and draw them by the model, and two pairs are pinned byte for byte.
 - That a browser which lacks the target draws its difference inside the viewport.
-- That different cases get different names, and that names stay the same from one version to the next. The pinned names cover every property, keyword and color.
+- That different cases get different names, and that names stay the same from one version to the next. The pinned names cover every property, keyword and named color, and one color with no name.
 - That a test with default heights and alignment has the same name and pages as before those could be set.
+- That a box has its color on both pages, in lowercase, and that how a color is spelled changes no name or page.
 - Reading scenarios, and which reason a dropped case is counted under.
 - The manifest and the gallery, including the viewport that each gives.
 - That a file or folder that you add is kept and reported, at any moment of a run, even one that's killed, and even if you listed it in the manifest.

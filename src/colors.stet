@@ -24,9 +24,27 @@ pub const page_color = Color { rgb: 0xffffff }  // The pages' style sheet calls 
 
 // Reads `#` and six hexadecimal digits, in either case.
 pub fn Color.from_css(text: Str) -> Color? {
+  claim (result is not none)
+    == (text.size == 7
+      and text[0] == '#'
+      and every at in 1..7 { text[at] is '0'..='9' | 'a'..='f' | 'A'..='F' })
+  claim if result is some(color) {
+    color.rgb == 0x10000 * channel(text, 1) + 0x100 * channel(text, 3) + channel(text, 5)
+  }
+
   digits = try text.strip_prefix("#")
   if digits.size != 6 { return none }
   Color { rgb: u32(try digits.parse_digits(16)) }
+}
+
+spec fn channel(text: Str, at: Int) -> Int { 16 * digit(text[at]) + digit(text[at + 1]) }
+
+spec fn digit(byte: u8) -> Int {
+  match byte {
+    '0'..='9' => byte - '0'
+    'a'..='f' => byte - 'a' + 10
+    else => byte - 'A' + 10
+  }
 }
 
 pub fn Color.css(self) -> Text { "#{Int(@rgb).hex(6)}" }
