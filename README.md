@@ -86,21 +86,21 @@ A test's name is its scenario's name and a hash of its own values. It stays the 
 
 ## How sure it is
 
+**The pages haven't been tried in a real browser.** The proofs about layout start once a scenario has been read and its ranges expanded, and stop at the calculated pictures, before any HTML is written. They hold the layout to our reading of CSS, which is in src/fairness.stet, src/spacing.stet and src/placement.stet.
+
 Proved, for every run that finishes:
-- **Sharing space.** Boxes that are short of their limits gain or lose space in proportion to their shares, with shrink shares weighted by width. A box is held at a limit only if its share would reach or pass it. Space is left over only if no box can grow further, and a line overflows only if no box can shrink further. Only one set of widths meets the rule in src/fairness.stet, and the rounds that find it always end.
+- **Sharing space.** Boxes that are short of their limits gain or lose space in proportion to their shares, with shrink shares weighted by width. A box is held at a limit only if its share would reach or pass it. Space is left over only if no box can grow further, and a line overflows only if no box can shrink further. Only one set of widths meets these rules, and the search for it always ends.
 - **Limits.** No box is narrower than its minimum or wider than its maximum. If the two conflict, the minimum wins.
 - **Positions.** A row that wraps breaks just where the next box wouldn't fit, and any other has one line. Each line has its boxes in order from the side that the two directions give, and spaced as the gap and `justify-content` say. A line is as tall as its tallest box, or as a `nowrap` row that has a height. Lines run from the top or from the bottom, spaced or stretched as the gap and `align-content` say, and each box sits in its line by its alignment. The frame has the row's height, or is just tall enough for its lines. No two calculated boxes overlap.
-- **Heights and alignment** change neither where a line ends nor which widths are fair for its boxes.
-- **Disputes.** A case is dropped as disputed just when a box sticks out of the frame in a direction that a `space-` value governs, and one sticks out just when the boxes or the lines don't fit. No twin has such a box.
+- **Heights and alignment** change neither where a line ends nor how wide its boxes are.
+- **Disputes.** A case is dropped as disputed just when a `space-` value would have to place boxes or lines that don't fit. In a twin, nothing that such a value placed sticks out of the frame in that direction.
 - **Turning a target off** changes what the table above says, and nothing else.
-- **Keeping a case.** It's kept just when it isn't disputed, its calculated edges are all whole, the calculated picture without its target differs at some pixel in its calculated viewport, and that viewport is at most 16,384 pixels each way.
-- **Twins.** A twin's picture has its row's frame and boxes, in the same order and colors, at the calculated edges with nothing rounded. Its calculated viewport crops none of them, and has no more than the page's margin to spare on any side. That the margin is 8 pixels is only tested.
-- **Colors.** The reader of `#` colors takes a string just when it's `#` and six hexadecimal digits, in either case, and gives the red, green and blue that they spell. Passing it a box's `color`, and writing that color on the pages, are only tested.
+- **Keeping a case.** It's kept just when it isn't disputed, its edges are all whole, turning its target off changes some pixel in its viewport, and that viewport is at most 16,384 pixels each way. Any change of color counts, even one too slight to see.
+- **Twins.** A twin's picture has its row's frame and boxes, in the same order and colors, at the calculated edges with nothing rounded. Its viewport crops none of them, and has no more than the page's margin to spare on any side. That the margin is 8 pixels is only tested.
+- **Colors.** A string counts as a `#` color just when it's `#` and six hexadecimal digits, in either case, and it means the red, green and blue that they spell. Getting a box's color from its `color`, a name or its position is only tested.
 - **Combinations.** Each comes up exactly once. A scenario's tests are all those that should be kept and no others, with none twice, and its kept and dropped cases add up to the number of combinations.
 - **Names.** A test's name comes from its scenario's name and its own values alone.
-- **Saving.** One function does all the writing and removing, and it never succeeds without having searched the old folder, unless that was missing. Apart from two files of its own in the temporary folder, it only asks to remove a file that it has found listed in the manifest of the folder that it's removing it from. Reading that list, and that it has none of your files, are only tested.
-
-But for that reader, the proofs start once a scenario has been read, and stop at the calculated pictures. They hold the layout to our reading of CSS, which is in src/fairness.stet, src/spacing.stet and src/placement.stet. **The pages haven't been tried in a real browser.**
+- **Saving.** A run only removes a file from a folder if that folder's manifest lists it, or if it's one of the run's own two files in the temporary folder. No save succeeds without searching the output folder, if there is one. That the search comes before the old suite is replaced, and that finding a file of yours stops the run, are only tested. So are reading the manifest's list, and that it has none of your files.
 
 Only tested:
 - That this reading of CSS is right. It's compared with examples worked out by hand, and with a model that uses another method than the program's.
@@ -110,7 +110,7 @@ Only tested:
 - That different cases get different names, and that names stay the same from one version to the next. The pinned names cover every property, keyword and named color, and one color with no name.
 - That a test with default heights and alignment has the same name and pages as before those could be set.
 - That a box has its color on both pages, in lowercase, and that how a color is spelled changes no name or page.
-- Reading scenarios, and which reason a dropped case is counted under.
+- Reading scenarios, including ranges and defaults, and which reason a dropped case is counted under.
 - The manifest and the gallery, including the viewport that each gives.
 - That a file or folder that you add is kept and reported, at any moment of a run, even one that's killed, and even if you listed it in the manifest.
 - That nothing else beside the output is changed, even if it has a temporary folder's name.
