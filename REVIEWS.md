@@ -47,3 +47,62 @@ README.md or NOTES.md allows each of these, but they could hurt a user.
 - **Size.** 100,000 kept tests took 5 s to save, and 18 s to replace.
 
 I didn't try NFS, a power cut, or a folder of another user's.
+
+## 2027-01-08, a second review, at 316c457
+Two bugs, both in saving, and both need an uncommon setup. The code hasn't changed since the review above, so its bug and its questions are still open.
+
+### Bug 1: `--out LINK/./` replaces a different folder, and exits with 0
+A script can make such a path from `"$dest/$subfolder/"`, when the subfolder is `.`.
+
+```sh
+echo '{"scenarios": [{"name": "new", "target": "grow", "width": 100,
+  "boxes": [{"width": 10, "grow": 1}]}]}' > tmp/new.json
+mkdir tmp/builds
+tmp/main examples/scenarios.json --out tmp/builds/monday
+tmp/main examples/scenarios.json --out tmp/builds/latest
+ln -s builds/monday tmp/latest
+tmp/main tmp/new.json --out tmp/latest/./
+```
+
+**The right answer** is to refuse, as it does for `latest`, `latest/` and `latest/.`, or else to replace builds/monday, which is the folder that the path names. Rule 9 says that a run changes nothing beside the output folder.
+
+**The program** printed `new: kept 1 of 1` and exited with 0. It left builds/monday as it was, so a runner that reads tmp/latest/./ gets the old tests. It deleted the 102 pairs in **builds/latest**, which the command never named, and put the new suite there.
+- If there's no builds/latest, it makes one, and still exits with 0.
+- If builds/latest is my own folder, with just notes.txt in it, the suite takes its place. The run exits with 1, and says that notes.txt is now in the temporary folder.
+
+### Bug 2: replacing a folder that has an access list opens it to people who were kept out
+The suite is private, but for one colleague. This machine has no `setfacl`, so Python sets the list.
+
+```sh
+tmp/main examples/scenarios.json --out tmp/private
+# The same as: chmod 700 tmp/private; setfacl -m u:1234:rx tmp/private
+python3 - <<'END'
+import os, struct
+entries = [(1, 7, -1), (2, 5, 1234), (4, 0, -1), (16, 5, -1), (32, 0, -1)]
+os.setxattr("tmp/private", "system.posix_acl_access",
+    struct.pack("<I", 2) + b"".join(struct.pack("<HHi", *entry) for entry in entries))
+END
+tmp/main examples/scenarios.json --out tmp/private
+ls -ld tmp/private
+```
+
+**The right answer** is to let nobody new in, or to refuse. NOTES.md says that a replaced folder "keeps its permissions less the umask, so it stays private if it was".
+
+**The program** exited with 0 and no warning, and left `drwxr-x---` with no list. So the folder's whole group, which had no access, can now read the suite, and the colleague has lost their own right to. A list that shuts one user out of a 755 folder is dropped too. I read this from the modes and lists, and didn't log in as anyone else.
+
+### For the owner to decide
+1. **Should permissions inside the suite be kept?** I made tests/ 700, and index.html and the manifest 600. The next run made them 755 and 644 without a word. The top folder also goes from 555 to 755, and loses a setgid or sticky bit.
+2. **Should a run that will be refused say so before the work?** With a .DS_Store already in the folder, as macOS's Finder leaves, a run of 500,000 tests took 87 s to refuse. A missing parent folder is also only reported once every case has been laid out.
+3. **Should Ctrl-C be able to leave no suite on a disk that can't swap folders?** README.md allows it for a crash. SIGINT or SIGTERM in that moment does it too, and the suite is missing until the next run.
+4. **Should a case be dropped if its lengths add up to more than a browser can hold?** Forty boxes of 1,000,000 pixels that shrink into a row of 400 are kept. As far as I know, Chrome's lengths stop near 33 million pixels and Firefox's near 18 million. I had no browser to see whether they fail it.
+
+### What I tried
+I read the layout code and the pages against CSS's rules and saw no fault, but didn't repeat the random comparison above.
+- **A disk that can't swap,** imitated by making `renameat2` fail, as it does on NFS. In 1,234 runs, I put SIGKILL, SIGINT, SIGTERM or a disk error at each call in turn that makes, moves, removes, syncs, locks or writes. There was never half a suite. The next run always cleared up, or refused and kept a file that I'd added.
+- **Owners and modes.** Another user's folder, and another group's 750 one, are refused. A setgid parent, several umasks and a hard-linked copy of a suite were all fine. I ran as root, so the system itself denied me nothing.
+- **Paths.** Names that aren't UTF-8 or have 255 bytes, `..` after a link, tests/ as a link, and a pipe or CRLF line ends for the manifest. If a link to the parent is pointed elsewhere during a run, the search can miss a file of mine. It's still kept, but the path that's reported no longer leads to it.
+- **Slow and failing calls.** An input pipe, a swap and a sync that each took 70 s, closed and full output streams, and low limits on open files and file size.
+- **Input.** Exponents, points, `-0`, numbers over 2^64, escaped keys and colors, and wrong types in lists and ranges. Each was read rightly or refused.
+- **Size.** 500,000 kept tests took 25 s and 481 MB to save, and 70 s to remove. 50,000 scenarios took 3 s, and 30 million combinations 6 s. A file with 200 ranges of a million values takes 5 s and 1.6 GB to read.
+
+I didn't try a real browser, real NFS or a power cut.
