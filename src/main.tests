@@ -878,3 +878,29 @@ test "only a folder of my own is replaced" with machine {
     expect neighbors() == before
   })
 }
+
+test "a link is refused even if ./ follows it, and its namesake is left alone" with machine {
+  spelling = each("latest/./", "latest/.//")
+  with_tool(() => {
+    by_hand(() => io.make_folders("out/builds"))
+    for name in ["monday", "latest"] {
+      expect run_command("halves.json --out out/builds/{name}").exit_code == 0
+    }
+
+    by_hand(() => file_details.make_symlink("builds/monday", "out/latest"))
+    before = neighbors()
+    expect run_command("gaps.json --out out/{spelling}") == refusal(
+      1,
+      `can't save the suite: "latest": it's a link, and only a folder can be replaced`,
+    )
+    expect neighbors() == before
+  })
+}
+
+test "a real folder is replaced even if ./ follows it" with machine {
+  with_tool(() => {
+    (_, new_suite) = old_and_new_suites()
+    expect run_command("gaps.json --out out/suite/./").exit_code == 0
+    expect by_hand(() => io.list_names("out")) == ["suite"] and snapshot("out/suite") == new_suite
+  })
+}
