@@ -5,6 +5,7 @@ import server/scenarios as machine {
   CommandResult, check_all_or_nothing, check_concurrent, read_file, run_command, write_file,
 }
 import sim
+import system
 import tasks
 import ./browser
 
@@ -902,5 +903,44 @@ test "a real folder is replaced even if ./ follows it" with machine {
     (_, new_suite) = old_and_new_suites()
     expect run_command("gaps.json --out out/suite/./").exit_code == 0
     expect by_hand(() => io.list_names("out")) == ["suite"] and snapshot("out/suite") == new_suite
+  })
+}
+
+// The folder below out/ that the system itself takes this path to, with every link followed.
+fn folder_named(spelling: Str) -> Text {
+  by_hand(() => {
+    named = io.stat(system.any_path(spelling)) else panic("the path leads nowhere")
+    io.walk("out", _ => true).first_where(entry => entry.stat.is_same_file(named))?.name
+      else panic("the path leads outside")
+  })
+}
+
+test "however a path is spelled, only the folder that it names is replaced or made" with machine {
+  set_time_limit(120s)
+  start = each("out/", "./out//./", "out/builds/../", "out/latest/../../", "out/alias/")
+  name = each("suite", "latest", "fresh", "dangling", "latest/../latest", "latest/./..")
+  end = each("", "/", "/.", "/./", "/.//", "//././")
+  with_tool(() => {
+    (_, new_suite) = old_and_new_suites()
+    by_hand(() => {
+      for folder in ["monday", "latest", "suite"] { io.make_folders("out/builds/{folder}") }
+      file_details.make_symlink("builds/monday", "out/latest")
+      file_details.make_symlink("builds/tuesday", "out/dangling")
+      file_details.make_symlink(".", "out/alias")
+    })
+
+    spelling = "{start}{name}{end}"
+    var expected = snapshot("out")
+    is_replaceable = name is "suite" | "fresh" | "latest/../latest" and end != "/."
+    run = run_command("gaps.json --out {spelling}")
+    if run.exit_code == 0 {
+      named = folder_named(spelling)
+      expected.retain((path, _) => not path.starts_with("{named}/"))
+      expected[named] = "folder"
+      for path, text in new_suite { expected["{named}/{path}"] = text }
+    }
+
+    expect snapshot("out") == expected
+    expect run.exit_code == if is_replaceable { 0 } else { 1 }
   })
 }
