@@ -12,7 +12,7 @@ None.
 6. My tests keep their names when other scenarios are added.
 7. No run ever deletes a file that I added under a name of my own, whenever I add it, and none leaves half a suite.
 8. No test's viewport is over 16,384 pixels either way, and every test that fits keeps its name and its two pages, byte for byte.
-9. A run changes nothing beside the output folder but its own temporary folders.
+9. A run replaces or makes only the folder that I named, however I spell its path, and changes nothing beside it but its own temporary folders.
 10. No disputed case is kept. That's one where a `space-` value would have to place an overflow, of a line's boxes or of a wrapping row's lines.
 11. Heights and alignment never change a box's width or which line it's on, and no two boxes overlap.
 12. A test whose heights and alignment all have their defaults, written or not, keeps its name and its two pages, byte for byte, unless rule 4 drops it. Cases that differ in one of those get different names.
@@ -38,5 +38,6 @@ None.
 - A `.partial-tree-of-…` folder that an earlier version left is never touched, since it may hold a late file.
 - If the disk fails just after the swap, the run exits with 1 and says that the new suite is in place but may not be saved.
 - A manifest with no checksum, as early versions wrote, is trusted if every file that it lists is named as a run would name it.
-- The output folder's parent has to exist, and the folder can't be `.` or a link.
+- The output folder's parent has to exist, and can't be reached by a link that's inside it. A first run that's refused for that link leaves an empty output folder.
+- The output folder can't be a link, even with `/` or `/./` after its name, and its path can't end in `.` or `..`.
 - A gallery page shows up to 50 pairs.

@@ -87,6 +87,17 @@ fn report_leftover(leftover: output.Leftover) -> u8 {
   io.report(1, "flexpairs: {outcome} {problem}. {advice}")
 }
 
+// The folder that has the path's last name in it. Any ./ after that name has to go first, or
+// `parent_folder` would go into the name and up again, which ends elsewhere if it's a link.
+fn parent_of(out: cli.File) -> Path {
+  parts = out.setting().split_settings("/")
+  last_name = parts.find_last_where(part => part != "" and part != ".") else 0
+  var trimmed = parts[0]
+  for part in parts[1..=last_name] { trimmed = "{trimmed}/{part}" }
+
+  "{trimmed.parent_folder()}"
+}
+
 fn main() -> u8 {
   options = cli.read<Options>("flexpairs") catch e { return cli.report(e) }
   scenarios = read_scenarios(options.files) catch e {
@@ -96,8 +107,7 @@ fn main() -> u8 {
   for found in scenarios { warn_if_large(found) }
 
   groups = scenarios.map(found => suite.expand(found))
-  parent: Path = "{options.out.setting().parent_folder()}"
-  output.save(parent, options.out.path(), groups) catch e {
+  output.save(parent_of(options.out), options.out.path(), groups) catch e {
     return match e {
       output.ForeignFile(file) => io.report(
         1,

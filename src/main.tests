@@ -917,7 +917,7 @@ fn folder_named(spelling: Str) -> Text {
 
 test "however a path is spelled, only the folder that it names is replaced or made" with machine {
   set_time_limit(120s)
-  start = each("out/", "./out//./", "out/builds/../", "out/latest/../../", "out/alias/")
+  start = each("out/", "./out//./", "out/builds/../", "alias/", "out/latest/../../", "out/alias/")
   name = each("suite", "latest", "fresh", "dangling", "latest/../latest", "latest/./..")
   end = each("", "/", "/.", "/./", "/.//", "//././")
   with_tool(() => {
@@ -927,11 +927,19 @@ test "however a path is spelled, only the folder that it names is replaced or ma
       file_details.make_symlink("builds/monday", "out/latest")
       file_details.make_symlink("builds/tuesday", "out/dangling")
       file_details.make_symlink(".", "out/alias")
+      file_details.make_symlink("out", "alias")
     })
 
     spelling = "{start}{name}{end}"
     var expected = snapshot("out")
-    is_replaceable = name is "suite" | "fresh" | "latest/../latest" and end != "/."
+
+    is_folders_name = name is "suite" | "fresh" | "latest/../latest" and end != "/."
+
+    // The runtime won't reach the output's parent by a link that's inside that parent. Nor does it
+    // then let a first run take its empty stand-in away.
+    is_denied = start is "out/latest/../../" | "out/alias/" and name is "suite" | "fresh"
+    if is_folders_name and is_denied { expected[name] = "folder" }
+
     run = run_command("gaps.json --out {spelling}")
     if run.exit_code == 0 {
       named = folder_named(spelling)
@@ -941,6 +949,6 @@ test "however a path is spelled, only the folder that it names is replaced or ma
     }
 
     expect snapshot("out") == expected
-    expect run.exit_code == if is_replaceable { 0 } else { 1 }
+    expect run.exit_code == if is_folders_name and not is_denied { 0 } else { 1 }
   })
 }
