@@ -453,6 +453,28 @@ test "a test of my own is left alone, even after I list it in the manifest" with
   })
 }
 
+test "a test of my own is left alone, even if I take the checksum out" with machine {
+  page = "tests/halves-0123456789abcdef.html"
+  twin = "tests/halves-0123456789abcdef-ref.html"
+  with_tool(() => {
+    expect run_command("halves.json --out suite").exit_code == 0
+    write_file("suite/{page}", "my test")
+    write_file("suite/{twin}", "my twin")
+    entry = `{"name": "halves-0123456789abcdef", "scenario": "halves", `
+      + "\"test\": \"{page}\", \"reference\": \"{twin}\", "
+      + `"viewport_width": 116, "viewport_height": 56},`
+    listed = contents("suite/manifest.json").replace(`"tests": [`, `"tests": [` + entry)
+    var edited = json.parse(listed).tree()
+    expect edited.remove("file_list_checksum") is not none
+    write_file("suite/manifest.json", edited.json())
+
+    before = snapshot(".")
+    expect run_command("halves.json --out suite")
+      == refusal(1, "won't replace suite: its manifest was edited or isn't from an earlier run")
+    expect snapshot(".") == before
+  })
+}
+
 // The new gallery is the last file to be written, and it's written outside the old suite.
 fn is_new_suite_written() -> Bool {
   machine.main_host()
