@@ -99,6 +99,30 @@ test "however it's edited, a manifest answers for no file that its run didn't wr
   if listed_files(json.encode(edited)) is some(files) { expect written.has_all(files) }
 }
 
+// A manifest as a real run writes it, with names that are hashes and two gallery pages.
+fn generated() -> Text {
+  source = `{"scenarios": [{"name": "tall", "target": "grow", "width": {"from": 1, "to": 51}, `
+    + `"boxes": [{"width": 0, "grow": 1}]}]}`
+  encode([suite.expand(scenario_file.parse(source)[0])])
+}
+
+test "taking out or blanking a part never makes a manifest answer for my file" (seed: u64) {
+  original = generated()
+  var rng = random.new(seed), edited = json.decode<Manifest>(original)
+  written = listed_files(original) else panic("a manifest that's just been written is ours")
+  for _ in 0..=rng.below(2) { edited.edit_by_hand(edit rng) }
+
+  document = json.parse(json.encode(edited))
+  for part in document.root().entries() {
+    for blank in [none, some("null"), some(`""`), some("[]")] {
+      var tree = document.tree()
+      _ = tree.remove(part.name)
+      if blank is some(value) { _ = tree.put(part.name, json.parse(value).tree()) }
+      if listed_files(tree.json()) is some(files) { expect written.has_all(files) }
+    }
+  }
+}
+
 test "a manifest that still lists the same files is still ours" {
   var edited = json.decode<Manifest>(sample())
   edited.tests.reverse()
