@@ -37,7 +37,6 @@ None.
 - A folder beside the output is only taken for a run's own if it has a temporary folder's name, belongs to this user or the parent's owner, and either holds flexpairs.lock or is empty with mode 1700. If anything else has the name, the run uses the next number.
 - A `.partial-tree-of-…` folder that an earlier version left is never touched, since it may hold a late file.
 - If the disk fails just after the swap, the run exits with 1 and says that the new suite is in place but may not be saved.
-- A manifest with no checksum, as early versions wrote, is trusted if every file that it lists is named as a run would name it.
 - The output folder's parent has to exist, and can't be reached by a link that's inside it. A first run that's refused for that link leaves an empty output folder.
 - The output folder can't be a link, even with `/` or `/./` after its name, and its path can't end in `.` or `..`.
 - A gallery page shows up to 50 pairs.

@@ -14,7 +14,7 @@ Then open tmp/suite/index.html in the browser under test, at 100% zoom. You can 
 | tests/NAME-ref.html | Its twin |
 | manifest.json | Each pair, the viewport that shows all of it, how many cases each scenario kept and dropped, and a checksum of the files' names |
 
-A new run replaces the whole folder, but refuses if it holds a file that the last run didn't write, or if you've changed which files its manifest lists. It goes by names, so edits to a generated page are lost.
+A new run replaces the whole folder, but refuses if it holds a file that the last run didn't write, or if you've changed which files its manifest lists. It goes by names, so edits to a generated page are lost. A manifest with no `file_list_checksum` is refused like an edited one. The earliest suites had none, so you have to remove those by hand.
 
 A run works in a temporary folder beside the output, named like `.flexpairs-0123456789abcdef-1`, and removes it when it succeeds. A first run that's killed as it starts to save can also leave an empty output folder. If a file of yours arrives too late to stop the run, it's kept in that folder, and the run says where it is and whether the new suite was saved. Later runs refuse, and say where it is, until you move it away. Whatever else a killed run leaves there, the next run clears.
 

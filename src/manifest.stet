@@ -14,7 +14,7 @@ data Manifest is Json {
   gallery: List<Text>,
   scenarios: List<ScenarioEntry>,
   tests: List<TestEntry>,
-  file_list_checksum: Text? = none,  // Early versions didn't write this.
+  file_list_checksum: Text,
 }
 
 data ScenarioEntry {
@@ -62,7 +62,14 @@ pub fn encode(groups: [Group]) -> Text {
   }))
 
   gallery_files = List.filled_by(gallery.page_count(groups), index => gallery.file_name(index))
-  var manifest = Manifest { generator, gallery: gallery_files, scenarios, tests }
+  var manifest = Manifest {
+    generator,
+    gallery: gallery_files,
+    scenarios,
+    tests,
+    file_list_checksum: "",
+  }
+
   manifest.file_list_checksum = checksum(manifest.files())
   json.pretty(json.encode(manifest)) + "\n"
 }
@@ -74,13 +81,7 @@ pub fn listed_files(source: [u8]) -> Set<Text>? {
   if saved.generator != generator { return none }
 
   files = saved.files()
-  is_as_written = if saved.file_list_checksum is some(written) {
-    written == checksum(files)
-  } else {
-    saved.has_only_generated_names()
-  }
-
-  if is_as_written { files } else { none }
+  if saved.file_list_checksum == checksum(files) { files } else { none }
 }
 
 fn Manifest.files(self) -> Set<Text> {
@@ -96,14 +97,4 @@ fn Manifest.files(self) -> Set<Text> {
 
 fn checksum(files: Set<Text>) -> Text {
   codec.hex(sha256.sha256(json.encode(files.keys().sorted())))
-}
-
-// Without a checksum, all that there is to go by is whether a run could have chosen these names.
-fn Manifest.has_only_generated_names(self) -> Bool {
-  @gallery == List.filled_by(@gallery.size, index => gallery.file_name(index))
-    and @tests.all(entry => {
-      suite.is_test_name(entry.name, entry.scenario)
-        and entry.test == "{tests_folder}/{entry.name}.html"
-        and entry.reference == "{tests_folder}/{entry.name}-ref.html"
-    })
 }

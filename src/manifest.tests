@@ -130,14 +130,9 @@ test "a manifest that still lists the same files is still ours" {
   expect listed_files(json.encode(edited)) == listed_files(sample())
 }
 
-test "a manifest with no checksum answers only for names that a run could have chosen" {
-  source = `{"scenarios": [{"name": "a", "target": "grow", "width": {"from": 1, "to": 51}, `
-    + `"boxes": [{"width": 0, "grow": 1}]}]}`
-  written = encode([suite.expand(scenario_file.parse(source)[0])])
-  early = json.encode(Manifest { ..json.decode<Manifest>(written), file_list_checksum: none })
-  expect listed_files(early) is some(files) and files == listed_files(written)
-
-  name = json.decode<Manifest>(early).tests[0].name
-  ours = each<Text>(name, "{name}.html", "{name}-ref.html", "page-2.html")
-  expect listed_files(early.replace(ours, each<Text>("mine", "a-1234", "{ours}-copy"))) is none
+test "a manifest with no checksum answers for nothing, even if it's otherwise as a run wrote it" {
+  var early = json.parse(generated()).tree()
+  expect listed_files(early.json()) is not none
+  expect early.remove("file_list_checksum") is not none
+  expect listed_files(early.json()) is none
 }

@@ -25,12 +25,6 @@ fn test_name(scenario_name: Str, row: Row) -> Text {
   "{scenario_name}-{codec.hex(sha256.sha256(values)[..hash_bytes])}"
 }
 
-// Whether one of this scenario's tests could have this name.
-pub fn is_test_name(name: Str, scenario_name: Str) -> Bool {
-  hash = name.strip_prefix("{scenario_name}-") else return false
-  codec.from_hex(hash)?.size == hash_bytes
-}
-
 pub data Test { name: Text, pair: Pair }
 
 pub fn Test.page_file(self) -> Text { "{@name}.html" }
