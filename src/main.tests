@@ -872,6 +872,25 @@ test "a suite that's replaced is open to nobody new" with machine {
   })
 }
 
+test "a suite that I make private while the new one is being written stays private" with machine {
+  operation = each(1..=many_operations)
+  with_tool(() => {
+    _ = old_and_new_suites()
+    (run, was_closed) = sim.pause_at_file_operation(operation, 1m, replace_suite, _ => {
+      if snapshot("out").count((path, _) => path.ends_with("/index.html")) > 1 { return false }
+      if contents("out/suite/manifest.json").contains("gaps") { return false }
+      by_hand(() => file_details.chmod("out/suite", 0o700))
+      true
+    })
+
+    if operation == 1 { expect was_closed == true }
+    if was_closed == true {
+      expect run.exit_code == 0
+      expect by_hand(() => file_details.metadata("out/suite", follow: false))?.mode == 0o700
+    }
+  })
+}
+
 test "only a folder of my own is replaced" with machine {
   with_tool(() => {
     _ = old_and_new_suites()
