@@ -18,6 +18,7 @@ None.
 12. A test whose heights and alignment all have their defaults, written or not, keeps its name and its two pages, byte for byte, unless rule 4 drops it. Cases that differ in one of those get different names.
 13. Each box has the color that I gave it, on both pages of its pair. Cases that differ in a box's color get different names.
 14. A scenario with only named colors keeps its tests, their names and their pages, byte for byte, but for those whose only difference was out of sight, which rule 4 drops.
+15. Replacing a suite never opens its folder to someone who was kept out.
 
 ## Other rules
 - The boxes are on a grey frame that's the size of the row. The frame is part of the picture, and so are boxes that overflow it.
@@ -32,7 +33,8 @@ None.
 - Two scenarios can't share a name, even in different files. If they make the same row, each keeps its own test.
 - A scenario that keeps no tests gets a warning, and the run still succeeds.
 - A scenario with over 100,000 combinations gets a warning before the work starts. It's refused only above 2^56.
-- A replaced output folder keeps its permissions less the umask, so it stays private if it was. It's refused if it belongs to another user, or gives special rights to a group that a new folder wouldn't have.
+- A replaced output folder with no access list keeps its mode less the umask, and takes no list from its parent. It's refused if it gives special rights to a group that a new folder wouldn't have. One with a list keeps its group and its whole mode.
+- An output folder is refused if it belongs to another user, or if its owner can't write to it and isn't root.
 - A second run on the same output exits with 1 and says that it's busy. Runs on different outputs don't wait for each other.
 - A folder beside the output is only taken for a run's own if it has a temporary folder's name, belongs to this user or the parent's owner, and either holds flexpairs.lock or is empty with mode 1700. If anything else has the name, the run uses the next number.
 - A `.partial-tree-of-…` folder that an earlier version left is never touched, since it may hold a late file.

@@ -872,6 +872,14 @@ test "a suite that's replaced is open to nobody new" with machine {
   })
 }
 
+test "a suite is replaced on a disk that has no permissions" with machine {
+  with_tool(() => {
+    machine.main_host().edit_disk((edit disk) => disk.fixed_mode = 0o777)
+    (_, new_suite) = old_and_new_suites()
+    expect replace_suite().exit_code == 0 and snapshot("out/suite") == new_suite
+  })
+}
+
 test "a suite that I make private while the new one is being written stays private" with machine {
   operation = each(1..=many_operations)
   with_tool(() => {

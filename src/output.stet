@@ -6,6 +6,8 @@
 import file_details
 import io
 import system
+import unix { FileControl }
+import ./access
 import ./gallery
 import ./manifest
 import ./pages { tests_folder }
@@ -18,7 +20,7 @@ pub data ForeignFile { name: Text }
 // The folder's manifest isn't as a run wrote it, so there's no telling whose the other files are.
 pub data ForeignManifest {}
 
-// What has the folder's name isn't a folder of this user's.
+// What has the folder's name isn't a folder of this user's, or its permissions can't be kept.
 pub data Unreplaceable { name: Text, reason: Text }
 
 // The workspace couldn't be emptied, so it's still there, at `folder`.
@@ -43,6 +45,9 @@ pub fn save(parent: Path, folder: Path, groups: [Group]) {
   // Of these calls, only `remove` can lose a file. None removes a tree or writes over a file.
   claim never uses files except [
     files.read,
+    FileControl.set_attribute,
+    file_details.copy_permissions,
+    file_details.set_metadata,
     file_details.make_folder,
     io.remove_folder_if_empty,
     io.Folder.open_to_edit,
@@ -80,10 +85,12 @@ pub fn save(parent: Path, folder: Path, groups: [Group]) {
   work = workspace.open(parent, name)
   clear(work, name, :not_saved)  // A run that was killed may have left something.
   {
-    write_suite(work, name, groups)
+    write_suite(work, groups)
 
-    // This comes last, so that a file which was added meanwhile can usually stay where it is.
+    // These come last, so that a file which was added meanwhile can usually stay where it is, and a
+    // folder that was made private meanwhile stays so.
     check_replaceable(folder)
+    keep_permissions(work, name)
     put_in_place(work, name)
   } catch e {
     finish(work, name, :not_saved)
@@ -114,8 +121,8 @@ fn reach_parent(folder: Path) {
   if is_stand_in { _ = io.remove_folder_if_empty(folder, durable: false) }
 }
 
-fn write_suite(work: Workspace, name: Str, groups: [Group]) {
-  make_staged_folder(work, name)
+fn write_suite(work: Workspace, groups: [Group]) {
+  work.folder.make_folders(staged)  // Nobody else can get in while it's in the workspace.
 
   // The manifest comes first, and whole, so that it answers for a suite that's left unfinished.
   add_file(work.folder, draft_manifest, manifest.encode(groups))
@@ -139,20 +146,24 @@ fn write_suite(work: Workspace, name: Str, groups: [Group]) {
 }
 
 // The new suite's folder is open to nobody whom the old one kept out.
-fn make_staged_folder(work: Workspace, name: Str) {
-  earlier = file_details.metadata_in(work.parent, name) else {
-    work.folder.make_folders(staged)
-    return
-  }
-
-  work.folder.make_folders(staged, mode: (earlier.mode & 0o077) | 0o700)
-  made = file_details.metadata_of(work.folder.subfolder(staged))
+fn keep_permissions(work: Workspace, name: Str) {
+  old_top = work.parent.subfolder(name) catch io.Error { reason: :missing, .. } { return }
+  new_top = work.folder.subfolder(staged)
+  (earlier, made) = (file_details.metadata_of(old_top), file_details.metadata_of(new_top))
   if made.user != earlier.user {
     fail Unreplaceable { name, reason: "it belongs to another user" }
   }
 
   does_group_matter = (earlier.mode >> 3) & 7 != earlier.mode & 7
-  if does_group_matter and made.group != earlier.group { fail work.parent.error(name, :denied) }
+  if does_group_matter and made.group != earlier.group and not access.has_list(old_top) {
+    fail work.parent.error(name, :denied)
+  }
+
+  access.carry_over(old_top, new_top) catch e {
+    fail Unreplaceable { name, reason: "its permissions can't be kept: {e.reason}" }
+  }
+
+  new_top.sync()
 }
 
 fn add_file(folder: io.Folder, name: Str, contents: Str) {

@@ -1,0 +1,25 @@
+import system { FakeDisk }
+
+with Fs, Disk, FileInfo, FileControl = FakeDisk.new()
+
+// As Linux stores u::rwx,u:1234:rx,g::-,m::rx,o::-. Each entry is a kind, its rights and an id.
+fn one_colleague() -> List<u8> {
+  var list = copy no_entries
+  entries: List<(u16, u16, u32)> = [(1, 7, 0), (2, 5, 1234), (4, 0, 0), (16, 5, 0), (32, 0, 0)]
+  for (kind, rights, id) in entries {
+    list.put_le16(kind)
+    list.put_le16(rights)
+    list.put_le32(id)
+  }
+
+  list
+}
+
+// The simulated disk takes no lists, so it's made to say that it has one. For real ones, see
+// test/access.py.
+test "a list that the new folder won't take isn't dropped in silence" {
+  (from, to) = (io.Folder.open_or_create("old"), io.Folder.open_or_create("new"))
+  for _ in 0..2 { FileInfo.get_attribute.answer_next(:ok(one_colleague())) }
+
+  expect carry_over(from, to) fails io.Error { reason: :unsupported, .. }
+}
