@@ -59,3 +59,35 @@ awk 'BEGIN { for (i = 0; i < 10000; i++) printf "#%06x\n", i * 1677 }' > given
 for page in suite/tests/colored-*; do
   sed -n 's/^  <div.*background: \(.*\)"><\/div>$/\1/p' "$page" | diff given -
 done
+
+# Wrapping tiles of which only the last one changes, and a staircase that the frame hides.
+tiles() {
+  awk -v count="$1" -v width="$2" 'BEGIN {
+    printf "{\"scenarios\": [{\"name\": \"tiles\", \"target\": \"grow\", \"width\": %s, ", width
+    printf "\"wrap\": \"wrap\", \"gap\": 2, \"align-items\": \"flex-end\", \"boxes\": ["
+    for (i = 0; i < count; i++) {
+      printf "{\"width\": %d, \"height\": %d", 10 + i * 37 % 53, 10 + i * 7 % 31
+      printf "%s", i < count - 1 ? "}," : ", \"grow\": 1}"
+    }
+    print "]}]}"
+  }'
+}
+
+tiles 500 '{"from": 800, "to": 1920}' > widths.json
+tiles 10000 1920 > tiles.json
+awk 'BEGIN {
+  printf "{\"scenarios\": [{\"name\": \"hidden\", \"target\": \"direction\", \"width\": 3000, "
+  printf "\"direction\": \"row-reverse\", \"boxes\": ["
+  for (i = 0; i < 3000; i++) printf "%s{\"width\": 1, \"height\": %d, \"color\": \"#dddddd\"}", i ? "," : "", i + 1
+  print "]}]}"
+}' > stairs.json
+
+# Each gets five seconds of the processor, so that a busy machine or a slow disk doesn't fail it.
+for name in widths tiles stairs; do
+  (ulimit -t 5 && "$PROGRAM" $name.json --out $name 2> warnings)
+done > summary
+diff - summary <<'END'
+tiles: kept 1121 of 1121 (0 between pixels, 0 unchanged without grow)
+tiles: kept 1 of 1 (0 between pixels, 0 unchanged without grow)
+hidden: kept 0 of 1 (0 between pixels, 1 unchanged without direction)
+END
