@@ -64,6 +64,9 @@ pub fn Layout.painted(self) -> Picture {
   claim result.boxes.size == @boxes.size
   claim every at, box in @boxes { box.is_painted_as(result.boxes[at]) }
 
+  // Rounding makes no boxes overlap.
+  claim if none_overlap(@boxes) { result.has_no_overlap() }
+
   boxes = @boxes.map(box => box.painted())
   Picture { frame_width: @frame_width, frame_height: @frame_height, boxes }
 }

@@ -21,49 +21,124 @@ pub data Area { left: Int, top: Int, right: Int, bottom: Int }
 
 pub fn Area.covers(self, x: Int, y: Int) -> Bool { @left <= x < @right and @top <= y < @bottom }
 
+fn Rect.area(self) -> Area {
+  Area { left: @left, top: @top, right: @right, bottom: @bottom }
+}
+
+fn Picture.frame(self) -> Area {
+  Area { left: 0, top: 0, right: @frame_width, bottom: @frame_height }
+}
+
+fn Area.clipped_to(self, other: Area) -> Area {
+  Area {
+    left: max(@left, other.left),
+    top: max(@top, other.top),
+    right: min(@right, other.right),
+    bottom: min(@bottom, other.bottom),
+  }
+}
+
+pub spec fn Rect.is_clear_of(self, other: Rect) -> Bool {
+  @right <= other.left or other.right <= @left or @bottom <= other.top or other.bottom <= @top
+}
+
+pub spec fn Picture.has_no_overlap(self) -> Bool {
+  every later in 0..@boxes.size {
+    every earlier in 0..later { @boxes[earlier].is_clear_of(@boxes[later]) }
+  }
+}
+
 // Whether every pixel in the area is the same. Different boxes can make the same picture, since a
 // box may be empty, touch another of its color, or have the color of the frame or the page behind
 // it.
 pub fn Picture.looks_like(self, other: Picture, area: Area) -> Bool {
+  proved require @has_no_overlap() and other.has_no_overlap()
   claim result == every x: Int, y: Int {
     if area.covers(x, y) { @paint_at(x, y) == other.paint_at(x, y) }
   }
 
   if self == other { return true }
 
-  // Paint only changes at an edge, so it's enough to look where two edges cross.
-  xs = without_repeats(@vertical_edges() + other.vertical_edges() + [area.left])
-  ys = without_repeats(@horizontal_edges() + other.horizontal_edges() + [area.top])
-  if ys.any(y => xs.any(x => area.covers(x, y) and @paint_at(x, y) != other.paint_at(x, y))) {
-    return false
+  var difference = Corners { amounts: Map() }
+  difference.amounts.reserve(4 * @boxes.size + 8)
+  difference.add_picture(self, area, 1)
+  difference.add_picture(other, area, -1)
+  prove every x: Int, y: Int {
+    difference.at(x, y) == @corner(@boxes, area, x, y) - other.corner(other.boxes, area, x, y)
+  }
+
+  for (x, y), amount in difference.amounts {
+    if amount != 0 {
+      proof corner_shows(self, other, area, x, y)
+      return false
+    }
   }
 
   prove every x: Int, y: Int {
     if area.covers(x, y) { @paint_at(x, y) == other.paint_at(x, y) }
   } by {
-    paint_comes_from_a_corner(self, xs, ys, x, y)
-    paint_comes_from_a_corner(other, xs, ys, x, y)  // It's the same corner, where they agree.
+    corners_decide(self, other, area, x, y)
+    shade_is_paint(self, area, x, y)
+    shade_is_paint(other, area, x, y)
   }
 
   true
 }
 
-fn Picture.vertical_edges(self) -> List<Int> {
-  claim result.has(0) and result.has(@frame_width)
-  claim every box in @boxes { result.has(box.left) and result.has(box.right) }
+// A number for each pixel, which is the sum of the amounts at or above it and at or left of it. So
+// a rectangle of any size takes four amounts, and those of two that touch cancel along the edge.
+// Every pixel's number is 0 just when every amount is.
+data Corners { amounts: Map<(Int, Int), Int> }
 
-  @boxes.map(box => box.left) + @boxes.map(box => box.right) + [0, @frame_width]
+fn Corners.add(edit self, patch: Area, amount: Int) {
+  claim every x: Int, y: Int {
+    @at(x, y) == (old self).at(x, y) + patch.corner(amount, x, y)
+  }
+
+  if patch.left >= patch.right or patch.top >= patch.bottom { return }
+
+  @amounts.get_or_insert((patch.left, patch.top), 0) += amount
+  @amounts.get_or_insert((patch.right, patch.top), 0) -= amount
+  @amounts.get_or_insert((patch.left, patch.bottom), 0) -= amount
+  @amounts.get_or_insert((patch.right, patch.bottom), 0) += amount
 }
 
-fn Picture.horizontal_edges(self) -> List<Int> {
-  claim result.has(0) and result.has(@frame_height)
-  claim every box in @boxes { result.has(box.top) and result.has(box.bottom) }
+// Adds or subtracts each pixel's color, less the page's. A box adds its own color less the one
+// that's behind it, which is the frame's or the page's, since no other box is there.
+fn Corners.add_picture(edit self, picture: Picture, area: Area, sign: Int) {
+  proved require picture.has_no_overlap() and sign is 1 | -1
+  claim every x: Int, y: Int {
+    @at(x, y) == (old self).at(x, y) + sign * picture.corner(picture.boxes, area, x, y)
+  }
 
-  @boxes.map(box => box.top) + @boxes.map(box => box.bottom) + [0, @frame_height]
+  frame = picture.frame()
+  @add(frame.clipped_to(area), sign * shade(frame_color))
+  for at, box in picture.boxes {
+    invariant every x: Int, y: Int {
+      @at(x, y) == (old self).at(x, y) + sign * picture.corner(picture.boxes[..at], area, x, y)
+    }
+
+    patch = box.area().clipped_to(area)
+    on_frame = patch.clipped_to(frame)
+    if on_frame == patch {
+      @add(patch, sign * (shade(box.color) - shade(frame_color)))
+    } else {
+      @add(patch, sign * shade(box.color))
+      @add(on_frame, -sign * shade(frame_color))
+    }
+
+    prove every x: Int, y: Int {
+      picture.corner(picture.boxes[..at + 1], area, x, y)
+        == picture.corner(picture.boxes[..at], area, x, y)
+          + patch.corner(shade(box.color), x, y)
+          - on_frame.corner(shade(frame_color), x, y)
+    } by {
+      box_adds_its_shade(picture, at, area, x, y)
+      box_adds_its_shade(picture, at, area, x - 1, y)
+      box_adds_its_shade(picture, at, area, x, y - 1)
+      box_adds_its_shade(picture, at, area, x - 1, y - 1)
+    }
+  }
 }
 
-fn without_repeats(edges: [Int]) -> List<Int> {
-  claim every edge in edges { result.has(edge) }
-
-  Set.of(edges).keys()
-}
+fn shade(color: Color) -> Int { Int(color.rgb) - Int(page_color.rgb) }

@@ -1,33 +1,103 @@
-// Why two pictures that agree wherever two edges cross agree at every pixel.
+// Why two pictures are the same just when their corners cancel. The amount at a corner is a pixel's
+// shade, less those to its left and above it, plus the one that's diagonally between those.
 part of pictures
 
-spec fn Picture.has_edges_in(self, xs: [Int], ys: [Int]) -> Bool {
-  xs.has(0)
-    and xs.has(@frame_width)
-    and ys.has(0)
-    and ys.has(@frame_height)
-    and every box in @boxes {
-      xs.has(box.left) and xs.has(box.right) and ys.has(box.top) and ys.has(box.bottom)
-    }
+spec fn Corners.at(self, x: Int, y: Int) -> Int { @amounts.get((x, y)) else 0 }
+
+spec fn Area.holds(self, x: Int, y: Int) -> Bool { @left <= x < @right and @top <= y < @bottom }
+
+spec fn Area.filled_with(self, amount: Int, x: Int, y: Int) -> Int {
+  if @holds(x, y) { amount } else { 0 }
 }
 
-// The greatest edge that's at most `position`.
-spec fn edge_before(edges: [Int], position: Int) -> Int? {
-  claim if result is some(found) { edges.has(found) and found <= position }
-  claim every edge in edges {
-    if edge <= position { result is some(found) and edge <= found }
+spec fn Area.corner(self, amount: Int, x: Int, y: Int) -> Int {
+  @filled_with(amount, x, y)
+    - @filled_with(amount, x - 1, y)
+    - @filled_with(amount, x, y - 1)
+    + @filled_with(amount, x - 1, y - 1)
+}
+
+// A pixel's shade with just these boxes over the frame. Nothing outside the area counts.
+spec fn Picture.shade_at(self, boxes: [Rect], area: Area, x: Int, y: Int) -> Int {
+  claim area.holds(x, y) or result == 0
+
+  if not area.holds(x, y) { return 0 }
+  last = boxes.last() else return @frame().filled_with(shade(frame_color), x, y)
+  if last.area().holds(x, y) { return shade(last.color) }
+  @shade_at(boxes[..boxes.size - 1], area, x, y)
+}
+
+spec fn Picture.corner(self, boxes: [Rect], area: Area, x: Int, y: Int) -> Int {
+  @shade_at(boxes, area, x, y)
+    - @shade_at(boxes, area, x - 1, y)
+    - @shade_at(boxes, area, x, y - 1)
+    + @shade_at(boxes, area, x - 1, y - 1)
+}
+
+// Boxes that miss a pixel make no difference to it.
+proof fn others_miss(picture: Picture, first: Int, end: Int, area: Area, x: Int, y: Int) {
+  require 0 <= first <= end <= picture.boxes.size
+  require every at in first..end { not picture.boxes[at].area().holds(x, y) }
+  claim picture.shade_at(picture.boxes[..end], area, x, y)
+    == picture.shade_at(picture.boxes[..first], area, x, y)
+
+  if first < end { others_miss(picture, first, end - 1, area, x, y) }
+}
+
+proof fn box_adds_its_shade(picture: Picture, at: Int, area: Area, x: Int, y: Int) {
+  require picture.has_no_overlap(), 0 <= at < picture.boxes.size
+
+  spec patch = picture.boxes[at].area().clipped_to(area)
+  claim picture.shade_at(picture.boxes[..at + 1], area, x, y)
+    == picture.shade_at(picture.boxes[..at], area, x, y)
+      + patch.filled_with(shade(picture.boxes[at].color), x, y)
+      - patch.clipped_to(picture.frame()).filled_with(shade(frame_color), x, y)
+
+  if patch.holds(x, y) { others_miss(picture, 0, at, area, x, y) }
+}
+
+proof fn shade_is_paint(picture: Picture, area: Area, x: Int, y: Int) {
+  claim if area.holds(x, y) {
+    picture.shade_at(picture.boxes, area, x, y) == shade(picture.paint_at(x, y))
   }
 
-  last = try edges.last()
-  earlier = edge_before(edges[..edges.size - 1], position)
-  if last <= position { max(last, earlier else last) } else { earlier }
+  if area.holds(x, y) {
+    top = picture.boxes.find_last_where(box => box.covers(x, y)) else -1
+    others_miss(picture, top + 1, picture.boxes.size, area, x, y)
+  }
 }
 
-proof fn paint_comes_from_a_corner(picture: Picture, xs: [Int], ys: [Int], x: Int, y: Int) {
-  require picture.has_edges_in(xs, ys)
-  claim if edge_before(xs, x) is some(left) and edge_before(ys, y) is some(top) {
-    picture.paint_at(x, y) == picture.paint_at(left, top)
-  } else {
-    picture.paint_at(x, y) == page_color
+// If a corner doesn't cancel, one of the four pixels around it differs.
+proof fn corner_shows(a: Picture, b: Picture, area: Area, x: Int, y: Int) {
+  require a.corner(a.boxes, area, x, y) != b.corner(b.boxes, area, x, y)
+  claim any near_x: Int, near_y: Int {
+    area.covers(near_x, near_y) and a.paint_at(near_x, near_y) != b.paint_at(near_x, near_y)
+  }
+
+  shade_is_paint(a, area, x, y)
+  shade_is_paint(b, area, x, y)
+  shade_is_paint(a, area, x - 1, y)
+  shade_is_paint(b, area, x - 1, y)
+  shade_is_paint(a, area, x, y - 1)
+  shade_is_paint(b, area, x, y - 1)
+  shade_is_paint(a, area, x - 1, y - 1)
+  shade_is_paint(b, area, x - 1, y - 1)
+}
+
+// If they all cancel, each pixel agrees, since the three before it do.
+proof fn corners_decide(a: Picture, b: Picture, area: Area, x: Int, y: Int) {
+  require every at_x: Int, at_y: Int {
+    if area.holds(at_x, at_y) {
+      a.corner(a.boxes, area, at_x, at_y) == b.corner(b.boxes, area, at_x, at_y)
+    }
+  }
+
+  claim a.shade_at(a.boxes, area, x, y) == b.shade_at(b.boxes, area, x, y)
+  decreases max(x - area.left + 1, 0) + max(y - area.top + 1, 0)
+
+  if area.holds(x, y) {
+    corners_decide(a, b, area, x - 1, y)
+    corners_decide(a, b, area, x, y - 1)
+    corners_decide(a, b, area, x - 1, y - 1)
   }
 }
