@@ -63,6 +63,8 @@ pub fn Picture.looks_like(self, other: Picture, area: Area) -> Bool {
   difference.amounts.reserve(4 * @boxes.size + 8)
   difference.add_picture(self, area, 1)
   difference.add_picture(other, area, -1)
+
+  // This step only says what's now in `difference`.
   prove every x: Int, y: Int {
     difference.at(x, y) == @corner(@boxes, area, x, y) - other.corner(other.boxes, area, x, y)
   }
@@ -79,7 +81,7 @@ pub fn Picture.looks_like(self, other: Picture, area: Area) -> Bool {
   } by {
     corners_decide(self, other, area, x, y)
     shade_is_paint(self, area, x, y)
-    shade_is_paint(other, area, x, y)
+    shade_is_paint(other, area, x, y)  // The same goes for both.
   }
 
   true

@@ -34,16 +34,6 @@ spec fn Picture.corner(self, boxes: [Rect], area: Area, x: Int, y: Int) -> Int {
     + @shade_at(boxes, area, x - 1, y - 1)
 }
 
-// Boxes that miss a pixel make no difference to it.
-proof fn others_miss(picture: Picture, first: Int, end: Int, area: Area, x: Int, y: Int) {
-  require 0 <= first <= end <= picture.boxes.size
-  require every at in first..end { not picture.boxes[at].area().holds(x, y) }
-  claim picture.shade_at(picture.boxes[..end], area, x, y)
-    == picture.shade_at(picture.boxes[..first], area, x, y)
-
-  if first < end { others_miss(picture, first, end - 1, area, x, y) }
-}
-
 proof fn box_adds_its_shade(picture: Picture, at: Int, area: Area, x: Int, y: Int) {
   require picture.has_no_overlap(), 0 <= at < picture.boxes.size
 
@@ -52,18 +42,11 @@ proof fn box_adds_its_shade(picture: Picture, at: Int, area: Area, x: Int, y: In
     == picture.shade_at(picture.boxes[..at], area, x, y)
       + patch.filled_with(shade(picture.boxes[at].color), x, y)
       - patch.clipped_to(picture.frame()).filled_with(shade(frame_color), x, y)
-
-  if patch.holds(x, y) { others_miss(picture, 0, at, area, x, y) }
 }
 
 proof fn shade_is_paint(picture: Picture, area: Area, x: Int, y: Int) {
   claim if area.holds(x, y) {
     picture.shade_at(picture.boxes, area, x, y) == shade(picture.paint_at(x, y))
-  }
-
-  if area.holds(x, y) {
-    top = picture.boxes.find_last_where(box => box.covers(x, y)) else -1
-    others_miss(picture, top + 1, picture.boxes.size, area, x, y)
   }
 }
 
@@ -74,6 +57,7 @@ proof fn corner_shows(a: Picture, b: Picture, area: Area, x: Int, y: Int) {
     area.covers(near_x, near_y) and a.paint_at(near_x, near_y) != b.paint_at(near_x, near_y)
   }
 
+  // The prover needs only some of these, but the argument is about all four pixels of both.
   shade_is_paint(a, area, x, y)
   shade_is_paint(b, area, x, y)
   shade_is_paint(a, area, x - 1, y)
