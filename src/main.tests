@@ -369,6 +369,9 @@ fn refusal(exit_code: u8, message: Str) -> CommandResult {
   CommandResult { exit_code, stderr: "flexpairs: {message}\n" }
 }
 
+const color_forms = "one of blue, orange, green, pink, sky, yellow, black, "
+  + "or # and six hexadecimal digits, such as #008000"
+
 test "a mistake in any input is reported, and nothing is written" with machine {
   with_tool(() => {
     write_file("bad.json", gaps.replace("90", "-1"))
@@ -379,6 +382,25 @@ test "a mistake in any input is reported, and nothing is written" with machine {
       == refusal(2, "gaps.json: another scenario is already named gaps")
     expect run_command("--out suite").exit_code == 2
     expect read_file("suite/manifest.json") is none
+  })
+}
+
+test "a wrong key is named, and a wrong value is told what's allowed" with machine {
+  heights = `must be a whole number from 0 to 1000000, a range or "auto", or a list of those`
+  (member, key, reason) = each<(Text, Text, Text)>(
+    (`"margin": 4`, "margin", "isn't allowed here"),
+    (`"grwo": 4`, "grwo", "isn't allowed here. Did you mean grow?"),
+    (`"shrink": 0, "shrink": 2`, "shrink", "is given more than once"),
+    (`"height": "tall"`, "height", heights),
+    (`"height": null`, "height", heights),
+    (`"color": null`, "color", "must be {color_forms}"),
+  )
+
+  with_tool(() => {
+    fields = `"target": "grow", "width": 100, "boxes": [{"width": 10, "grow": 1}, {"width": 10, `
+    expect run_scenario("new", fields + member + "}]")
+      == refusal(2, "s.json: \"scenarios[0].boxes[1].{key}\": {reason}")
+    expect by_hand(() => io.list_names(".")) == ["gaps.json", "halves.json", "s.json"]
   })
 }
 
@@ -394,15 +416,13 @@ test "a keyword that belongs to another key is refused" with machine {
 }
 
 test "a wrong color is reported with its place, and nothing is written" with machine {
-  forms = "one of blue, orange, green, pink, sky, yellow, black, "
-    + "or # and six hexadecimal digits, such as #008000"
   color = each(`"#080"`, `"#008000ff"`, `"#00800g"`, `["#008000", "#aa3377"]`)
   fields = `"target": "grow", "width": 100, `
     + `"boxes": [{"width": 10, "grow": 1}, {"width": 10, "color": `
     + color
     + "}]"
   with_tool(() => {
-    wanted = if color.starts_with("[") { "a string" } else { forms }
+    wanted = if color.starts_with("[") { "a string" } else { color_forms }
     expect run_scenario("bad", fields)
       == refusal(2, `s.json: "scenarios[0].boxes[1].color": must be ` + wanted)
     expect not machine.main_host()
