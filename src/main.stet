@@ -33,7 +33,7 @@ fn read_scenarios(files: [cli.File]) -> List<Scenario> {
     parsed = scenario_file.parse(io.read(file.path())) catch e {
       fail match e {
         io.Error(problem) => BadInput { message: "{problem.unquoted()}" }
-        json.Error(problem) => BadInput { message: "{file.text()}: {problem}" }
+        json.Error(problem) => BadInput { message: "{file.text()}: {problem.public_message()}" }
       }
     }
 

@@ -375,8 +375,11 @@ const color_forms = "one of blue, orange, green, pink, sky, yellow, black, "
 test "a mistake in any input is reported, and nothing is written" with machine {
   with_tool(() => {
     write_file("bad.json", gaps.replace("90", "-1"))
-    expect run_command("halves.json bad.json --out suite")
-      == refusal(2, `bad.json: "scenarios[0].width": must be a whole number from 0 to 1000000`)
+    expect run_command("halves.json bad.json --out suite") == refusal(
+      2,
+      `bad.json: "scenarios[0].width": must be a whole number from 0 to 1000000 `
+        + "or a range, or a list of those",
+    )
     expect run_command("halves.json x --out suite") == refusal(2, "x: no such file or folder")
     expect run_command("gaps.json gaps.json --out suite")
       == refusal(2, "gaps.json: another scenario is already named gaps")
@@ -400,7 +403,9 @@ test "a wrong key is named, and a wrong value is told what's allowed" with machi
     fields = `"target": "grow", "width": 100, "boxes": [{"width": 10, "grow": 1}, {"width": 10, `
     expect run_scenario("new", fields + member + "}]")
       == refusal(2, "s.json: \"scenarios[0].boxes[1].{key}\": {reason}")
-    expect by_hand(() => io.list_names(".")) == ["gaps.json", "halves.json", "s.json"]
+
+    // The simulated machine comes with data/.
+    expect by_hand(() => io.list_names(".")) == ["data", "gaps.json", "halves.json", "s.json"]
   })
 }
 
@@ -422,9 +427,8 @@ test "a wrong color is reported with its place, and nothing is written" with mac
     + color
     + "}]"
   with_tool(() => {
-    wanted = if color.starts_with("[") { "a string" } else { color_forms }
     expect run_scenario("bad", fields)
-      == refusal(2, `s.json: "scenarios[0].boxes[1].color": must be ` + wanted)
+      == refusal(2, `s.json: "scenarios[0].boxes[1].color": must be ` + color_forms)
     expect not machine.main_host()
       .edit_disk((edit disk) => disk.files.any((path, _) => path.contains("suite")))
   })

@@ -21,20 +21,44 @@ const justifications: List<Justification> = [
 const self_alignments: List<Alignment?> = [none, :stretch, :flex_start, :flex_end, :center]
 
 pub fn parse(source: [u8]) -> List<Scenario> {
-  document = json.parse(source)
-  document.root().deny_unknown_names(["scenarios"])
-  document.at("scenarios").list(min_items: 1, node => read_scenario(node))
+  // The parser wouldn't say which key is repeated, so that's left to `check_keys`.
+  document = json.parse_with(source, json.Options { allow_duplicates: true, keep_deeper_raw: true })
+  check_keys(document.root(), ["scenarios"])
+  items_of(document.at("scenarios"), "a list of one or more scenarios")
+    .map(node => read_scenario(node))
+}
+
+// Every wrong value is refused by this, so each is told what's allowed in its place.
+fn not_allowed(node: Node, allowed: Str) -> json.Error {
+  if node.value() is :missing { return node.error("is needed") }
+  json.Error { ..node.error(""), reason: "must be {system.unquoted_line(allowed)}" }
+}
+
+fn check_keys(node: Node, keys: [Str]) {
+  members = node.as_object() else fail not_allowed(node, "an object")
+  node.deny_unknown_names(keys)
+  var seen = List<Str>()
+  for member in members {
+    if seen.has(member.name) { fail member.value.error("is given more than once") }
+    seen.push(member.name)
+  }
+}
+
+fn items_of(node: Node, allowed: Str) -> List<Node> {
+  items = node.as_list()?.list() else []
+  if items.is_empty() { fail not_allowed(node, allowed) }
+  items
 }
 
 fn read_scenario(node: Node) -> Scenario {
-  node.deny_unknown_names([
+  check_keys(node, [
     "name", "target", "width", "gap", "wrap", "direction", "text-direction", "height",
     "justify-content", "align-content", "align-items", "boxes",
   ])
 
   found = Scenario {
     name: read_name(node.at("name")),
-    target: read_word(node.at("target"), Feature.all, feature => feature.word),
+    target: read_target(node.at("target")),
     width: read_amounts(node.at("width")),
     gap: read_amounts_or(node.get("gap"), 0),
     wrap: read_words(node.get("wrap"), Wrap.all, wrap => wrap.css),
@@ -52,22 +76,26 @@ fn read_scenario(node: Node) -> Scenario {
 }
 
 fn read_name(node: Node) -> Name {
-  Name.of(node.text())
-    else fail node.error("must be lowercase letters, digits and hyphens, and begin with a letter")
+  if node.as_text() is some(text) and Name.of(text) is some(name) { return name }
+  fail not_allowed(node, "lowercase letters, digits and hyphens, and begin with a letter")
+}
+
+fn read_target(node: Node) -> Feature {
+  words: List<Text> = Feature.all.map(feature => feature.word)
+  Feature.all[find_word(node, words) else fail not_allowed(node, one_of(words))]
 }
 
 fn read_boxes(node: Node) -> List<BoxChoices> {
   var boxes = List<BoxChoices>()
-  for item in node.items() {
+  for item in items_of(node, "a list of one or more boxes") {
     boxes.push(read_box(item, Color.named(Palette.all[boxes.size % Palette.all.size])))
   }
 
-  if boxes.is_empty() { fail node.error("must have at least one box") }
   boxes
 }
 
 fn read_box(node: Node, default_color: Color) -> BoxChoices {
-  node.deny_unknown_names([
+  check_keys(node, [
     "color", "width", "grow", "shrink", "min-width", "max-width", "height", "align-self",
   ])
 
@@ -84,26 +112,31 @@ fn read_box(node: Node, default_color: Color) -> BoxChoices {
 }
 
 fn read_color(node: Node) -> Color {
-  text = node.text()
-  if Palette.from_name(text) is some(entry) { return Color.named(entry) }
-
-  names = system.unquoted_line(Palette.all.map(entry => entry.name).join(", "))
-  Color.from_css(text) else fail json.Error {
-    ..node.error(""),
-    reason: "must be one of {names}, or # and six hexadecimal digits, such as #008000",
+  if node.as_text() is some(text) {
+    if Palette.from_name(text) is some(entry) { return Color.named(entry) }
+    if Color.from_css(text) is some(color) { return color }
   }
+
+  names = one_of(Palette.all.map(entry => entry.name))
+  fail not_allowed(node, "{names}, or # and six hexadecimal digits, such as #008000")
 }
 
-// Wherever one value may stand, so may a list of them.
-fn alternatives(node: Node) -> List<Node> {
-  items = node.as_list() else return [node]
-  nodes = items.list()
-  if nodes.is_empty() { fail node.error("must have at least one value") }
-  nodes
+// Wherever one value may stand, so may a list of them. `read` returns none for one that's wrong.
+fn read_choices<T: Key + Copy + Owned>(
+  node: Node,
+  allowed: Str,
+  read: fn(Node) -> List<T>? fails json.Error,
+) -> Choices<T> {
+  if node.as_list() is none {
+    return choices(read(node) else fail not_allowed(node, "{allowed}, or a list of those"))
+  }
+
+  items = items_of(node, "{allowed}, or a list of at least one of those")
+  choices(items.flat_map(item => read(item) else fail not_allowed(item, allowed)))
 }
 
 fn read_amounts(node: Node) -> Choices<Amount> {
-  choices(alternatives(node).flat_map(item => read_number_or_range(item)))
+  read_choices(node, "{numbers_from(0)} or a range", item => read_number_or_range(item))
 }
 
 fn read_amounts_or(node: Node?, default: Amount) -> Choices<Amount> {
@@ -112,52 +145,47 @@ fn read_amounts_or(node: Node?, default: Amount) -> Choices<Amount> {
 
 fn read_maximums(node: Node?) -> Choices<Amount?> {
   given = node else return choices<Amount?>([none])
-  read_optional_amounts(given, item => item.as_text() == "none" or not item.has_value())
+  read_optional_amounts(given, "none", allows_null: true)
 }
 
 fn read_heights(node: Node?, default: Amount?) -> Choices<Amount?> {
   given = node else return choices<Amount?>([default])
-  read_optional_amounts(given, item => item.as_text() == "auto")
+  read_optional_amounts(given, "auto", allows_null: false)
 }
 
-fn read_optional_amounts(node: Node, means_none: fn(Node) -> Bool) -> Choices<Amount?> {
-  var amounts = List<Amount?>()
-  for item in alternatives(node) {
-    if means_none(item) {
-      amounts.push(none)
-    } else {
-      for amount in read_number_or_range(item) { amounts.push(amount) }
-    }
-  }
-
-  choices(amounts)
+fn read_optional_amounts(node: Node, word: Str, allows_null: Bool) -> Choices<Amount?> {
+  read_choices<Amount?>(node, "{numbers_from(0)}, a range or \"{word}\"", item => {
+    if item.as_text() == word or (allows_null and not item.has_value()) { return [none] }
+    (try read_number_or_range(item)).map(amount => some(amount))
+  })
 }
 
-fn read_number_or_range(node: Node) -> List<Amount> {
-  if node.as_object() is none { return [node.int(0, max_amount)] }
+fn read_number_or_range(node: Node) -> List<Amount>? {
+  if node.as_object() is none { return [try Amount.of(try node.as_int())] }
 
-  node.deny_unknown_names(["from", "to", "step"])
-  first = node.at("from").int(0, max_amount)
-  last = node.at("to").int(first, max_amount)
-  step = node.at("step").opt_int(1, max_amount) else 1
+  check_keys(node, ["from", "to", "step"])
+  first = read_number(node.at("from"), 0)
+  last = read_number(node.at("to"), first)
+  step = if node.at("step").has_value() { read_number(node.at("step"), 1) } else { 1 }
   var amounts = List<Amount>()
   for amount in first..=last by step { amounts.push(amount) }
 
   amounts
 }
 
+fn read_number(node: Node, least: Amount) -> Amount {
+  node.int(least, max_amount) catch _ { fail not_allowed(node, numbers_from(least)) }
+}
+
+fn numbers_from(least: Amount) -> Text { "a whole number from {least} to {max_amount}" }
+
 // The first of the options is the default.
-fn read_words<T: Key + Copy>(node: Node?, options: [T], word: fn(T) -> Text) -> Choices<T> {
+fn read_words<T: Key + Copy + Owned>(node: Node?, options: [T], word: fn(T) -> Text) -> Choices<T> {
   given = node else return choices(options[..1])
-  choices(alternatives(given).map(item => read_word(item, options, word)))
-}
-
-fn read_word<T: Copy>(node: Node, options: [T], word: fn(T) -> Text) -> T {
   words = options.map(word)
-  at = words.find(node.text()) else fail json.Error {
-    ..node.error(""),
-    reason: "must be one of {system.unquoted_line(words.join(", "))}",
-  }
-
-  options[at]
+  read_choices<T>(given, one_of(words), item => [options[try find_word(item, words)]])
 }
+
+fn find_word(node: Node, words: [Text]) -> Size? { words.find(try node.as_text()) }
+
+fn one_of(words: [Text]) -> Text { "one of {words.join(", ")}" }

@@ -105,14 +105,19 @@ test "null also means no maximum" {
 test "a mistake is refused, with its place" {
   expect complaint(`"grow"`, `"grwo"`) == ".boxes[0].grwo isn't allowed here. Did you mean grow?"
   expect complaint(`: 1}`, each(`: -1}`, `: 1.5}`, `: 1000001}`))
-    == ".boxes[1].width must be a whole number from 0 to 1000000"
+    == ".boxes[1].width must be a whole number from 0 to 1000000 or a range, or a list of those"
   expect complaint(`{"width": 1}`, `{}`) == ".boxes[1].width is needed"
   expect complaint(`{"width": 1}`, "5") == ".boxes[1] must be an object"
   expect complaint("125", "99") == ".width.to must be a whole number from 100 to 1000000"
   expect complaint(`"step": 10`, `"step": 0`)
     == ".width.step must be a whole number from 1 to 1000000"
-  expect complaint(`[8, "none"]`, "[]") == ".boxes[0].max-width must have at least one value"
-  expect complaint("row-reverse", "column") == ".direction must be one of row, row-reverse"
+  expect complaint(`[8, "none"]`, "[]")
+    == `.boxes[0].max-width must be a whole number from 0 to 1000000, a range or "none", `
+      + "or a list of at least one of those"
+  expect complaint(`"none"`, "[9]")
+    == `.boxes[0].max-width[1] must be a whole number from 0 to 1000000, a range or "none"`
+  expect complaint("row-reverse", "column")
+    == ".direction must be one of row, row-reverse, or a list of those"
   expect complaint("all", "../x")
     == ".name must be lowercase letters, digits and hyphens, and begin with a letter"
 }
@@ -150,7 +155,8 @@ test "any other string is refused as a color, with the names and the form that i
 
 test "a color is one string" {
   expect complaint(`"black"`, each(`["#008000"]`, `["blue", "sky"]`, "8000"))
-    == ".boxes[0].color must be a string"
+    == ".boxes[0].color must be one of blue, orange, green, pink, sky, yellow, black, "
+      + "or # and six hexadecimal digits, such as #008000"
 }
 
 fn aligned_complaint(part: Str, replacement: Str) -> Text {
@@ -158,9 +164,9 @@ fn aligned_complaint(part: Str, replacement: Str) -> Text {
 }
 
 test "a height or an alignment that its key doesn't take is refused" {
-  expect aligned_complaint(`[0, "auto", 0]`, each("-1", "1000001", `"none"`))
-    == ".boxes[0].height must be a whole number from 0 to 1000000"
-  expect aligned_complaint(`[0, "auto", 0]`, "null") == ".boxes[0].height is needed"
+  expect aligned_complaint(`[0, "auto", 0]`, each("-1", "1000001", `"none"`, "null"))
+    == `.boxes[0].height must be a whole number from 0 to 1000000, a range or "auto", `
+      + "or a list of those"
   expect aligned_complaint(`"space-evenly"`, `"stretch"`)
     == ".justify-content[1] must be one of flex-start, flex-end, center, space-between, space-around, space-evenly"
   expect aligned_complaint(`"space-around"`, `"auto"`)
@@ -173,7 +179,7 @@ test "a height or an alignment that its key doesn't take is refused" {
 
 test "a row needs a box" {
   source = `{"scenarios": [{"name": "a", "target": "gap", "width": 5, "boxes": []}]}`
-  expect complaint(sample, source) == ".boxes must have at least one box"
+  expect complaint(sample, source) == ".boxes must be a list of one or more boxes"
 }
 
 test "a scenario with more combinations than can be counted is refused" {
