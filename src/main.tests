@@ -409,6 +409,25 @@ test "a wrong key is named, and a wrong value is told what's allowed" with machi
   })
 }
 
+test "a scenario's name may have 229 characters, and no more" with machine {
+  fields = `"target": "grow", "width": 100, "boxes": [{"width": 10, "grow": 1}]`
+  with_tool(() => {
+    expect run_scenario("a".repeat(230), fields) == refusal(
+      2,
+      `s.json: "scenarios[0].name": must be at most 229 lowercase letters, digits and hyphens, `
+        + "and begin with a letter",
+    )
+    expect not by_hand(() => io.exists("suite"))
+
+    longest = "a".repeat(229)
+    for _ in 0..2 {
+      expect run_scenario(longest, fields) == CommandResult {
+        stdout: "{longest}: kept 1 of 1 (0 between pixels, 0 unchanged without grow)\n",
+      }
+    }
+  })
+}
+
 test "a keyword that belongs to another key is refused" with machine {
   fields = `"target": "align-items", "width": 100, "align-items": ["center", "space-between"], `
     + `"boxes": [{"width": 30}]`
