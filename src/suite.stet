@@ -14,6 +14,8 @@ const hash_bytes = 8
 // of names, so the text that's hashed must not change. If you add a property, leave it out of that
 // text while it has its default.
 fn test_name(scenario_name: Str, row: Row) -> Text {
+  claim result.size == scenario_name.size + 1 + 2 * hash_bytes
+
   var values = "{row.width} {row.gap} {row.wrap.css} {row.direction.css} {row.text_direction.name}"
   for setting in row.settings() { values.add(" {setting.property}={setting.value}") }
   for box in row.boxes {
@@ -55,6 +57,11 @@ pub fn expand(from: Scenario) -> Group {
         + result.disputed
   claim every kept in result.tests {
     kept.name == test_name(from.name, kept.pair.row) and kept.pair.target == from.target
+  }
+
+  // No file's name is too long for a disk.
+  claim every kept in result.tests {
+    kept.page_file().size <= 255 and kept.twin_file().size <= 255
   }
 
   // Each test is one of the scenario's combinations, and no two are the same one.
