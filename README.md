@@ -46,7 +46,7 @@ Any number can be a range, which includes its ends and has a step of 1 by defaul
 
 | A scenario's | Means | Default |
 |-|-|-|
-| `name` | The start of its tests' names: a lowercase letter, then those, digits or hyphens | required |
+| `name` | The start of its tests' names: a lowercase letter, then those, digits or hyphens, and at most 229 characters in all | required |
 | `target` | The feature that it tests | required |
 | `width` | The row's width | required |
 | `gap` | The space between boxes, and between lines | 0 |

@@ -72,7 +72,10 @@ fn BoxChoices.pick_style(self, edit number: Size) -> BoxStyle {
 }
 
 // A name goes into file names and addresses, on systems that ignore case too.
-pub type Name = Text where is_name(it)
+pub type Name = Text where it.size <= max_name_size and is_name(it)
+
+// With a hash and -ref.html after it, this fills the 255 bytes that a file's name may have.
+pub const max_name_size = 229
 
 pub fn is_name(text: Str) -> Bool {
   text.get(0) is some('a'..='z') and text.bytes.all(byte => byte is 'a'..='z' | '0'..='9' | '-')

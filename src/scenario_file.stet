@@ -7,7 +7,7 @@ import ./rows {
   Alignment, Amount, Direction, Distribution, Justification, TextDirection, Wrap,
   default_box_height, max_amount,
 }
-import ./scenario { BoxChoices, Choices, Name, Scenario, choices }
+import ./scenario { BoxChoices, Choices, Name, Scenario, choices, max_name_size }
 
 const justifications: List<Justification> = [
   :flex_start,
@@ -77,7 +77,10 @@ fn read_scenario(node: Node) -> Scenario {
 
 fn read_name(node: Node) -> Name {
   if node.as_text() is some(text) and Name.of(text) is some(name) { return name }
-  fail not_allowed(node, "lowercase letters, digits and hyphens, and begin with a letter")
+  fail not_allowed(
+    node,
+    "at most {max_name_size} lowercase letters, digits and hyphens, and begin with a letter",
+  )
 }
 
 fn read_target(node: Node) -> Feature {

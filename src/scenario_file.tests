@@ -119,7 +119,7 @@ test "a mistake is refused, with its place" {
   expect complaint("row-reverse", "column")
     == ".direction must be one of row, row-reverse, or a list of those"
   expect complaint("all", "../x")
-    == ".name must be lowercase letters, digits and hyphens, and begin with a letter"
+    == ".name must be at most 229 lowercase letters, digits and hyphens, and begin with a letter"
 }
 
 test "any other string is refused as a color, with the names and the form that it may have" {
