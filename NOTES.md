@@ -19,6 +19,7 @@ None.
 13. Each box has the color that I gave it, on both pages of its pair. Cases that differ in a box's color get different names.
 14. A scenario with only named colors keeps its tests, their names and their pages, byte for byte, but for those whose only difference was out of sight, which rule 4 drops.
 15. Replacing a suite never opens its folder to someone who was kept out.
+16. A scenario that's accepted keeps its summary, its tests, their names and their pages, byte for byte, when saving, speed or messages are mended.
 
 ## Other rules
 - The boxes are on a grey frame that's the size of the row. The frame is part of the picture, and so are boxes that overflow it.
@@ -27,7 +28,7 @@ None.
 - A box that's 0 wide or 0 tall paints nothing, but its edges have to be whole, and the viewport has its margin around it too. A line's own edges needn't be whole if its boxes' are.
 - Rows are the only direction, so there are no columns.
 - With the target off, edges may fall between pixels. They're rounded to the nearest one, and halves to the right or the bottom, as a browser paints them. The frame's top left corner stays where it was. An overflow under a `space-` value is then placed as `flex-start`, and disputes nothing.
-- A value that's listed twice counts once. A range stops short of `to` if its step doesn't land there. A `max-width` of null means none.
+- A value that's listed twice counts once. A range stops short of `to` if its step doesn't land there. A `max-width` of null means none, and a `step` of null means 1. Any other null is a mistake, and so is a repeated key.
 - The summary only mentions cases that are too large or disputed if there are some, in that order. The manifest and the gallery always give both counts.
 - A pair's caption gives each height and alignment that isn't a default, and counts boxes from 1.
 - Two scenarios can't share a name, even in different files. If they make the same row, each keeps its own test.
@@ -35,6 +36,7 @@ None.
 - A scenario with over 100,000 combinations gets a warning before the work starts. It's refused only above 2^56.
 - A replaced output folder with no access list keeps its mode less the umask, and takes no list from its parent. It's refused if it gives special rights to a group that a new folder wouldn't have. One with a list keeps its group and its whole mode.
 - An output folder is refused if it belongs to another user, or if its owner can't write to it and isn't root.
+- A run may do all its work before it refuses to save.
 - A second run on the same output exits with 1 and says that it's busy. Runs on different outputs don't wait for each other.
 - A folder beside the output is only taken for a run's own if it has a temporary folder's name, belongs to this user or the parent's owner, and either holds flexpairs.lock or is empty with mode 1700. If anything else has the name, the run uses the next number.
 - A `.partial-tree-of-…` folder that an earlier version left is never touched, since it may hold a late file.

@@ -18,9 +18,9 @@ A new run replaces the whole folder, but refuses if it holds a file that the las
 
 The new folder has the same access lists as the old one, as `getfacl` shows them, and lets in nobody whom the old one kept out just before the swap. If that can't be done, the run refuses and changes nothing. Permissions that you set inside the folder aren't kept, and the new files don't inherit the folder's default list.
 
-A run works in a temporary folder beside the output, named like `.flexpairs-0123456789abcdef-1`, and removes it when it succeeds. A first run that's killed as it starts to save can also leave an empty output folder. If a file of yours arrives too late to stop the run, it's kept in that folder, and the run says where it is and whether the new suite was saved. Later runs refuse, and say where it is, until you move it away. Whatever else a killed run leaves there, the next run clears.
+A run works in a temporary folder beside the output, named like `.flexpairs-0123456789abcdef-1`, and removes it when it succeeds. A first run that's killed as it starts to save can also leave an empty output folder. If a file of yours arrives too late to stop the run, it's kept in that folder, and the run says where it is and whether the new suite was saved. Later runs refuse, and say where it is, until you move it away. Whatever else a killed run leaves there, the next run clears. Ctrl-C counts as a crash, so on a disk that can't swap two folders it can leave no suite until the next run.
 
-The exit code is 2 for a mistake in the input, and 1 if the suite couldn't be saved or the temporary folder couldn't be cleared. If the suite was saved but the summary can't be printed, it's 101, or 141 (SIGPIPE) for a closed pipe.
+A mistake in a scenario is reported with its place, and nothing is written. The exit code is 2 for a mistake in the input, and 1 if the suite couldn't be saved or the temporary folder couldn't be cleared. If the suite was saved but the summary can't be printed, it's 101, or 141 (SIGPIPE) for a closed pipe.
 
 ## Scenarios
 
@@ -76,6 +76,8 @@ What doesn't fit overflows the frame, as in CSS. A case's viewport has 8 pixels 
 3. **Unchanged.** Turning its target off would leave every pixel in its viewport the same.
 4. **Too large.** Its viewport is over 16,384 pixels wide or tall.
 
+A case whose lengths add up to many millions of pixels is kept if they shrink to fit, though a browser may not be able to hold them.
+
 | `target` | Turned off, it's |
 |-|-|
 | `grow`, `shrink`, `min-width` | 0 on every box |
@@ -101,7 +103,7 @@ Proved, for every run that finishes:
 - **Twins.** A twin's picture has its row's frame and boxes, in the same order and colors, at the calculated edges with nothing rounded. Its viewport crops none of them, and has no more than the page's margin to spare on any side. That the margin is 8 pixels is only tested.
 - **Colors.** A string counts as a `#` color just when it's `#` and six hexadecimal digits, in either case, and it means the red, green and blue that they spell. Getting a box's color from its `color`, a name or its position is only tested.
 - **Combinations.** Each comes up exactly once. A scenario's tests are all those that should be kept and no others, with none twice, and its kept and dropped cases add up to the number of combinations.
-- **Names.** A test's name comes from its scenario's name and its own values alone.
+- **Names.** A test's name comes from its scenario's name and its own values alone, and its files' names have at most 255 bytes.
 - **Saving.** A run only removes a file from a folder if that folder's manifest lists it, or if it's one of the run's own two files in the temporary folder. No save succeeds without searching the output folder, if there is one. That the search comes before the old suite is replaced, and that finding a file of yours stops the run, are only tested. So are reading the manifest's list, and that it has none of your files.
 
 Only tested:
@@ -112,9 +114,12 @@ Only tested:
 - That different cases get different names, and that names stay the same from one version to the next. The pinned names cover every property, keyword and named color, and one color with no name.
 - That a test with default heights and alignment has the same name and pages as before those could be set.
 - That a box has its color on both pages, in lowercase, and that how a color is spelled changes no name or page.
-- Reading scenarios, including ranges and defaults, and which reason a dropped case is counted under.
+- Reading scenarios, including ranges, defaults and what's said of a mistake, and which reason a dropped case is counted under.
 - The manifest and the gallery, including the viewport that each gives.
-- That a file or folder that you add is kept and reported, at any moment of a run, even one that's killed, and even if you listed it in the manifest.
+- That a file or folder that you add is kept and reported, at any moment of a run, even one that's killed, and even if you listed it in the manifest and took out the checksum.
+- That only the folder which you named is replaced or made, however its path is spelled.
+- That a replaced folder keeps its access lists and lets nobody new in. That's tested with Linux's POSIX lists. NFSv4's are copied too, but that hasn't been tried.
+- That a row of 10,000 boxes takes under five seconds, in several shapes and for every target.
 - That nothing else beside the output is changed, even if it has a temporary folder's name.
 - That a crash, a failing disk or a second run at the same time leaves the old suite or the new one, and that the next run clears up. On a disk that can't swap two folders, such as NFS, the output is missing for a moment, and after a crash in that moment the next run puts it back.
 

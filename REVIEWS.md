@@ -1,4 +1,5 @@
 # Reviews
+The bugs below have since been fixed, and the owner has settled the questions. README.md and NOTES.md say what holds today.
 
 ## 2027-01-08, at a18e47f
 One bug, which is about speed. I found no wrong answer, lost file or panic.
