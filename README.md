@@ -18,6 +18,8 @@ A new run replaces the whole folder, but refuses if it holds a file that the las
 
 The new folder has the same access lists as the old one, as `getfacl` shows them, and lets in nobody whom the old one kept out just before the swap. If that can't be done, the run refuses and changes nothing. Permissions that you set inside the folder aren't kept, and the new files don't inherit the folder's default list.
 
+A run is refused if its path reaches the output's parent by a link that's inside that parent. A first run then leaves an empty output folder.
+
 A run works in a temporary folder beside the output, named like `.flexpairs-0123456789abcdef-1`, and removes it when it succeeds. A first run that's killed as it starts to save can also leave an empty output folder. If a file of yours arrives too late to stop the run, it's kept in that folder, and the run says where it is and whether the new suite was saved. Later runs refuse, and say where it is, until you move it away. Whatever else a killed run leaves there, the next run clears. Ctrl-C counts as a crash, so on a disk that can't swap two folders it can leave no suite until the next run.
 
 A mistake in a scenario is reported with its place, and nothing is written. The exit code is 2 for a mistake in the input, and 1 if the suite couldn't be saved or the temporary folder couldn't be cleared. If the suite was saved but the summary can't be printed, it's 101, or 141 (SIGPIPE) for a closed pipe.
