@@ -8,18 +8,12 @@ import sim
 import system
 import tasks
 import ./browser
-
-const halves = `{"scenarios": [{"name": "halves", "target": "grow", "width": [100, 101, 200], "boxes": [{"width": 50, "grow": 1}, {"width": 50, "grow": 1}]}]}`
-const gaps = `{"scenarios": [{"name": "gaps", "target": "gap", "width": 90, "gap": 5, "boxes": [{"width": 20}, {"width": 20}]}]}`
+import ./end_to_end/helpers {
+  by_hand, contents, gaps, refusal, run_scenarios, saved_pairs, snapshot, with_tool,
+}
 
 // A run of gaps.json makes fewer file operations than this, which the tests check.
 const many_operations = 190
-
-fn with_tool(scene: fn()) {
-  machine.run(main, autostart: false, files: [("halves.json", halves), ("gaps.json", gaps)], scene)
-}
-
-fn contents(path: Str) -> Text { read_file(path) else panic("a file is missing") }
 
 test "the manifest lists each pair that was written" with machine {
   with_tool(() => {
@@ -33,12 +27,13 @@ test "the manifest lists each pair that was written" with machine {
 
     listed = json.parse(contents("suite/manifest.json"))
     expect listed.at("scenarios").item(0).at("combinations").int() == 3
-    expect listed.at("tests").items().map(entry => entry.at("viewport_width").int()) == [216, 106]
-    for entry in listed.at("tests").items() {
-      page = contents("suite/" + entry.at("test").text())
-      twin = contents("suite/" + entry.at("reference").text())
-      expect page.contains("display: flex") and twin.contains("position: absolute")
-      expect browser.render(page) == browser.render(twin)
+
+    pairs = saved_pairs("suite")
+    expect pairs.map(pair => pair.viewport_width) == [216, 106]
+    for pair in pairs {
+      expect pair.page.html.contains("display: flex")
+      expect pair.twin.html.contains("position: absolute")
+      expect browser.render(pair.page.html) == browser.render(pair.twin.html)
     }
   })
 }
@@ -47,12 +42,7 @@ test "adding a scenario changes no other test's name or pages" with machine {
   with_tool(() => {
     expect run_command("halves.json --out before").exit_code == 0
     expect run_command("gaps.json halves.json --out after").exit_code == 0
-
-    listed = json.parse(contents("before/manifest.json"))
-    for key in ["test", "reference"] {
-      path = listed.at("tests").item(0).at(key).text()
-      expect contents("after/" + path) == contents("before/" + path)
-    }
+    expect saved_pairs("after").has(saved_pairs("before")[0])
   })
 }
 
@@ -64,12 +54,6 @@ test "a scenario that keeps nothing gets a warning" with machine {
       stderr: "flexpairs: gaps has no tests\n",
     }
   })
-}
-
-// Returns what a run prints for one scenario with these fields.
-fn run_scenario(name: Str, fields: Str) -> CommandResult {
-  write_file("s.json", `{"scenarios": [{"name": "` + name + `", ` + fields + "}]}")
-  run_command("s.json --out suite")
 }
 
 test "a case is dropped if its viewport is a pixel too wide or too tall" with machine {
@@ -85,14 +69,16 @@ test "a case is dropped if its viewport is a pixel too wide or too tall" with ma
     ),
   )
 
+  edge = `{"name": "edge", "target": "` + target + `", ` + fields + "}"
   with_tool(() => {
-    expect run_scenario("edge", `"target": "` + target + `", ` + fields) == CommandResult {
+    expect run_scenarios([edge]) == CommandResult {
       stdout: "edge: kept 1 of 2 (0 between pixels, 0 unchanged without {target}, 1 too large)\n",
     }
 
+    kept = saved_pairs("suite")[0]
+    expect max(kept.viewport_width, kept.viewport_height) == 16_384
+
     listed = json.parse(contents("suite/manifest.json"))
-    kept = listed.at("tests").item(0)
-    expect max(kept.at("viewport_width").int(), kept.at("viewport_height").int()) == 16_384
     expect listed.at("scenarios").item(0).at("dropped_too_large").int() == 1
     expect machine.main_host()
         .edit_disk((edit disk) => disk.files.count((path, _) => path.contains("tests/")))
@@ -102,9 +88,9 @@ test "a case is dropped if its viewport is a pixel too wide or too tall" with ma
 
 test "twenty boxes of a million pixels make no test" with machine {
   boxes = List.filled_by(20, _ => `{"width": 1000000, "shrink": 0}`).join(", ")
+  huge = `{"name": "huge", "target": "gap", "width": 100, "gap": 1000000, "boxes": [` + boxes + "]}"
   with_tool(() => {
-    fields = `"target": "gap", "width": 100, "gap": 1000000, "boxes": [` + boxes + "]"
-    expect run_scenario("huge", fields) == CommandResult {
+    expect run_scenarios([huge]) == CommandResult {
       stdout: "huge: kept 0 of 1 (0 between pixels, 0 unchanged without gap, 1 too large)\n",
       stderr: "flexpairs: huge has no tests\n",
     }
@@ -112,38 +98,37 @@ test "twenty boxes of a million pixels make no test" with machine {
 }
 
 test "a case only counts as too large if nothing else drops it" with machine {
-  fields = `"target": "max-width", "width": [200, 20000, 20001], `
-    + `"boxes": [{"width": 10, "grow": 1, "max-width": [50, "none"]}, {"width": 10, "grow": 1}]`
+  reasons = `{"name": "reasons", "target": "max-width", "width": [200, 20000, 20001], `
+    + `"boxes": [{"width": 10, "grow": 1, "max-width": [50, "none"]}, {"width": 10, "grow": 1}]}`
   with_tool(() => {
-    expect run_scenario("reasons", fields) == CommandResult {
+    expect run_scenarios([reasons]) == CommandResult {
       stdout: "reasons: kept 1 of 6 (1 between pixels, 2 unchanged without max-width, 2 too large)\n",
     }
   })
 }
 
 test "a case is kept if it's only too large with its target off" with machine {
-  fields = `"target": "shrink", "width": 400, "boxes": [{"width": 20000}, {"width": 20000}]`
+  squeezed = `{"name": "squeezed", "target": "shrink", "width": 400, `
+    + `"boxes": [{"width": 20000}, {"width": 20000}]}`
   with_tool(() => {
     for _ in 0..2 {
-      expect run_scenario("squeezed", fields) == CommandResult {
+      expect run_scenarios([squeezed]) == CommandResult {
         stdout: "squeezed: kept 1 of 1 (0 between pixels, 0 unchanged without shrink)\n",
       }
     }
 
     write_file("suite/mine.txt", "mine\n")
-    expect run_scenario("squeezed", fields)
+    expect run_scenarios([squeezed])
       == refusal(1, "won't replace suite: mine.txt isn't from an earlier run")
   })
 }
 
 // Runs these scenarios, and returns the summary. Each pair that's written has to look the same.
 fn summary_of(scenarios: [Text]) -> Text {
-  write_file("s.json", `{"scenarios": [` + scenarios.join(", ") + "]}")
-  run = run_command("s.json --out suite")
+  run = run_scenarios(scenarios)
   expect run.exit_code == 0
-  for entry in json.parse(contents("suite/manifest.json")).at("tests").items() {
-    expect browser.render(contents("suite/" + entry.at("test").text()))
-      == browser.render(contents("suite/" + entry.at("reference").text()))
+  for pair in saved_pairs("suite") {
+    expect browser.render(pair.page.html) == browser.render(pair.twin.html)
   }
 
   run.stdout
@@ -294,16 +279,10 @@ test "default heights and alignment don't save a test whose change is out of sig
 
 // The boxes' backgrounds on each page of the suite, as they're written there.
 fn box_colors() -> List<Text> {
-  var found = List<Text>()
-  for entry in json.parse(contents("suite/manifest.json")).at("tests").items() {
-    for key in ["test", "reference"] {
-      page = contents("suite/" + entry.at(key).text())
-      boxes = page.lines().filter(line => line.starts_with("  <div"))
-      found.push(boxes.map(line => line.trim_suffix(`"></div>`).last_bytes(7)).join(" "))
-    }
-  }
-
-  found
+  saved_pairs("suite").flat_map(pair => [pair.page, pair.twin]).map(page => {
+    boxes = page.html.lines().filter(line => line.starts_with("  <div"))
+    boxes.map(line => line.trim_suffix(`"></div>`).last_bytes(7)).join(" ")
+  })
 }
 
 test "each box has its own color on both pages" with machine {
@@ -333,15 +312,9 @@ test "colors can be mixed, and how one is spelled changes no name or page" with 
       == "mixed: kept 3 of 8 (2 between pixels, 2 unchanged without justify-content, 1 disputed)\n"
     expect box_colors() == List.filled(6, "#aa3377 #e69f00 #56b4e9")
 
-    write_file("s.json", `{"scenarios": [` + respelled + "]}")
-    expect run_command("s.json --out again").exit_code == 0
+    expect run_scenarios([respelled], out: "again").exit_code == 0
     expect contents("again/manifest.json") == contents("suite/manifest.json")
-    for entry in json.parse(contents("suite/manifest.json")).at("tests").items() {
-      for key in ["test", "reference"] {
-        path = entry.at(key).text()
-        expect contents("again/" + path) == contents("suite/" + path)
-      }
-    }
+    expect saved_pairs("again") == saved_pairs("suite")
   })
 }
 
@@ -363,10 +336,6 @@ test "a change that a box's color hides is no change" with machine {
 
       """
   })
-}
-
-fn refusal(exit_code: u8, message: Str) -> CommandResult {
-  CommandResult { exit_code, stderr: "flexpairs: {message}\n" }
 }
 
 const color_forms = "one of blue, orange, green, pink, sky, yellow, black, "
@@ -400,8 +369,9 @@ test "a wrong key is named, and a wrong value is told what's allowed" with machi
   )
 
   with_tool(() => {
-    fields = `"target": "grow", "width": 100, "boxes": [{"width": 10, "grow": 1}, {"width": 10, `
-    expect run_scenario("new", fields + member + "}]")
+    start = `{"name": "new", "target": "grow", "width": 100, `
+      + `"boxes": [{"width": 10, "grow": 1}, {"width": 10, `
+    expect run_scenarios([start + member + "}]}"])
       == refusal(2, "s.json: \"scenarios[0].boxes[1].{key}\": {reason}")
 
     // The simulated machine comes with data/.
@@ -410,9 +380,9 @@ test "a wrong key is named, and a wrong value is told what's allowed" with machi
 }
 
 test "a scenario's name may have 229 characters, and no more" with machine {
-  fields = `"target": "grow", "width": 100, "boxes": [{"width": 10, "grow": 1}]`
+  named = `{"name": "NAME", "target": "grow", "width": 100, "boxes": [{"width": 10, "grow": 1}]}`
   with_tool(() => {
-    expect run_scenario("a".repeat(230), fields) == refusal(
+    expect run_scenarios([named.replace("NAME", "a".repeat(230))]) == refusal(
       2,
       `s.json: "scenarios[0].name": must be at most 229 lowercase letters, digits and hyphens, `
         + "and begin with a letter",
@@ -421,7 +391,7 @@ test "a scenario's name may have 229 characters, and no more" with machine {
 
     longest = "a".repeat(229)
     for _ in 0..2 {
-      expect run_scenario(longest, fields) == CommandResult {
+      expect run_scenarios([named.replace("NAME", longest)]) == CommandResult {
         stdout: "{longest}: kept 1 of 1 (0 between pixels, 0 unchanged without grow)\n",
       }
     }
@@ -429,10 +399,10 @@ test "a scenario's name may have 229 characters, and no more" with machine {
 }
 
 test "a keyword that belongs to another key is refused" with machine {
-  fields = `"target": "align-items", "width": 100, "align-items": ["center", "space-between"], `
-    + `"boxes": [{"width": 30}]`
+  wrong = `{"name": "wrong", "target": "align-items", "width": 100, `
+    + `"align-items": ["center", "space-between"], "boxes": [{"width": 30}]}`
   with_tool(() => {
-    expect run_scenario("wrong", fields) == refusal(
+    expect run_scenarios([wrong]) == refusal(
       2,
       `s.json: "scenarios[0].align-items[1]": must be one of stretch, flex-start, flex-end, center`,
     )
@@ -441,12 +411,12 @@ test "a keyword that belongs to another key is refused" with machine {
 
 test "a wrong color is reported with its place, and nothing is written" with machine {
   color = each(`"#080"`, `"#008000ff"`, `"#00800g"`, `["#008000", "#aa3377"]`)
-  fields = `"target": "grow", "width": 100, `
+  bad = `{"name": "bad", "target": "grow", "width": 100, `
     + `"boxes": [{"width": 10, "grow": 1}, {"width": 10, "color": `
     + color
-    + "}]"
+    + "}]}"
   with_tool(() => {
-    expect run_scenario("bad", fields)
+    expect run_scenarios([bad])
       == refusal(2, `s.json: "scenarios[0].boxes[1].color": must be ` + color_forms)
     expect not machine.main_host()
       .edit_disk((edit disk) => disk.files.any((path, _) => path.contains("suite")))
@@ -456,8 +426,7 @@ test "a wrong color is reported with its place, and nothing is written" with mac
 test "a new run removes the tests that are no longer generated" with machine {
   with_tool(() => {
     expect run_command("halves.json --out suite").exit_code == 0
-    page =
-      "suite/" + json.parse(contents("suite/manifest.json")).at("tests").item(0).at("test").text()
+    page = "suite/" + saved_pairs("suite")[0].page.path
     expect read_file(page) is not none
     expect run_command("gaps.json --out suite").exit_code == 0
     expect read_file(page) is none
@@ -582,7 +551,8 @@ test "a folder that can't be looked into isn't taken for an empty one" with mach
 
 test "a folder that only resembles a suite is left alone" with machine {
   path = each("site/manifest.json", "site/index.html")
-  machine.run(main, autostart: false, files: [("gaps.json", gaps), (path, `{}`)], () => {
+  with_tool(() => {
+    write_file(path, `{}`)
     refused = run_command("gaps.json --out site")
     expect refused.exit_code == 1 and refused.stderr.contains("isn't from an earlier run")
     expect contents(path) == `{}`
@@ -601,17 +571,6 @@ test "two runs at once act as if one ran after the other" with machine {
   with_tool(() => check_concurrent("halves.json --out suite", "gaps.json --out suite", busy: [
     "busy",
   ]))
-}
-
-// Does something on the simulated machine, as its user would.
-fn by_hand<R: Owned>(action: fn() -> R fails io.Error) -> R {
-  machine.main_host().run_function(() => action() catch e { panic("{e}") })
-}
-
-// Everything below a folder, with each file's text, or else "folder".
-fn snapshot(path: Path) -> Map<Text, Text> {
-  entries = by_hand(() => if io.exists(path) { io.walk(path, _ => true) } else { [] })
-  Map.of(entries, entry => (entry.name, read_file("{path}/{entry.name}") else "folder"))
 }
 
 // Leaves a suite of halves.json in out/suite. Returns it, and the one that gaps.json gives.
