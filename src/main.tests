@@ -5,15 +5,14 @@ import server/scenarios as machine {
   CommandResult, check_all_or_nothing, check_concurrent, read_file, run_command, write_file,
 }
 import sim
-import system
 import tasks
 import ./browser
 import ./end_to_end/helpers {
   by_hand, contents, gaps, refusal, run_scenarios, saved_pairs, snapshot, with_tool,
 }
-
-// A run of gaps.json makes fewer file operations than this, which the tests check.
-const many_operations = 190
+import ./end_to_end/saving_helpers {
+  is_new_suite_written, many_operations, neighbors, old_and_new_suites, replace_suite,
+}
 
 test "the manifest lists each pair that was written" with machine {
   with_tool(() => {
@@ -487,13 +486,6 @@ test "a test of my own is left alone, even if I take the checksum out" with mach
   })
 }
 
-// The new gallery is the last file to be written, and it's written outside the old suite.
-fn is_new_suite_written() -> Bool {
-  machine.main_host()
-      .edit_disk((edit disk) => disk.files.count((path, _) => path.ends_with("/index.html")) > 1)
-    or contents("suite/manifest.json").contains("gaps")
-}
-
 test "a file that's added while the new suite is being written is left alone" with machine {
   with_tool(() => {
     expect run_command("halves.json --out suite").exit_code == 0
@@ -504,7 +496,7 @@ test "a file that's added while the new suite is being written is left alone" wi
       1m,
       () => run_command("gaps.json --out suite"),
       _ => {
-        if is_new_suite_written() { return false }
+        if is_new_suite_written(".") { return false }
         write_file("suite/notes.txt", "mine")
         true
       },
@@ -572,16 +564,6 @@ test "two runs at once act as if one ran after the other" with machine {
     "busy",
   ]))
 }
-
-// Leaves a suite of halves.json in out/suite. Returns it, and the one that gaps.json gives.
-fn old_and_new_suites() -> (Map<Text, Text>, Map<Text, Text>) {
-  by_hand(() => io.make_folders("out"))
-  expect run_command("halves.json --out out/suite").exit_code == 0
-  expect run_command("gaps.json --out new").exit_code == 0
-  (snapshot("out/suite"), snapshot("new"))
-}
-
-fn replace_suite() -> CommandResult { run_command("gaps.json --out out/suite") }
 
 // Where the thing named "mine" is below out/. It has to be there just once, and intact.
 fn find_mine(expected: Str) -> Text {
@@ -822,13 +804,6 @@ fn add_neighbors() {
   by_hand(() => file_details.make_symlink("other", "out/{link}"))
 }
 
-// A Stat has the inode and the time, so this changes even if something is put back as it was.
-fn neighbors() -> List<(Text, io.Stat)> {
-  by_hand(() => io.Folder.open_to_read("out").walk(enter: name => name != "suite"))
-    .filter(entry => entry.name != "suite")
-    .map(entry => (entry.name, entry.stat))
-}
-
 test "nothing beside the output is changed, whatever its name and wherever a run is killed"
     with machine {
   set_time_limit(120s)
@@ -861,145 +836,5 @@ test "a file that I put in a killed run's folder is kept" with machine {
     expect refused.exit_code == 1 and refused.stderr.contains("{named}\" isn't from a run")
     expect refused.stderr.contains("the new suite wasn't saved")
       and find_mine("my work") == location
-  })
-}
-
-test "a suite that's replaced is open to nobody new" with machine {
-  (before, after) = each((0o700, 0o700), (0o750, 0o750), (0o775, 0o755))
-  with_tool(() => {
-    _ = old_and_new_suites()
-    by_hand(() => file_details.chmod("out/suite", before))
-    expect replace_suite().exit_code == 0
-    expect by_hand(() => file_details.metadata("out/suite", follow: false))?.mode == after
-  })
-}
-
-test "a suite is replaced on a disk that has no permissions" with machine {
-  with_tool(() => {
-    machine.main_host().edit_disk((edit disk) => disk.fixed_mode = 0o777)
-    (_, new_suite) = old_and_new_suites()
-    expect replace_suite().exit_code == 0 and snapshot("out/suite") == new_suite
-  })
-}
-
-test "a suite that I make private while the new one is being written stays private" with machine {
-  operation = each(1..=many_operations)
-  with_tool(() => {
-    _ = old_and_new_suites()
-    (run, was_closed) = sim.pause_at_file_operation(operation, 1m, replace_suite, _ => {
-      if snapshot("out").count((path, _) => path.ends_with("/index.html")) > 1 { return false }
-      if contents("out/suite/manifest.json").contains("gaps") { return false }
-      by_hand(() => file_details.chmod("out/suite", 0o700))
-      true
-    })
-
-    if operation == 1 { expect was_closed == true }
-    if was_closed == true {
-      expect run.exit_code == 0
-      expect by_hand(() => file_details.metadata("out/suite", follow: false))?.mode == 0o700
-    }
-  })
-}
-
-test "only a folder of my own is replaced" with machine {
-  with_tool(() => {
-    _ = old_and_new_suites()
-    write_file("out/file", "my work")
-    for name in ["theirs", "shared"] {
-      expect run_command("halves.json --out out/{name}").exit_code == 0
-    }
-
-    by_hand(() => {
-      file_details.make_symlink("suite", "out/link")
-      file_details.chown("out/theirs", user: 7, group: none)
-      file_details.chown("out/shared", user: none, group: 7)
-      file_details.chmod("out/shared", 0o750)
-    })
-
-    before = neighbors()
-    for (name, message) in [
-      ("file", `"file": it's a file, and only a folder can be replaced`),
-      ("link/", `"link": it's a link, and only a folder can be replaced`),
-      ("theirs", `"theirs": it belongs to another user`),
-      ("shared", `"out/shared": access is denied`),
-    ] {
-      expect run_command("gaps.json --out out/{name}")
-        == refusal(1, "can't save the suite: {message}")
-    }
-
-    expect neighbors() == before
-  })
-}
-
-test "a link is refused even if ./ follows it, and its namesake is left alone" with machine {
-  spelling = each("latest/./", "latest/.//")
-  with_tool(() => {
-    by_hand(() => io.make_folders("out/builds"))
-    for name in ["monday", "latest"] {
-      expect run_command("halves.json --out out/builds/{name}").exit_code == 0
-    }
-
-    by_hand(() => file_details.make_symlink("builds/monday", "out/latest"))
-    before = neighbors()
-    expect run_command("gaps.json --out out/{spelling}") == refusal(
-      1,
-      `can't save the suite: "latest": it's a link, and only a folder can be replaced`,
-    )
-    expect neighbors() == before
-  })
-}
-
-test "a real folder is replaced even if ./ follows it" with machine {
-  with_tool(() => {
-    (_, new_suite) = old_and_new_suites()
-    expect run_command("gaps.json --out out/suite/./").exit_code == 0
-    expect by_hand(() => io.list_names("out")) == ["suite"] and snapshot("out/suite") == new_suite
-  })
-}
-
-// The folder below out/ that the system itself takes this path to, with every link followed.
-fn folder_named(spelling: Str) -> Text {
-  by_hand(() => {
-    named = io.stat(system.any_path(spelling)) else panic("the path leads nowhere")
-    io.walk("out", _ => true).first_where(entry => entry.stat.is_same_file(named))?.name
-      else panic("the path leads outside")
-  })
-}
-
-test "however a path is spelled, only the folder that it names is replaced or made" with machine {
-  set_time_limit(120s)
-  start = each("out/", "./out//./", "out/builds/../", "alias/", "out/latest/../../", "out/alias/")
-  name = each("suite", "latest", "fresh", "dangling", "latest/../latest", "latest/./..")
-  end = each("", "/", "/.", "/./", "/.//", "//././")
-  with_tool(() => {
-    (_, new_suite) = old_and_new_suites()
-    by_hand(() => {
-      for folder in ["monday", "latest", "suite"] { io.make_folders("out/builds/{folder}") }
-      file_details.make_symlink("builds/monday", "out/latest")
-      file_details.make_symlink("builds/tuesday", "out/dangling")
-      file_details.make_symlink(".", "out/alias")
-      file_details.make_symlink("out", "alias")
-    })
-
-    spelling = "{start}{name}{end}"
-    var expected = snapshot("out")
-
-    is_folders_name = name is "suite" | "fresh" | "latest/../latest" and end != "/."
-
-    // The runtime won't reach the output's parent by a link that's inside that parent. Nor does it
-    // then let a first run take its empty stand-in away.
-    is_denied = start is "out/latest/../../" | "out/alias/" and name is "suite" | "fresh"
-    if is_folders_name and is_denied { expected[name] = "folder" }
-
-    run = run_command("gaps.json --out {spelling}")
-    if run.exit_code == 0 {
-      named = folder_named(spelling)
-      expected.retain((path, _) => not path.starts_with("{named}/"))
-      expected[named] = "folder"
-      for path, text in new_suite { expected["{named}/{path}"] = text }
-    }
-
-    expect snapshot("out") == expected
-    expect run.exit_code == if is_folders_name and not is_denied { 0 } else { 1 }
   })
 }
