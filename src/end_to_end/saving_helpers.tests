@@ -1,10 +1,15 @@
 // What the tests of saving share. Most of them replace a suite of halves.json in out/suite.
 import io
+import sim
 import server/scenarios { CommandResult, run_command }
 import ./helpers { by_hand, contents, snapshot }
 
 // A run of gaps.json makes fewer file operations than this, which the tests check.
 pub const many_operations = 190
+
+// At this operation, a run of gaps.json has its temporary folder and has begun the new suite there,
+// but hasn't swapped it in. That leaves room for the operations that a few neighbors add.
+pub const while_writing = 60
 
 // Leaves a suite of halves.json in out/suite. Returns it, and the one that gaps.json gives.
 pub fn old_and_new_suites() -> (Map<Text, Text>, Map<Text, Text>) {
@@ -29,4 +34,15 @@ pub fn neighbors() -> List<(Text, io.Stat)> {
   by_hand(() => io.Folder.open_to_read("out").walk(enter: name => name != "suite"))
     .filter(entry => entry.name != "suite")
     .map(entry => (entry.name, entry.stat))
+}
+
+// Watches a run to learn what it calls its temporary folder.
+pub fn temporary_name() -> Text {
+  before = by_hand(() => io.list_names("out"))
+  (run, during) = sim.pause_at_file_operation(while_writing, 1m, replace_suite, _ => {
+    by_hand(() => io.list_names("out"))
+  })
+
+  expect run.exit_code == 0
+  (during else []).first_where(name => not before.has(name)) else panic("there's no such folder")
 }
