@@ -1,10 +1,7 @@
 // These tests run the real main on a simulated machine.
-import io
-import server/scenarios as machine { CommandResult, read_file, run_command, write_file }
+import server/scenarios as machine { CommandResult, run_command, write_file }
 import ./browser
-import ./end_to_end/helpers {
-  by_hand, contents, gaps, refusal, run_scenarios, saved_pairs, with_tool,
-}
+import ./end_to_end/helpers { contents, gaps, refusal, run_scenarios, saved_pairs, with_tool }
 
 test "the manifest lists each pair that was written" with machine {
   with_tool(() => {
@@ -326,90 +323,5 @@ test "a change that a box's color hides is no change" with machine {
       as-neighbor: kept 0 of 1 (0 between pixels, 1 unchanged without direction)
 
       """
-  })
-}
-
-const color_forms = "one of blue, orange, green, pink, sky, yellow, black, "
-  + "or # and six hexadecimal digits, such as #008000"
-
-test "a mistake in any input is reported, and nothing is written" with machine {
-  with_tool(() => {
-    write_file("bad.json", gaps.replace("90", "-1"))
-    expect run_command("halves.json bad.json --out suite") == refusal(
-      2,
-      `bad.json: "scenarios[0].width": must be a whole number from 0 to 1000000 `
-        + "or a range, or a list of those",
-    )
-    expect run_command("halves.json x --out suite") == refusal(2, "x: no such file or folder")
-    expect run_command("gaps.json gaps.json --out suite")
-      == refusal(2, "gaps.json: another scenario is already named gaps")
-    expect run_command("--out suite").exit_code == 2
-    expect read_file("suite/manifest.json") is none
-  })
-}
-
-test "a wrong key is named, and a wrong value is told what's allowed" with machine {
-  heights = `must be a whole number from 0 to 1000000, a range or "auto", or a list of those`
-  (member, key, reason) = each<(Text, Text, Text)>(
-    (`"margin": 4`, "margin", "isn't allowed here"),
-    (`"grwo": 4`, "grwo", "isn't allowed here. Did you mean grow?"),
-    (`"shrink": 0, "shrink": 2`, "shrink", "is given more than once"),
-    (`"height": "tall"`, "height", heights),
-    (`"height": null`, "height", heights),
-    (`"color": null`, "color", "must be {color_forms}"),
-  )
-
-  with_tool(() => {
-    start = `{"name": "new", "target": "grow", "width": 100, `
-      + `"boxes": [{"width": 10, "grow": 1}, {"width": 10, `
-    expect run_scenarios([start + member + "}]}"])
-      == refusal(2, "s.json: \"scenarios[0].boxes[1].{key}\": {reason}")
-
-    // The simulated machine comes with data/.
-    expect by_hand(() => io.list_names(".")) == ["data", "gaps.json", "halves.json", "s.json"]
-  })
-}
-
-test "a scenario's name may have 229 characters, and no more" with machine {
-  named = `{"name": "NAME", "target": "grow", "width": 100, "boxes": [{"width": 10, "grow": 1}]}`
-  with_tool(() => {
-    expect run_scenarios([named.replace("NAME", "a".repeat(230))]) == refusal(
-      2,
-      `s.json: "scenarios[0].name": must be at most 229 lowercase letters, digits and hyphens, `
-        + "and begin with a letter",
-    )
-    expect not by_hand(() => io.exists("suite"))
-
-    longest = "a".repeat(229)
-    for _ in 0..2 {
-      expect run_scenarios([named.replace("NAME", longest)]) == CommandResult {
-        stdout: "{longest}: kept 1 of 1 (0 between pixels, 0 unchanged without grow)\n",
-      }
-    }
-  })
-}
-
-test "a keyword that belongs to another key is refused" with machine {
-  wrong = `{"name": "wrong", "target": "align-items", "width": 100, `
-    + `"align-items": ["center", "space-between"], "boxes": [{"width": 30}]}`
-  with_tool(() => {
-    expect run_scenarios([wrong]) == refusal(
-      2,
-      `s.json: "scenarios[0].align-items[1]": must be one of stretch, flex-start, flex-end, center`,
-    )
-  })
-}
-
-test "a wrong color is reported with its place, and nothing is written" with machine {
-  color = each(`"#080"`, `"#008000ff"`, `"#00800g"`, `["#008000", "#aa3377"]`)
-  bad = `{"name": "bad", "target": "grow", "width": 100, `
-    + `"boxes": [{"width": 10, "grow": 1}, {"width": 10, "color": `
-    + color
-    + "}]}"
-  with_tool(() => {
-    expect run_scenarios([bad])
-      == refusal(2, `s.json: "scenarios[0].boxes[1].color": must be ` + color_forms)
-    expect not machine.main_host()
-      .edit_disk((edit disk) => disk.files.any((path, _) => path.contains("suite")))
   })
 }

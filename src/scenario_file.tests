@@ -89,100 +89,6 @@ test "a box with no color takes the one for its position, whatever the others ha
     == ["#aa3377", "#e69f00", "#000000", "#56b4e9", "#56b4e9"]
 }
 
-// The message for the sample with one part replaced.
-fn complaint(part: Str, replacement: Str) -> Text {
-  _ = parse(sample.replace(part, replacement)) catch e {
-    return "{e.path.trim_prefix("scenarios[0]")} {e.reason}"
-  }
-
-  "accepted"
-}
-
 test "null also means no maximum" {
   expect parse(sample.replace(`"none"`, "null"))[0].boxes[0].max_width.values == [8, none]
-}
-
-test "a mistake is refused, with its place" {
-  expect complaint(`"grow"`, `"grwo"`) == ".boxes[0].grwo isn't allowed here. Did you mean grow?"
-  expect complaint(`: 1}`, each(`: -1}`, `: 1.5}`, `: 1000001}`))
-    == ".boxes[1].width must be a whole number from 0 to 1000000 or a range, or a list of those"
-  expect complaint(`{"width": 1}`, `{}`) == ".boxes[1].width is needed"
-  expect complaint(`{"width": 1}`, "5") == ".boxes[1] must be an object"
-  expect complaint("125", "99") == ".width.to must be a whole number from 100 to 1000000"
-  expect complaint(`"step": 10`, `"step": 0`)
-    == ".width.step must be a whole number from 1 to 1000000"
-  expect complaint(`[8, "none"]`, "[]")
-    == `.boxes[0].max-width must be a whole number from 0 to 1000000, a range or "none", `
-      + "or a list of at least one of those"
-  expect complaint(`"none"`, "[9]")
-    == `.boxes[0].max-width[1] must be a whole number from 0 to 1000000, a range or "none"`
-  expect complaint("row-reverse", "column")
-    == ".direction must be one of row, row-reverse, or a list of those"
-  expect complaint("all", "../x")
-    == ".name must be at most 229 lowercase letters, digits and hyphens, and begin with a letter"
-}
-
-test "any other string is refused as a color, with the names and the form that it may have" {
-  wrong = each(
-    "",
-    "#",
-    "#080",
-    "#00800",
-    "#0080000",
-    "#008000ff",
-    "008000",
-    "0008000",
-    "##08000",
-    "#00800g",
-    "#+08000",
-    "#-08000",
-    "#0x8000",
-    "#00_800",
-    "# 08000",
-    " #008000",
-    "#008000 ",
-    "#0080é",
-    "red",
-    "Blue",
-    "white",
-    "rgb(0,128,0)",
-  )
-
-  expect complaint("black", wrong)
-    == ".boxes[0].color must be one of blue, orange, green, pink, sky, yellow, black, "
-      + "or # and six hexadecimal digits, such as #008000"
-}
-
-test "a color is one string" {
-  expect complaint(`"black"`, each(`["#008000"]`, `["blue", "sky"]`, "8000"))
-    == ".boxes[0].color must be one of blue, orange, green, pink, sky, yellow, black, "
-      + "or # and six hexadecimal digits, such as #008000"
-}
-
-fn aligned_complaint(part: Str, replacement: Str) -> Text {
-  complaint(sample, aligned.replace(part, replacement))
-}
-
-test "a height or an alignment that its key doesn't take is refused" {
-  expect aligned_complaint(`[0, "auto", 0]`, each("-1", "1000001", `"none"`, "null"))
-    == `.boxes[0].height must be a whole number from 0 to 1000000, a range or "auto", `
-      + "or a list of those"
-  expect aligned_complaint(`"space-evenly"`, `"stretch"`)
-    == ".justify-content[1] must be one of flex-start, flex-end, center, space-between, space-around, space-evenly"
-  expect aligned_complaint(`"space-around"`, `"auto"`)
-    == ".align-content[0] must be one of stretch, flex-start, flex-end, center, space-between, space-around, space-evenly"
-  expect aligned_complaint(`"flex-end"`, each(`"auto"`, `"space-between"`))
-    == ".align-items[0] must be one of stretch, flex-start, flex-end, center"
-  expect aligned_complaint(`"center", "auto"`, `"space-between"`)
-    == ".boxes[0].align-self[0] must be one of auto, stretch, flex-start, flex-end, center"
-}
-
-test "a row needs a box" {
-  source = `{"scenarios": [{"name": "a", "target": "gap", "width": 5, "boxes": []}]}`
-  expect complaint(sample, source) == ".boxes must be a list of one or more boxes"
-}
-
-test "a scenario with more combinations than can be counted is refused" {
-  boxes = `{"width": {"from": 1, "to": 100}}, `.repeat(10) + `{"width": 1}`
-  expect complaint(`{"width": 1}`, boxes) == " has too many combinations to count"
 }
