@@ -14,7 +14,7 @@ test "any color is read back as it was written" (color: Color) {
   expect Color.from_css(color.css()) == color
 }
 
-test "the named colors are the ones that earlier pages have" {
+test "each named color has its own digits" {
   expect Palette.all.map(entry => Color.named(entry).css())
     == ["#0072b2", "#e69f00", "#009e73", "#cc79a7", "#56b4e9", "#f0e442", "#000000"]
 }

@@ -50,7 +50,7 @@ test "a manifest answers for the files that it names, and only if it's ours" {
   expect listed_files(sample().first_bytes(200)) is none
 }
 
-test "a manifest from before cases could be disputed, or too large, is still ours" {
+test "a manifest that has no count of disputed or too large cases is still ours" {
   var earlier = sample()
   for (reason, count) in [("disputed", 5), ("too_large", 4)] {
     for written in [count, 0] {

@@ -65,7 +65,7 @@ test "the viewport has 8 pixels around a box that sticks out on every side" {
   expect window.area() == Area { left: -9, top: -10, right: 21, bottom: 32 }
 }
 
-// Otherwise a scenario with only named colors would lose tests.
+// Otherwise a box of a default color could hide a change.
 test "no two named colors are the same, and none is the frame's or the page's" {
   backgrounds = Palette.all.map(entry => Color.named(entry).css()) + ["#dddddd", "#ffffff"]
   expect Set.of(backgrounds).size == backgrounds.size

@@ -2,6 +2,7 @@
 import io
 import json
 import server/scenarios as machine { CommandResult, read_file, run_command, write_file }
+import ../browser
 import ../main
 
 const halves = `{"scenarios": [{"name": "halves", "target": "grow", "width": [100, 101, 200], `
@@ -20,6 +21,17 @@ pub fn with_tool(scene: fn()) {
 pub fn run_scenarios(scenarios: [Text], out: Str = "suite") -> CommandResult {
   write_file("s.json", `{"scenarios": [` + scenarios.join(", ") + "]}")
   run_command("s.json --out {out}")
+}
+
+// Runs these scenarios, and returns the summary. Each pair that's written has to look the same.
+pub fn summary_of(scenarios: [Text]) -> Text {
+  run = run_scenarios(scenarios)
+  expect run.exit_code == 0
+  for pair in saved_pairs("suite") {
+    expect browser.render(pair.page.html) == browser.render(pair.twin.html)
+  }
+
+  run.stdout
 }
 
 pub fn refusal(exit_code: u8, message: Str) -> CommandResult {

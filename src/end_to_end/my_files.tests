@@ -29,8 +29,8 @@ test "a suite that has someone else's file in it is left alone" with machine {
     before = contents("suite/manifest.json")
     write_file("suite/" + name, "mine")
 
-    refused = run_command("gaps.json --out suite")
-    expect refused.exit_code == 1 and refused.stderr.contains(name)
+    expect run_command(each("halves.json", "gaps.json") + " --out suite")
+      == refusal(1, "won't replace suite: {name} isn't from an earlier run")
     expect contents("suite/" + name) == "mine" and contents("suite/manifest.json") == before
   })
 }
