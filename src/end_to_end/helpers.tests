@@ -11,15 +11,26 @@ const halves = `{"scenarios": [{"name": "halves", "target": "grow", "width": [10
 pub const gaps = `{"scenarios": [{"name": "gaps", "target": "gap", "width": 90, "gap": 5, `
   + `"boxes": [{"width": 20}, {"width": 20}]}]}`
 
+// These two are scenarios, and not whole files.
+pub const one =
+  `{"name": "one", "target": "grow", "width": 100, "boxes": [{"width": 10, "grow": 1}]}`
+
+pub const floor = `{"name": "floor", "target": "min-width", "width": 100, `
+  + `"boxes": [{"width": 80, "min-width": [0, 50, 60, 90], "max-width": ["none", 70]}, {"width": 80}]}`
+
 // The machine starts with halves.json and gaps.json, which each give one test.
 pub fn with_tool(scene: fn()) {
   files: List<(Str, [u8])> = [("halves.json", halves), ("gaps.json", gaps)]
   machine.run(main.main, autostart: false, files: files, scene)
 }
 
+pub fn write_scenarios(path: Str, scenarios: [Text]) {
+  write_file(path, `{"scenarios": [` + scenarios.join(", ") + "]}")
+}
+
 // Saves these scenarios as s.json, and runs the command on that.
 pub fn run_scenarios(scenarios: [Text], out: Str = "suite") -> CommandResult {
-  write_file("s.json", `{"scenarios": [` + scenarios.join(", ") + "]}")
+  write_scenarios("s.json", scenarios)
   run_command("s.json --out {out}")
 }
 

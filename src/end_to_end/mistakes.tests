@@ -3,7 +3,7 @@ import io
 import json
 import server/scenarios as machine { CommandResult, run_command, write_file }
 import ../scenario_file
-import ./helpers { by_hand, gaps, refusal, with_tool }
+import ./helpers { by_hand, floor, gaps, one, refusal, snapshot, with_tool, write_scenarios }
 
 // The kinds of object in a file.
 table Holder | place: Str {
@@ -110,6 +110,17 @@ test "a mistake in any input is reported, and nothing is written" with machine {
       == refusal(2, "gaps.json: another scenario is already named gaps")
     expect run_command("--out suite").exit_code == 2
     expect is_nothing_written()
+  })
+}
+
+test "two scenarios can't share a name, even in different files" with machine {
+  with_tool(() => {
+    write_scenarios("a.json", [one])
+    write_scenarios("b.json", [floor, one])
+    before = snapshot(".")
+    expect run_command("a.json b.json --out suite")
+      == refusal(2, "b.json: another scenario is already named one")
+    expect snapshot(".") == before
   })
 }
 

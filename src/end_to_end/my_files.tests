@@ -3,7 +3,7 @@ import io
 import json
 import sim
 import server/scenarios as machine { read_file, run_command, write_file }
-import ./helpers { by_hand, contents, refusal, snapshot, with_tool }
+import ./helpers { by_hand, contents, one, refusal, run_scenarios, snapshot, with_tool }
 import ./saving_helpers {
   is_new_suite_written, many_operations, old_and_new_suites, replace_suite, temporary_name,
   while_writing,
@@ -32,6 +32,15 @@ test "a suite that has someone else's file in it is left alone" with machine {
     expect run_command(each("halves.json", "gaps.json") + " --out suite")
       == refusal(1, "won't replace suite: {name} isn't from an earlier run")
     expect contents("suite/" + name) == "mine" and contents("suite/manifest.json") == before
+  })
+}
+
+test "a file that has the output's name is left alone" with machine {
+  with_tool(() => {
+    write_file("suite", "mine\n")
+    expect run_scenarios([one])
+      == refusal(1, `can't save the suite: "suite": it's a file, and only a folder can be replaced`)
+    expect contents("suite") == "mine\n"
   })
 }
 
@@ -273,5 +282,20 @@ test "a file that I put in a killed run's folder is kept" with machine {
     expect refused.exit_code == 1 and refused.stderr.contains("{named}\" isn't from a run")
     expect refused.stderr.contains("the new suite wasn't saved")
       and find_mine("my work") == location
+  })
+}
+
+// A later version has to know an earlier one's temporary folder by this name too.
+test "a file of mine in a leftover temporary folder stops the run" with machine {
+  folder = ".flexpairs-f8ebd43dbef1f029-1"
+  with_tool(() => {
+    write_file("{folder}/flexpairs.lock", "")
+    write_file("{folder}/suite/mine.txt", "mine\n")
+    expect run_scenarios([one]) == refusal(
+      1,
+      "the new suite wasn't saved, and \"{folder}/suite/mine.txt\" isn't from a run. "
+        + "Move anything of yours out of {folder} and then remove that folder",
+    )
+    expect contents("{folder}/suite/mine.txt") == "mine\n"
   })
 }

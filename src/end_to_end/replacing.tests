@@ -6,7 +6,7 @@ import tasks
 import server/scenarios as machine {
   check_all_or_nothing, check_concurrent, read_file, run_command, write_file,
 }
-import ./helpers { by_hand, refusal, saved_pairs, snapshot, with_tool }
+import ./helpers { by_hand, one, refusal, saved_pairs, snapshot, summary_of, with_tool }
 import ./saving_helpers {
   many_operations, neighbors, old_and_new_suites, replace_suite, temporary_name,
 }
@@ -18,6 +18,25 @@ test "a new run removes the tests that are no longer generated" with machine {
     expect read_file(page) is not none
     expect run_command("gaps.json --out suite").exit_code == 0
     expect read_file(page) is none
+  })
+}
+
+test "a suite is replaced even if its manifest has only two counts of dropped cases" with machine {
+  earlier = `{"generator": "flexpairs", "gallery": ["index.html"], "scenarios": [{"name": "old", `
+    + `"target": "grow", "combinations": 1, "kept": 1, "dropped_between_pixels": 0, `
+    + `"dropped_picture_unchanged": 0}], "tests": [{"name": "old-0123456789abcdef", `
+    + `"scenario": "old", "test": "tests/old-0123456789abcdef.html", `
+    + `"reference": "tests/old-0123456789abcdef-ref.html", "viewport_width": 116, `
+    + `"viewport_height": 56}], "file_list_checksum": `
+    + `"a2b63bc1bdd6358ce4925e96205d1c4de1503fa910021bfd46485d28ecb9c67a"}`
+  with_tool(() => {
+    write_file("suite/manifest.json", earlier)
+    write_file("suite/index.html", "old\n")
+    write_file("suite/tests/old-0123456789abcdef.html", "old\n")
+    write_file("suite/tests/old-0123456789abcdef-ref.html", "old\n")
+
+    expect summary_of([one]) == "one: kept 1 of 1 (0 between pixels, 0 unchanged without grow)\n"
+    expect not snapshot("suite").any((path, text) => path.contains("old-") or text == "old\n")
   })
 }
 

@@ -1,7 +1,59 @@
 // Which cases a run keeps, and what it prints of the others.
 import json
 import server/scenarios as machine { CommandResult, run_command, write_file }
-import ./helpers { contents, gaps, run_scenarios, saved_pairs, summary_of, with_tool }
+import ./helpers {
+  contents, floor, gaps, run_scenarios, saved_pairs, summary_of, with_tool, write_scenarios,
+}
+
+test "the summary counts the cases that each reason drops" with machine {
+  four = `{"name": "four", "target": "justify-content", "width": [30, 40, 100, 101, 20000, 20001], `
+    + `"justify-content": ["flex-start", "center", "space-between"], `
+    + `"boxes": [{"width": 20, "shrink": 0}, {"width": 20, "shrink": 0}]}`
+  with_tool(() => {
+    expect summary_of([four])
+      == "four: kept 4 of 18 (2 between pixels, 8 unchanged without justify-content, "
+        + "3 too large, 1 disputed)\n"
+  })
+}
+
+test "the summary follows the order of the files on the command line" with machine {
+  turned = `{"name": "turned", "target": "text-direction", "width": 100, `
+    + `"text-direction": ["ltr", "rtl"], "direction": ["row", "row-reverse"], `
+    + `"boxes": [{"width": 30}, {"width": 30}]}`
+  with_tool(() => {
+    write_scenarios("a.json", [floor])
+    write_scenarios("b.json", [turned])
+    expect run_command("b.json a.json -o suite") == CommandResult {
+      stdout: """
+        turned: kept 2 of 4 (0 between pixels, 2 unchanged without text-direction)
+        floor: kept 4 of 8 (0 between pixels, 4 unchanged without min-width)
+
+        """,
+    }
+  })
+}
+
+test "a value that comes up twice counts once" with machine {
+  ranges = `{"name": "ranges", "target": "gap", "width": {"from": 100, "to": 125, "step": 10}, `
+    + `"gap": [4, {"from": 3, "to": 5, "step": null}, 0], `
+    + `"boxes": [{"width": 0, "grow": 1, "max-width": [null, "none"]}, {"width": 0, "grow": 1}]}`
+  with_tool(() => {
+    expect summary_of([ranges])
+      == "ranges: kept 3 of 12 (6 between pixels, 3 unchanged without gap)\n"
+  })
+}
+
+test "a scenario with over 100,000 combinations gets a warning" with machine {
+  run_as_written()  // The other tests damage the same input, and this one is slow to repeat.
+  many = `{"name": "many", "target": "grow", "width": {"from": 0, "to": 100000}, `
+    + `"boxes": [{"width": 0, "grow": 1}, {"width": 0, "grow": 9999}]}`
+  with_tool(() => {
+    expect run_scenarios([many]) == CommandResult {
+      stdout: "many: kept 1 of 100001 (99990 between pixels, 1 unchanged without grow, 9 too large)\n",
+      stderr: "flexpairs: many has 100,001 combinations, so this may take a while\n",
+    }
+  })
+}
 
 test "a scenario that keeps nothing gets a warning" with machine {
   with_tool(() => {
