@@ -4,6 +4,7 @@ import io
 import json
 import system
 import ./output
+import ./output/destination { Unreplaceable }
 import ./scenario { Scenario }
 import ./scenario_file
 import ./suite { Group }
@@ -87,17 +88,6 @@ fn report_leftover(leftover: output.Leftover) -> u8 {
   io.report(1, "flexpairs: {outcome} {problem}. {advice}")
 }
 
-// The folder that has the path's last name in it. Any ./ after that name has to go first, or
-// `parent_folder` would go into the name and up again, which ends elsewhere if it's a link.
-fn parent_of(out: cli.File) -> Path {
-  parts = out.setting().split_settings("/")
-  last_name = parts.find_last_where(part => part != "" and part != ".") else 0
-  var trimmed = parts[0]
-  for part in parts[1..=last_name] { trimmed = "{trimmed}/{part}" }
-
-  "{trimmed.parent_folder()}"
-}
-
 fn main() -> u8 {
   options = cli.read<Options>("flexpairs") catch e { return cli.report(e) }
   scenarios = read_scenarios(options.files) catch e {
@@ -107,7 +97,7 @@ fn main() -> u8 {
   for found in scenarios { warn_if_large(found) }
 
   groups = scenarios.map(found => suite.expand(found))
-  output.save(parent_of(options.out), options.out.path(), groups) catch e {
+  output.save(options.out, groups) catch e {
     return match e {
       output.ForeignFile(file) => io.report(
         1,
@@ -117,7 +107,7 @@ fn main() -> u8 {
         1,
         "flexpairs: won't replace {options.out}: its manifest was edited or isn't from an earlier run",
       )
-      output.Unreplaceable(found) => {
+      Unreplaceable(found) => {
         problem = system.unquoted_line("\"{found.name}\": {found.reason}")
         io.report(1, "flexpairs: can't save the suite: {problem}")
       }

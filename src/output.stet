@@ -3,25 +3,24 @@
 // Someone can add a file to the old suite at any moment, even after it's been moved. So no search
 // makes it safe to remove as a whole. Only the files that its manifest lists are removed, and then
 // its folders, which the system refuses to remove unless they're empty.
+import cli
 import file_details
 import io
 import system
 import unix { FileControl }
-import ./access
+import ./output/access
 import ./gallery
 import ./manifest
+import ./output/destination { Unreplaceable }
 import ./pages { tests_folder }
 import ./suite { Group }
-import ./workspace { Workspace }
+import ./output/workspace { Workspace }
 
 // The folder holds something that no run wrote, at this path inside it.
 pub data ForeignFile { name: Text }
 
 // The folder's manifest isn't as a run wrote it, so there's no telling whose the other files are.
 pub data ForeignManifest {}
-
-// What has the folder's name isn't a folder of this user's, or its permissions can't be kept.
-pub data Unreplaceable { name: Text, reason: Text }
 
 // The workspace couldn't be emptied, so it's still there, at `folder`.
 pub data Leftover { folder: Text, obstacle: Obstacle, outcome: Outcome }
@@ -38,9 +37,9 @@ const set_aside = "suite.set-aside"
 const draft_manifest = "manifest.draft"
 
 // Replaces an earlier suite, so that tests which are no longer generated don't linger.
-pub fn save(parent: Path, folder: Path, groups: [Group]) {
+pub fn save(out: cli.File, groups: [Group]) {
   // No save succeeds without the search for other people's files. What that finds is only tested.
-  claim if succeeds { check_replaceable(folder) returned _ }
+  claim if succeeds { check_replaceable(out.path()) returned _ }
 
   // Of these calls, only `remove` can lose a file. None removes a tree or writes over a file.
   claim never uses files except [
@@ -67,7 +66,7 @@ pub fn save(parent: Path, folder: Path, groups: [Group]) {
 
   // It removes the workspace's own two files, and those that the same folder's manifest lists.
   claim before io.Folder.remove(from, name) {
-    any workspace.open(_, _) returned work {
+    any workspace.open(_) returned work {
       from.handle == work.folder.handle and name is "manifest.draft" | "flexpairs.lock"
     }
       or any generated_files(searched) returned listed {
@@ -75,21 +74,16 @@ pub fn save(parent: Path, folder: Path, groups: [Group]) {
       }
   }
 
-  name = system.decode_file_name((folder.name() else fail io.error(folder, :invalid)).bytes)
-  if io.stat_no_follow("{parent}/{name}") is some(found) and found.kind != :folder {
-    kind = if found.kind == :link { "link" } else { "file" }
-    fail Unreplaceable { name, reason: "it's a {kind}, and only a folder can be replaced" }
-  }
-
-  reach_parent(folder)
-  work = workspace.open(parent, name)
+  place = destination.reach(out)
+  name = place.name
+  work = workspace.open(place)
   clear(work, name, :not_saved)  // A run that was killed may have left something.
   {
     write_suite(work, groups)
 
     // These come last, so that a file which was added meanwhile can usually stay where it is, and a
     // folder that was made private meanwhile stays so.
-    check_replaceable(folder)
+    check_replaceable(place.path)
     keep_permissions(work, name)
     put_in_place(work, name)
   } catch e {
@@ -102,23 +96,6 @@ pub fn save(parent: Path, folder: Path, groups: [Group]) {
   }
 
   finish(work, name, :saved)
-}
-
-// The limits name the parent as `$--out/..`, which allows nothing until it's been reached through a
-// folder at `$--out`. So if there's none yet, an empty one stands in for a moment.
-fn reach_parent(folder: Path) {
-  var is_stand_in = true
-  file_details.make_folder(folder, 0o777, durable: false) catch io.Error { reason: :exists, .. } {
-    is_stand_in = false
-  }
-
-  // If it's gone again, it was the stand-in of another run, which is now ahead of this one.
-  _ = io.Folder.open_to_edit("{folder}/..") catch io.Error { reason: :missing, .. } {
-    fail io.error(folder, :busy)
-  }
-
-  if not io.exists(folder) { fail io.error(folder, :busy) }
-  if is_stand_in { _ = io.remove_folder_if_empty(folder, durable: false) }
 }
 
 fn write_suite(work: Workspace, groups: [Group]) {

@@ -5,6 +5,7 @@ import file_details
 import io
 import sha256
 import unix { Process }
+import ./destination { Destination }
 
 pub type Workspace {
   pub readonly parent: io.Folder,
@@ -19,10 +20,10 @@ const lock_file = "flexpairs.lock"
 const private_and_sticky = 0o1700
 
 // Fails with `busy` if another run is saving the same suite.
-pub fn open(parent_path: Path, suite_name: Str) -> Workspace {
-  parent = io.Folder.open_to_edit(parent_path)
+pub fn open(place: Destination) -> Workspace {
+  parent = io.Folder.open_to_edit(place.parent)
   {
-    name = find_or_make(parent_path, parent, suite_name)
+    name = find_or_make(place, parent)
     folder = parent.subfolder(name)
     lock = folder.open_to_write(lock_file)
     lock.lock(0s)
@@ -33,12 +34,12 @@ pub fn open(parent_path: Path, suite_name: Str) -> Workspace {
     }
   } catch io.Error { reason: :busy | :exists | :missing, .. } {}  // Another run got there first.
 
-  fail parent.error(suite_name, :busy)
+  fail parent.error(place.name, :busy)
 }
 
-fn find_or_make(parent_path: Path, parent: io.Folder, suite_name: Str) -> Text {
+fn find_or_make(place: Destination, parent: io.Folder) -> Text {
   // The suite's own name could be too long to add to.
-  prefix = ".flexpairs-{codec.hex(sha256.sha256(suite_name)[..8])}-"
+  prefix = ".flexpairs-{codec.hex(sha256.sha256(place.name)[..8])}-"
   taken = parent.list_names()
   for name in taken {
     if name.strip_prefix(prefix)?.to_u64() is not none and is_ours(parent, name) { return name }
@@ -47,7 +48,7 @@ fn find_or_make(parent_path: Path, parent: io.Folder, suite_name: Str) -> Text {
   var number = 1
   while taken.has("{prefix}{number}") { number += 1 }
   name = "{prefix}{number}"
-  file_details.make_folder("{parent_path}/{name}", private_and_sticky)
+  file_details.make_folder("{place.parent}/{name}", private_and_sticky)
   name
 }
 
