@@ -11,7 +11,7 @@ import unix { FileControl }
 import ./output/access
 import ./gallery
 import ./manifest
-import ./output/destination { Unreplaceable }
+import ./output/destination
 import ./pages { tests_folder }
 import ./suite { Group }
 import ./output/workspace { Workspace }
@@ -122,24 +122,10 @@ fn write_suite(work: Workspace, groups: [Group]) {
   top.sync_tree()
 }
 
-// The new suite's folder is open to nobody whom the old one kept out.
 fn keep_permissions(work: Workspace, name: Str) {
   old_top = work.parent.subfolder(name) catch io.Error { reason: :missing, .. } { return }
   new_top = work.folder.subfolder(staged)
-  (earlier, made) = (file_details.metadata_of(old_top), file_details.metadata_of(new_top))
-  if made.user != earlier.user {
-    fail Unreplaceable { name, reason: "it belongs to another user" }
-  }
-
-  does_group_matter = (earlier.mode >> 3) & 7 != earlier.mode & 7
-  if does_group_matter and made.group != earlier.group and not access.has_list(old_top) {
-    fail work.parent.error(name, :denied)
-  }
-
-  access.carry_over(old_top, new_top) catch e {
-    fail Unreplaceable { name, reason: "its permissions can't be kept: {e.reason}" }
-  }
-
+  access.carry_over(name, old_top, new_top)
   new_top.sync()
 }
 

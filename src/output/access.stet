@@ -1,7 +1,11 @@
-// Who may use a suite's folder.
+// Who may use a suite's folder. A new one is open to nobody whom the old one kept out.
 import file_details
 import io
+import system { FsError }
 import unix { FileControl, FileInfo, Process }
+import ./destination { Unreplaceable }
+
+const access_list = "system.posix_acl_access"
 
 // `copy_permissions` leaves these out: the list that new files in a folder take, and NFSv4's kind.
 const other_lists: List<Text> = ["system.posix_acl_default", "system.nfs4_acl"]
@@ -9,24 +13,77 @@ const other_lists: List<Text> = ["system.posix_acl_default", "system.nfs4_acl"]
 // Linux removes a list that's set to this, which is a version number with no entries.
 const no_entries: List<u8> = [2, 0, 0, 0]
 
-// Gives a folder that's just been made the group and the access lists of the one that it replaces,
-// and opens it to nobody whom that one kept out. Fails if that can't be done.
-pub fn carry_over(from: io.Folder, to: io.Folder) {
+const owner_rights = 0o700
+
+// Whether the old folder has an access list.
+type Listing = present | absent | unreadable(FsError)
+
+type Refusal = other_user | other_group(FsError) | not_kept(FsError)
+
+// The first row that matches wins. A folder that needs a group which a new one wouldn't have is
+// only replaced if it has a list.
+table refusal(is_mine: Bool, needs_old_group: Bool, can_move: Bool, list: Listing) -> Refusal? {
+  false | _    | _     | _                   => :other_user
+  _     | true | _     | :absent             => :other_group(:denied)
+  _     | true | _     | :unreadable(reason) => :other_group(reason)
+  _     | _    | false | _                   => :not_kept(:denied)
+  _     | _    | _     | :unreadable(reason) => :not_kept(reason)
+  _     | _    | _     | _                   => none
+}
+
+// A mode's last two octal digits are the rights of the group and of everyone else. If they're the
+// same, it makes no difference who is in the group. If not, another group would change who gets
+// which, and so give someone more than they had.
+fn does_group_matter(mode: Int) -> Bool {
+  (group_rights, other_rights) = ((mode >> 3) & 0o7, mode & 0o7)
+  group_rights != other_rights
+}
+
+// Gives a folder that's just been made the permissions of the one that it's to replace, which has
+// this name. Fails if that can't be done.
+pub fn carry_over(name: Str, from: io.Folder, to: io.Folder) {
+  (earlier, made) = (file_details.metadata_of(from), file_details.metadata_of(to))
+  is_mine = made.user == earlier.user
+  needs_old_group = made.group != earlier.group and does_group_matter(earlier.mode)
+  list = listing_of(from)
+
   // Only root can move a folder that it can't write to, or clear up a new one with those rights.
-  is_writable = file_details.metadata_of(from).mode & 0o700 == 0o700
-  if not is_writable and Process.user() != 0 { fail from.error("", :denied) }
+  is_writable = earlier.mode & owner_rights == owner_rights
+  can_move = is_writable or Process.user() == 0
 
-  // With a list, the mode is part of that list, so it has to stay just as it was.
-  is_exact = has_list(from)
-  allowed_by_umask = file_details.metadata_of(to).mode & 0o777
-  if not file_details.copy_permissions(from, to, if is_exact { 0o777 } else { allowed_by_umask }) {
-    fail from.error("", :denied)
+  match refusal(is_mine, needs_old_group, can_move, list) {
+    some(:other_user) => fail Unreplaceable { name, reason: "it belongs to another user" }
+    some(:other_group(reason)) => fail from.error("", reason)
+    some(:not_kept(reason)) => fail not_kept(name, reason)
+    none => {}
   }
 
-  if not is_writable and not is_exact {
-    file_details.set_metadata(to, mode: file_details.metadata_of(to).mode | 0o700)
-  }
+  // With a list, the mode is part of that list, so it has to stay just as it was. Otherwise it's
+  // cut to what the umask left the new folder, and its owner gets to write to it.
+  is_exact = list is :present
+  mask = if is_exact { 0o777 } else { made.mode & 0o777 }
+  {
+    if not file_details.copy_permissions(from, to, mask) { fail from.error("", :denied) }
+    if not is_writable and not is_exact {
+      file_details.set_metadata(to, mode: file_details.metadata_of(to).mode | owner_rights)
+    }
 
+    copy_other_lists(from, to)
+  } catch e {
+    fail not_kept(name, e.reason)
+  }
+}
+
+fn not_kept(name: Str, reason: FsError) -> Unreplaceable {
+  Unreplaceable { name, reason: "its permissions can't be kept: {reason}" }
+}
+
+fn listing_of(folder: io.Folder) -> Listing {
+  list = read_list(folder, access_list) catch e { return :unreadable(e.reason) }
+  if list is none { :absent } else { :present }
+}
+
+fn copy_other_lists(from: io.Folder, to: io.Folder) {
   for name in other_lists {
     wanted = read_list(from, name)
     if read_list(to, name) == wanted { continue }
@@ -34,10 +91,6 @@ pub fn carry_over(from: io.Folder, to: io.Folder) {
       fail from.error("", reason)
     }
   }
-}
-
-pub fn has_list(folder: io.Folder) -> Bool {
-  read_list(folder, "system.posix_acl_access") is not none
 }
 
 fn read_list(folder: io.Folder, name: Str) -> List<u8>? {

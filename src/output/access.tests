@@ -21,5 +21,21 @@ test "a list that the new folder won't take isn't dropped in silence" {
   (from, to) = (io.Folder.open_or_create("old"), io.Folder.open_or_create("new"))
   for _ in 0..2 { FileInfo.get_attribute.answer_next(:ok(one_colleague())) }
 
-  expect carry_over(from, to) fails io.Error { reason: :unsupported, .. }
+  expect carry_over("old", from, to) fails Unreplaceable {
+    reason: "its permissions can't be kept: the disk or system doesn't support that",
+    ..,
+  }
+}
+
+test does_group_matter {
+  0o755  => false
+  0o700  => false
+  0o3777 => false
+  0o750  => true
+  0o705  => true
+}
+
+// The other tests run as root, who can move any folder.
+test "a folder that can't be moved is refused, with or without a list" {
+  expect refusal(true, false, false, each(:present, :absent)) == :not_kept(:denied)
 }
