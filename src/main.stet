@@ -4,7 +4,9 @@ import io
 import json
 import system
 import ./output
+import ./output/cleanup { Leftover }
 import ./output/destination { Unreplaceable }
+import ./output/ownership { ForeignFile, ForeignManifest }
 import ./scenario { Scenario }
 import ./scenario_file
 import ./suite { Group }
@@ -71,7 +73,7 @@ fn print_summary(group: Group) {
   if group.tests.is_empty() { io.print_error("flexpairs: {group.name} has no tests") }
 }
 
-fn report_leftover(leftover: output.Leftover) -> u8 {
+fn report_leftover(leftover: Leftover) -> u8 {
   outcome: LogLine = match leftover.outcome {
     :not_saved => "the new suite wasn't saved, and"
     :unsynced => "the new suite is in place but may not be saved, and"
@@ -99,11 +101,11 @@ fn main() -> u8 {
   groups = scenarios.map(found => suite.expand(found))
   output.save(options.out, groups) catch e {
     return match e {
-      output.ForeignFile(file) => io.report(
+      ForeignFile(file) => io.report(
         1,
         "flexpairs: won't replace {options.out}: {file.name} isn't from an earlier run",
       )
-      output.ForeignManifest(_) => io.report(
+      ForeignManifest(_) => io.report(
         1,
         "flexpairs: won't replace {options.out}: its manifest was edited or isn't from an earlier run",
       )
@@ -111,7 +113,7 @@ fn main() -> u8 {
         problem = system.unquoted_line("\"{found.name}\": {found.reason}")
         io.report(1, "flexpairs: can't save the suite: {problem}")
       }
-      output.Leftover(leftover) => report_leftover(leftover)
+      Leftover(leftover) => report_leftover(leftover)
       else => io.report(1, "flexpairs: can't save the suite: {e}")
     }
   }

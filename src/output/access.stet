@@ -4,6 +4,7 @@ import io
 import system { FsError }
 import unix { FileControl, FileInfo, Process }
 import ./destination { Unreplaceable }
+import ./workspace { Workspace, staged }
 
 const access_list = "system.posix_acl_access"
 
@@ -39,9 +40,20 @@ fn does_group_matter(mode: Int) -> Bool {
   group_rights != other_rights
 }
 
+// Gives the staged suite the permissions of the old one, if there is one.
+pub fn keep_permissions(work: Workspace) {
+  old_top = work.parent.subfolder(work.suite_name) catch io.Error { reason: :missing, .. } {
+    return
+  }
+
+  new_top = work.folder.subfolder(staged)
+  carry_over(work.suite_name, old_top, new_top)
+  new_top.sync()
+}
+
 // Gives a folder that's just been made the permissions of the one that it's to replace, which has
 // this name. Fails if that can't be done.
-pub fn carry_over(name: Str, from: io.Folder, to: io.Folder) {
+fn carry_over(name: Str, from: io.Folder, to: io.Folder) {
   (earlier, made) = (file_details.metadata_of(from), file_details.metadata_of(to))
   is_mine = made.user == earlier.user
   needs_old_group = made.group != earlier.group and does_group_matter(earlier.mode)

@@ -9,10 +9,16 @@ import ./destination { Destination }
 
 pub type Workspace {
   pub readonly parent: io.Folder,
+  pub readonly suite_name: Text,  // Both names are in the parent.
   pub readonly name: Text,
   pub readonly folder: io.Folder,
   lock: io.File,
 }
+
+// Names in the workspace. The staged suite is the new one until the swap, and then the old one.
+pub const staged = "suite"
+pub const set_aside = "suite.set-aside"
+pub const draft_manifest = "manifest.draft"
 
 // Anyone could give a folder the same name, so ours is known by having this file in it. For the
 // moments in which it's empty, it's made with a mode that nobody's folder has by chance.
@@ -30,7 +36,7 @@ pub fn open(place: Destination) -> Workspace {
 
     // A run that finished just now has removed the file that we locked.
     if parent.stat("{name}/{lock_file}")?.is_same_file(lock.stat()) == true {
-      return Workspace { parent, name, folder, lock }
+      return Workspace { parent, suite_name: place.name, name, folder, lock }
     }
   } catch io.Error { reason: :busy | :exists | :missing, .. } {}  // Another run got there first.
 
@@ -76,7 +82,7 @@ pub fn Workspace.first_name(self) -> Text? {
 
 // Call this once it's empty. If another run takes it over meanwhile, that run removes it.
 pub fn Workspace.remove(take self) {
-  Workspace { parent, name, folder, lock } = take self
+  Workspace { parent, name, folder, lock, .. } = take self
   folder.remove(lock_file)
   lock.close()  // On NFS, a file stays in its folder until it's closed.
   _ = parent.remove_folder_if_empty(name)
