@@ -1,6 +1,7 @@
 // Shows each test page beside its twin. They're in frames, so it's the tester's own browser that
 // draws them. The gallery is laid out with tables, since flexible layout is what may be broken.
 import markup
+import ./drops { Dropped }
 import ./pages { Viewport, tests_folder }
 import ./rows { Row }
 import ./suite { Group, Test }
@@ -54,22 +55,33 @@ fn summary(groups: [Group]) -> Html {
       "{group.name}"
     }
 
+    counts = Dropped.all.map<Html>(reason => "<td>{group.dropped.count(reason)}</td>")
     lines.push("""
       <tr><td>{name}</td><td>{group.target.word}</td><td>{group.tests.size}</td>
-      <td>{group.between_pixels}</td><td>{group.picture_unchanged}</td><td>{group.too_large}</td>
-      <td>{group.disputed}</td></tr>
+      {in_lines(counts, 3)}</tr>
 
       """)
     earlier_tests += group.tests.size
   }
 
+  headings = Dropped.all.map<Html>(reason => "<th>Dropped: {reason.label}</th>")
   """
     <table class="summary">
     <tr><th>Scenario</th><th>Target</th><th>Kept</th>
-    <th>Dropped: between pixels</th><th>Dropped: picture unchanged</th>
-    <th>Dropped: too large</th><th>Dropped: disputed</th></tr>
+    {in_lines(headings, 2)}</tr>
     {lines}</table>
     """
+}
+
+// Puts this many cells on each line of the page's source.
+fn in_lines(cells: [Html], per_line: Int) -> Html {
+  var parts = List<Html>()
+  for at, item in cells {
+    if at > 0 and at % per_line == 0 { parts.push("\n") }
+    parts.push(item)
+  }
+
+  "{parts}"
 }
 
 fn navigation(index: Int, count: Int) -> Html {

@@ -1,5 +1,6 @@
 import html
 import ./colors { Color }
+import ./drops { Tally }
 import ./pairs { pair_up }
 import ./rows { BoxStyle, Row }
 import ./scenario { Name }
@@ -84,10 +85,7 @@ test "the counts, the values and the pictures are under the right labels" {
     name: "a",
     target: :text_direction,
     tests: [Test { name: "a-0", pair }],
-    between_pixels: 2,
-    picture_unchanged: 3,
-    too_large: 4,
-    disputed: 5,
+    dropped: Tally { counts: [2, 3, 4, 5] },
   }
 
   shown = page([group], 0)

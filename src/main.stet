@@ -3,6 +3,7 @@ import cli
 import io
 import json
 import system
+import ./drops { Dropped }
 import ./output
 import ./output/cleanup { Leftover }
 import ./output/destination { Unreplaceable }
@@ -61,13 +62,16 @@ fn warn_if_large(from: Scenario) {
   }
 }
 
+fn drop_counts(group: Group) -> Text {
+  Dropped.all
+    .filter(reason => reason.is_summarized_at_zero or group.dropped.count(reason) > 0)
+    .map(reason => "{group.dropped.count(reason)} {reason.phrase(group.target)}")
+    .join(", ")
+}
+
 fn print_summary(group: Group) {
-  too_large = if group.too_large > 0 { ", {group.too_large} too large" } else { "" }
-  disputed = if group.disputed > 0 { ", {group.disputed} disputed" } else { "" }
   Console.print(
-    "{group.name}: kept {group.tests.size} of {group.combinations()} "
-      + "({group.between_pixels} between pixels, "
-      + "{group.picture_unchanged} unchanged without {group.target.word}{too_large}{disputed})"
+    "{group.name}: kept {group.tests.size} of {group.combinations()} ({drop_counts(group)})"
   )
 
   if group.tests.is_empty() { io.print_error("flexpairs: {group.name} has no tests") }

@@ -17,6 +17,7 @@ data Manifest is Json {
   file_list_checksum: Text,
 }
 
+// These names are the file's keys, so each reason for dropping a case has its own field.
 data ScenarioEntry {
   name: Text,
   target: Text,
@@ -43,10 +44,10 @@ pub fn encode(groups: [Group]) -> Text {
     target: group.target.word,
     combinations: group.combinations(),
     kept: group.tests.size,
-    dropped_between_pixels: group.between_pixels,
-    dropped_picture_unchanged: group.picture_unchanged,
-    dropped_too_large: group.too_large,
-    dropped_disputed: group.disputed,
+    dropped_between_pixels: group.dropped.count(:between_pixels),
+    dropped_picture_unchanged: group.dropped.count(:picture_unchanged),
+    dropped_too_large: group.dropped.count(:too_large),
+    dropped_disputed: group.dropped.count(:disputed),
   })
 
   tests = groups.flat_map(group => group.tests.map(kept => {

@@ -1,5 +1,6 @@
 import random
 import ./colors { Color }
+import ./drops { Dropped, Tally }
 import ./pairs { pair_up }
 import ./rows { BoxStyle, Row }
 import ./scenario_file
@@ -24,10 +25,7 @@ fn sample() -> Text {
       name: "tall",
       target: :wrap,
       tests: [two_lines()],
-      between_pixels: 2,
-      picture_unchanged: 3,
-      too_large: 4,
-      disputed: 5,
+      dropped: Tally { counts: [2, 3, 4, 5] },
     },
     Group { name: "wide", target: :text_direction, tests: [overflowing()] },
   ])
@@ -39,6 +37,13 @@ const expected: [u8] = embed "golden/manifest.json"
 
 test "a runner is given each pair, its whole viewport and each scenario's counts" {
   expect sample() == expected.utf8()
+}
+
+test "every reason for dropping a case has its count" {
+  reason = each(Dropped.all)
+  var group = Group { name: "a", target: :gap }
+  group.dropped.add(reason)
+  expect json.parse(encode([group])).at("scenarios").item(0).at("dropped_{reason.name}").int() == 1
 }
 
 test "a manifest answers for the files that it names, and only if it's ours" {

@@ -1,4 +1,5 @@
 // Decides which cases are worth a pair of pages.
+import ./drops { Dropped }
 import ./features { Feature, without }
 import ./flex
 import ./layout { Layout, lay_out }
@@ -29,8 +30,6 @@ pub type Pair { pub readonly row: Row, pub readonly target: Feature, pub readonl
       }
   // A tester can see it whole.
   claim pages.viewport(@twin).width <= 16_384 and pages.viewport(@twin).height <= 16_384
-
-pub type Dropped = disputed | between_pixels | picture_unchanged | too_large
 
 const max_viewport_side = 16_384
 

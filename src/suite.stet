@@ -1,6 +1,7 @@
 // Expands scenarios into named tests.
 import codec
 import sha256
+import ./drops { Dropped, Tally }
 import ./features { Feature }
 import ./pairs { Pair, pair_up }
 import ./rows { Row }
@@ -33,28 +34,13 @@ pub fn Test.page_file(self) -> Text { "{@name}.html" }
 pub fn Test.twin_file(self) -> Text { "{@name}-ref.html" }
 
 // What became of one scenario's combinations.
-pub data Group {
-  name: Name,
-  target: Feature,
-  tests: List<Test> = [],
-  between_pixels: Size = 0,
-  picture_unchanged: Size = 0,
-  too_large: Size = 0,
-  disputed: Size = 0,
-}
+pub data Group { name: Name, target: Feature, tests: List<Test> = [], dropped: Tally = Tally {} }
 
-pub fn Group.combinations(self) -> Int {
-  @tests.size + @between_pixels + @picture_unchanged + @too_large + @disputed
-}
+pub fn Group.combinations(self) -> Int { @tests.size + @dropped.total() }
 
 pub fn expand(from: Scenario) -> Group {
   claim from.count() is some(total)
-    and total
-      == result.tests.size
-        + result.between_pixels
-        + result.picture_unchanged
-        + result.too_large
-        + result.disputed
+    and total == result.tests.size + Dropped.all.sum(reason => result.dropped.count(reason))
   claim every kept in result.tests {
     kept.name == test_name(from.name, kept.pair.row) and kept.pair.target == from.target
   }
@@ -87,12 +73,7 @@ pub fn expand(from: Scenario) -> Group {
 
   var group = Group { name: from.name, target: from.target }
   for number in 0..count {
-    invariant number
-      == group.tests.size
-        + group.between_pixels
-        + group.picture_unchanged
-        + group.too_large
-        + group.disputed
+    invariant number == group.tests.size + group.dropped.total()
     invariant every kept in group.tests {
       from.offers(kept.pair.row) and from.number_of(kept.pair.row) < number
     }
@@ -113,13 +94,7 @@ pub fn expand(from: Scenario) -> Group {
     }
 
     pair = pair_up(row, from.target) catch reason {
-      match reason {
-        :disputed => group.disputed += 1
-        :between_pixels => group.between_pixels += 1
-        :picture_unchanged => group.picture_unchanged += 1
-        :too_large => group.too_large += 1
-      }
-
+      group.dropped.add(reason)
       continue
     }
 

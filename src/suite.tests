@@ -14,7 +14,8 @@ fn halves(widths: Str) -> Group {
 test "each combination is kept, or counted under the reason that it was dropped" {
   group = halves(`{"from": 100, "to": 105}`)
   expect group.tests.map(kept => kept.pair.row.width) == [102, 104]
-  expect group.between_pixels == 3 and group.picture_unchanged == 1 and group.combinations() == 6
+  expect group.dropped.count(:between_pixels) == 3 and group.dropped.count(:picture_unchanged) == 1
+  expect group.combinations() == 6
 }
 
 test "a test keeps its name when its scenario's choices are widened or reordered" {
