@@ -2,9 +2,10 @@
 // draws them. The gallery is laid out with tables, since flexible layout is what may be broken.
 import markup
 import ./drops { Dropped }
-import ./pages { Viewport, tests_folder }
+import ./pages { tests_folder }
 import ./rows { Row }
 import ./suite { Group, Test }
+import ./viewports { Viewport, viewport }
 
 // Browsers stop loading frames at about a thousand on a page, and slow down well before that.
 const pairs_per_page = 50
@@ -97,7 +98,7 @@ fn navigation(index: Int, count: Int) -> Html {
 fn section(kept: Test) -> Html {
   row = kept.pair.row
   widths = kept.pair.twin.boxes.map(box => "{box.right - box.left}").join(", ")
-  window = pages.viewport(kept.pair.twin)
+  window = viewport(kept.pair.twin)
   """
     <section id="{kept.name}">
     <h2>{kept.name}</h2>

@@ -5,6 +5,7 @@ import sha256
 import ./gallery
 import ./pages { tests_folder }
 import ./suite { Group }
+import ./viewports { viewport }
 
 pub const file_name = "manifest.json"
 const generator = "flexpairs"
@@ -51,7 +52,7 @@ pub fn encode(groups: [Group]) -> Text {
   })
 
   tests = groups.flat_map(group => group.tests.map(kept => {
-    window = pages.viewport(kept.pair.twin)
+    window = viewport(kept.pair.twin)
     TestEntry {
       name: kept.name,
       scenario: group.name,

@@ -2,65 +2,12 @@
 // can't make them differ.
 import markup
 import ./colors { frame_color }
-import ./pictures { Area, Picture, Rect }
+import ./pictures { Rect }
 import ./rows { BoxStyle }
 import ./suite { Test }
+import ./viewports { Viewport, viewport }
 
 pub const tests_folder = "tests"
-
-const margin = 8
-
-// Where the frame begins on both pages, and the size of a window that shows all of either.
-pub data Viewport { frame_left: Int, frame_top: Int, width: Int, height: Int }
-
-// Boxes can overflow to the left and upward, so the frame is moved to keep them on the page.
-pub fn viewport(picture: Picture) -> Viewport {
-  // Nothing is cropped: there's blank page on every side of the frame, and of every box.
-  claim 0 < result.frame_left and result.frame_left + picture.frame_width < result.width
-  claim 0 < result.frame_top and result.frame_top + picture.frame_height < result.height
-  claim every box in picture.boxes {
-    0 < result.frame_left + box.left and result.frame_left + box.right < result.width
-  }
-
-  claim every box in picture.boxes {
-    0 < result.frame_top + box.top and result.frame_top + box.bottom < result.height
-  }
-
-  // It's no larger than that needs, or a case that fits could be dropped as too large.
-  claim result.frame_left == margin
-    or any box in picture.boxes { result.frame_left + box.left == margin }
-  claim result.frame_left + picture.frame_width + margin == result.width
-    or any box in picture.boxes { result.frame_left + box.right + margin == result.width }
-  claim result.frame_top == margin
-    or any box in picture.boxes { result.frame_top + box.top == margin }
-  claim result.frame_top + picture.frame_height + margin == result.height
-    or any box in picture.boxes { result.frame_top + box.bottom + margin == result.height }
-
-  var left = 0, top = 0, right = picture.frame_width, bottom = picture.frame_height
-  for box in picture.boxes {
-    left = min(left, box.left)
-    top = min(top, box.top)
-    right = max(right, box.right)
-    bottom = max(bottom, box.bottom)
-  }
-
-  Viewport {
-    frame_left: margin - left,
-    frame_top: margin - top,
-    width: right - left + 2 * margin,
-    height: bottom - top + 2 * margin,
-  }
-}
-
-// The part of a picture that the window shows.
-pub fn Viewport.area(self) -> Area {
-  Area {
-    left: -@frame_left,
-    top: -@frame_top,
-    right: @width - @frame_left,
-    bottom: @height - @frame_top,
-  }
-}
 
 pub fn test_page(kept: Test) -> Text {
   row = kept.pair.row

@@ -58,13 +58,6 @@ test "the test page leaves aligning and stretching to the browser" {
   expect twin_page(kept) == aligned_twin_page.utf8()
 }
 
-test "the viewport has 8 pixels around a box that sticks out on every side" {
-  box = Rect { left: -1, top: -2, right: 13, bottom: 24, color: Color.named(:blue) }
-  window = viewport(Picture { frame_width: 10, frame_height: 20, boxes: [box] })
-  expect window == Viewport { frame_left: 9, frame_top: 10, width: 30, height: 42 }
-  expect window.area() == Area { left: -9, top: -10, right: 21, bottom: 32 }
-}
-
 // Otherwise a box of a default color could hide a change.
 test "no two named colors are the same, and none is the frame's or the page's" {
   backgrounds = Palette.all.map(entry => Color.named(entry).css()) + ["#dddddd", "#ffffff"]
@@ -97,7 +90,7 @@ test "both pages draw the same boxes, all inside the viewport" (seed: u64) {
 }
 
 test "a browser that lacks the target draws a difference inside the viewport" (seed: u64) {
-  extra_gap = each(0, margin)
+  extra_gap = each(0, viewports.margin)
   is_aligned = each(false, true)
   var rng = random.new(seed)
   for target in Feature.all {

@@ -3,9 +3,9 @@ import ./drops { Dropped }
 import ./features { Feature, without }
 import ./flex
 import ./layout { Layout, lay_out }
-import ./pages
 import ./pictures { Picture }
 import ./rows { Row }
+import ./viewports { viewport }
 
 // A case that was kept: the row for its test page, and the picture for its twin. Only `pair_up`
 // makes one, so no page can be written for a case that it drops.
@@ -29,7 +29,7 @@ pub type Pair { pub readonly row: Row, pub readonly target: Feature, pub readonl
         every box in @twin.boxes { 0 <= box.top and box.bottom <= @twin.frame_height }
       }
   // A tester can see it whole.
-  claim pages.viewport(@twin).width <= 16_384 and pages.viewport(@twin).height <= 16_384
+  claim viewport(@twin).width <= 16_384 and viewport(@twin).height <= 16_384
 
 const max_viewport_side = 16_384
 
@@ -49,7 +49,7 @@ fn is_disputed(row: Row, exact: Layout) -> Bool {
 // Whether the case's edges are whole and the feature changes some pixel in its own viewport.
 spec fn shows_target(row: Row, target: Feature) -> Bool {
   picture = lay_out(row).painted()
-  window = pages.viewport(picture)
+  window = viewport(picture)
   lay_out(row).is_on_whole_pixels() and any x: Int, y: Int {
     0 <= window.frame_left + x < window.width
       and 0 <= window.frame_top + y < window.height
@@ -70,8 +70,8 @@ pub fn pair_up(row: Row, target: Feature) -> Pair {
   claim succeeds
     == (not is_disputed(row, lay_out(row))
       and shows_target(row, target)
-      and pages.viewport(lay_out(row).painted()).width <= 16_384
-      and pages.viewport(lay_out(row).painted()).height <= 16_384)
+      and viewport(lay_out(row).painted()).width <= 16_384
+      and viewport(lay_out(row).painted()).height <= 16_384)
 
   // A dispute comes before the other reasons, and size comes last.
   claim (fails :disputed) == is_disputed(row, lay_out(row))
@@ -86,7 +86,7 @@ pub fn pair_up(row: Row, target: Feature) -> Pair {
   if not exact.is_on_whole_pixels() { fail Dropped.between_pixels }
 
   twin = exact.painted()
-  window = pages.viewport(twin)
+  window = viewport(twin)
   if twin.looks_like(lay_out(without(row, target)).painted(), window.area()) {
     fail Dropped.picture_unchanged
   }
