@@ -97,7 +97,7 @@ fn navigation(index: Int, count: Int) -> Html {
 
 fn section(kept: Test) -> Html {
   row = kept.pair.row
-  widths = kept.pair.twin.boxes.map(box => "{box.right - box.left}").join(", ")
+  widths = kept.pair.twin.boxes.map(box => "{box.rect.right - box.rect.left}").join(", ")
   window = viewport(kept.pair.twin)
   """
     <section id="{kept.name}">

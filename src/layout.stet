@@ -1,7 +1,7 @@
 // Works out exactly where a browser has to put each box of a row.
 import ./colors { Color }
 import ./flex
-import ./pictures { Picture, Rect }
+import ./pictures { PaintedBox, Picture, Rect }
 import ./rows { Amount, BoxStyle, Row }
 import ./tracks { Span, Track }
 
@@ -19,16 +19,16 @@ pub proof fn whole_pixels_keep_limits(placed: Placed, box: BoxStyle, left: Int, 
   claim flex.is_within_limits(box, right - left, 1)
 }
 
-pub spec fn Placed.is_painted_as(self, rect: Rect) -> Bool {
-  @across.rounds_to(rect.left, rect.right)
-    and @down.rounds_to(rect.top, rect.bottom)
-    and rect.color == @color
+pub spec fn Placed.is_painted_as(self, box: PaintedBox) -> Bool {
+  @across.rounds_to(box.rect.left, box.rect.right)
+    and @down.rounds_to(box.rect.top, box.rect.bottom)
+    and box.color == @color
 }
 
-fn Placed.painted(self) -> Rect {
+fn Placed.painted(self) -> PaintedBox {
   (left, right) = @across.nearest_pixels()
   (top, bottom) = @down.nearest_pixels()
-  Rect { left, top, right, bottom, color: @color }
+  PaintedBox { rect: Rect { left, top, right, bottom }, color: @color }
 }
 
 pub data Layout { frame_width: Int, frame_height: Int, boxes: List<Placed> }

@@ -8,7 +8,10 @@ const three = Row { width: 90, gap: 10, wrap: :wrap, boxes: [plain, plain, plain
 
 // Describes each box as left..right@top.
 fn places(row: Row) -> Text {
-  lay_out(row).painted().boxes.map(box => "{box.left}..{box.right}@{box.top}").join(" ")
+  lay_out(row)
+    .painted().boxes
+    .map(box => "{box.rect.left}..{box.rect.right}@{box.rect.top}")
+    .join(" ")
 }
 
 test "a box stays on a line that it fits exactly, and wraps with a pixel less" {
@@ -72,7 +75,7 @@ test "boxes grow before they're justified" {
 
 // Describes each box as top..bottom.
 fn levels(row: Row) -> Text {
-  lay_out(row).painted().boxes.map(box => "{box.top}..{box.bottom}").join(" ")
+  lay_out(row).painted().boxes.map(box => "{box.rect.top}..{box.rect.bottom}").join(" ")
 }
 
 const short = BoxStyle { ..plain, height: 20 }

@@ -2,7 +2,7 @@
 // can't make them differ.
 import markup
 import ./colors { frame_color }
-import ./pictures { Rect }
+import ./pictures { PaintedBox }
 import ./rows { BoxStyle }
 import ./suite { Test }
 import ./viewports { Viewport, viewport }
@@ -38,9 +38,10 @@ pub fn twin_page(kept: Test) -> Text {
   page(head, viewport(twin), style, twin.boxes.map(box => fixed_style(box)))
 }
 
-fn fixed_style(box: Rect) -> Text {
-  "position: absolute; left: {box.left}px; top: {box.top}px; width: {box.right - box.left}px; "
-    + "height: {box.bottom - box.top}px; background: {box.color.css()}"
+fn fixed_style(box: PaintedBox) -> Text {
+  rect = box.rect
+  "position: absolute; left: {rect.left}px; top: {rect.top}px; width: {rect.right - rect.left}px; "
+    + "height: {rect.bottom - rect.top}px; background: {box.color.css()}"
 }
 
 // This is Text, because Html allows no keywords to be put in a style. The styles hold only numbers,

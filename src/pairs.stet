@@ -14,19 +14,19 @@ pub type Pair { pub readonly row: Row, pub readonly target: Feature, pub readonl
   claim @twin.boxes.size == @row.boxes.size
   claim every at, box in @twin.boxes {
     box.color == @row.boxes[at].color
-      and flex.is_within_limits(@row.boxes[at], box.right - box.left, 1)
+      and flex.is_within_limits(@row.boxes[at], box.rect.right - box.rect.left, 1)
   }
   // An auto row's frame is tall enough for its boxes.
   claim if @row.height is none {
-    every box in @twin.boxes { 0 <= box.top and box.bottom <= @twin.frame_height }
+    every box in @twin.boxes { 0 <= box.rect.top and box.rect.bottom <= @twin.frame_height }
   }
   // No box overflows in a direction where a space- value placed it.
   claim if @row.justify_content is :space_between | :space_around | :space_evenly {
-    every box in @twin.boxes { 0 <= box.left and box.right <= @twin.frame_width }
+    every box in @twin.boxes { 0 <= box.rect.left and box.rect.right <= @twin.frame_width }
   }
   claim if @row.wrap != :nowrap
       and @row.align_content is :space_between | :space_around | :space_evenly {
-        every box in @twin.boxes { 0 <= box.top and box.bottom <= @twin.frame_height }
+        every box in @twin.boxes { 0 <= box.rect.top and box.rect.bottom <= @twin.frame_height }
       }
   // A tester can see it whole.
   claim viewport(@twin).width <= 16_384 and viewport(@twin).height <= 16_384
@@ -61,8 +61,8 @@ pub fn pair_up(row: Row, target: Feature) -> Pair {
   // Nothing was rounded: each edge of the twin is exactly where the layout put it.
   claim if succeeds {
     every at, box in lay_out(row).boxes {
-      box.across.is_at(result.twin.boxes[at].left, result.twin.boxes[at].right)
-        and box.down.is_at(result.twin.boxes[at].top, result.twin.boxes[at].bottom)
+      box.across.is_at(result.twin.boxes[at].rect.left, result.twin.boxes[at].rect.right)
+        and box.down.is_at(result.twin.boxes[at].rect.top, result.twin.boxes[at].rect.bottom)
     }
   }
 
@@ -94,13 +94,13 @@ pub fn pair_up(row: Row, target: Feature) -> Pair {
   if max(window.width, window.height) > max_viewport_side { fail Dropped.too_large }
 
   // Nothing was rounded, so the limits on the exact widths hold for the twin's too.
-  prove every at, box in twin.boxes { exact.boxes[at].across.is_at(box.left, box.right) }
+  prove every at, box in twin.boxes { exact.boxes[at].across.is_at(box.rect.left, box.rect.right) }
 
   // The prover can manage without this step, but not reliably.
   prove every at, box in twin.boxes {
-    flex.is_within_limits(row.boxes[at], box.right - box.left, 1)
+    flex.is_within_limits(row.boxes[at], box.rect.right - box.rect.left, 1)
   } by {
-    layout.whole_pixels_keep_limits(exact.boxes[at], row.boxes[at], box.left, box.right)
+    layout.whole_pixels_keep_limits(exact.boxes[at], row.boxes[at], box.rect.left, box.rect.right)
   }
 
   Pair { row, target, twin }

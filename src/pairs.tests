@@ -7,14 +7,14 @@ const blue = BoxStyle { color: Color.named(:blue), width: 0, grow: 1 }
 const pink = BoxStyle { color: Color.named(:pink), width: 0, grow: 1 }
 
 test "a case with an edge between pixels is dropped" {
-  expect pair_up(Row { width: 100, boxes: [blue, pink] }, :grow).twin.boxes[1].left == 50
+  expect pair_up(Row { width: 100, boxes: [blue, pink] }, :grow).twin.boxes[1].rect.left == 50
   expect pair_up(Row { width: 101, boxes: [blue, pink] }, :grow) fails :between_pixels
 }
 
 test "a limit that's never reached tests nothing" {
   boxes: List<BoxStyle> = [BoxStyle { ..blue, max_width: 50 }, pink]
   expect pair_up(Row { width: 100, boxes }, :max_width) fails :picture_unchanged
-  expect pair_up(Row { width: 102, boxes }, :max_width).twin.boxes[0].right == 50
+  expect pair_up(Row { width: 102, boxes }, :max_width).twin.boxes[0].rect.right == 50
 }
 
 test "a change too small to paint tests nothing" {
@@ -35,7 +35,7 @@ test "a box that only grows over its own color tests nothing" {
   grey = BoxStyle { ..blue, color: Color { rgb: 0xdddddd } }
   white = BoxStyle { ..blue, color: Color { rgb: 0xffffff } }
   expect pair_up(Row { width: 90, boxes: [grey] }, :grow) fails :picture_unchanged
-  expect pair_up(Row { width: 90, boxes: [white] }, :grow).twin.boxes[0].right == 90
+  expect pair_up(Row { width: 90, boxes: [white] }, :grow).twin.boxes[0].rect.right == 90
 
   // These overflow onto the page if they don't shrink.
   expect pair_up(
@@ -45,7 +45,7 @@ test "a box that only grows over its own color tests nothing" {
   expect pair_up(
     Row { width: 90, boxes: [BoxStyle { ..grey, width: 99 }] },
     :shrink,
-  ).twin.boxes[0].right == 90
+  ).twin.boxes[0].rect.right == 90
 }
 
 test "a row that fits on one line doesn't test wrapping" {
@@ -120,7 +120,7 @@ test "each kind of stretching shows by itself" {
     Row { ..row, wrap: :wrap, align_content: :stretch, align_items: :flex_end, boxes: [blue] },
   )
 
-  expect pair_up(stretching, :stretch).twin.boxes[0].bottom == 90
+  expect pair_up(stretching, :stretch).twin.boxes[0].rect.bottom == 90
 }
 
 test "cases are kept and dropped as the model's pixels say" (seed: u64) {

@@ -3,34 +3,13 @@ import ./colors { Color, frame_color, page_color }
 
 part proofs/pictures
 
-// The left and top edges are inside it, and the right and bottom ones aren't.
-pub data Rect { left: Int, top: Int, right: Int, bottom: Int, color: Color }
+// A part of the page. The left and top edges are inside it, and the right and bottom ones aren't.
+pub data Rect { left: Int, top: Int, right: Int, bottom: Int }
 
-fn Rect.covers(self, x: Int, y: Int) -> Bool { @left <= x < @right and @top <= y < @bottom }
+pub fn Rect.covers(self, x: Int, y: Int) -> Bool { @left <= x < @right and @top <= y < @bottom }
 
-// The frame's top left corner is at (0, 0). Boxes may stick out of it on any side.
-pub data Picture { frame_width: Int, frame_height: Int, boxes: List<Rect> }
-
-pub fn Picture.paint_at(self, x: Int, y: Int) -> Color {
-  if @boxes.find_last_where(box => box.covers(x, y)) is some(at) { return @boxes[at].color }
-  if 0 <= x < @frame_width and 0 <= y < @frame_height { frame_color } else { page_color }
-}
-
-// A part of the page, measured as a Rect is.
-pub data Area { left: Int, top: Int, right: Int, bottom: Int }
-
-pub fn Area.covers(self, x: Int, y: Int) -> Bool { @left <= x < @right and @top <= y < @bottom }
-
-fn Rect.area(self) -> Area {
-  Area { left: @left, top: @top, right: @right, bottom: @bottom }
-}
-
-fn Picture.frame(self) -> Area {
-  Area { left: 0, top: 0, right: @frame_width, bottom: @frame_height }
-}
-
-fn Area.clipped_to(self, other: Area) -> Area {
-  Area {
+fn Rect.clipped_to(self, other: Rect) -> Rect {
+  Rect {
     left: max(@left, other.left),
     top: max(@top, other.top),
     right: min(@right, other.right),
@@ -42,16 +21,30 @@ pub spec fn Rect.is_clear_of(self, other: Rect) -> Bool {
   @right <= other.left or other.right <= @left or @bottom <= other.top or other.bottom <= @top
 }
 
+pub data PaintedBox { rect: Rect, color: Color }
+
+// The frame's top left corner is at (0, 0). Boxes may stick out of it on any side.
+pub data Picture { frame_width: Int, frame_height: Int, boxes: List<PaintedBox> }
+
+pub fn Picture.paint_at(self, x: Int, y: Int) -> Color {
+  if @boxes.find_last_where(box => box.rect.covers(x, y)) is some(at) { return @boxes[at].color }
+  if 0 <= x < @frame_width and 0 <= y < @frame_height { frame_color } else { page_color }
+}
+
+fn Picture.frame(self) -> Rect {
+  Rect { left: 0, top: 0, right: @frame_width, bottom: @frame_height }
+}
+
 pub spec fn Picture.has_no_overlap(self) -> Bool {
   every later in 0..@boxes.size {
-    every earlier in 0..later { @boxes[earlier].is_clear_of(@boxes[later]) }
+    every earlier in 0..later { @boxes[earlier].rect.is_clear_of(@boxes[later].rect) }
   }
 }
 
 // Whether every pixel in the area is the same. Different boxes can make the same picture, since a
 // box may be empty, touch another of its color, or have the color of the frame or the page behind
 // it.
-pub fn Picture.looks_like(self, other: Picture, area: Area) -> Bool {
+pub fn Picture.looks_like(self, other: Picture, area: Rect) -> Bool {
   proved require @has_no_overlap() and other.has_no_overlap()
   claim result == every x: Int, y: Int {
     if area.covers(x, y) { @paint_at(x, y) == other.paint_at(x, y) }
@@ -92,7 +85,7 @@ pub fn Picture.looks_like(self, other: Picture, area: Area) -> Bool {
 // Every pixel's number is 0 just when every amount is.
 data Corners { amounts: Map<(Int, Int), Int> }
 
-fn Corners.add(edit self, patch: Area, amount: Int) {
+fn Corners.add(edit self, patch: Rect, amount: Int) {
   claim every x: Int, y: Int {
     @at(x, y) == (old self).at(x, y) + patch.corner(amount, x, y)
   }
@@ -107,7 +100,7 @@ fn Corners.add(edit self, patch: Area, amount: Int) {
 
 // Adds or subtracts each pixel's color, less the page's. A box adds its own color less the one
 // that's behind it, which is the frame's or the page's, since no other box is there.
-fn Corners.add_picture(edit self, picture: Picture, area: Area, sign: Int) {
+fn Corners.add_picture(edit self, picture: Picture, area: Rect, sign: Int) {
   proved require picture.has_no_overlap() and sign is 1 | -1
   claim every x: Int, y: Int {
     @at(x, y) == (old self).at(x, y) + sign * picture.corner(picture.boxes, area, x, y)
@@ -120,7 +113,7 @@ fn Corners.add_picture(edit self, picture: Picture, area: Area, sign: Int) {
       @at(x, y) == (old self).at(x, y) + sign * picture.corner(picture.boxes[..at], area, x, y)
     }
 
-    patch = box.area().clipped_to(area)
+    patch = box.rect.clipped_to(area)
     on_frame = patch.clipped_to(frame)
     if on_frame == patch {
       @add(patch, sign * (shade(box.color) - shade(frame_color)))

@@ -1,4 +1,4 @@
-const everywhere = Area {
+const everywhere = Rect {
   left: Int.min_value(),
   top: Int.min_value(),
   right: Int.max_value(),
@@ -9,7 +9,11 @@ const blue = Color.named(:blue)
 const pink = Color.named(:pink)
 
 fn strip(spans: [(Int, Int, Color)]) -> Picture {
-  boxes = spans.map(((left, right, color)) => Rect { left, top: 0, right, bottom: 4, color })
+  boxes = spans.map(((left, right, color)) => PaintedBox {
+    rect: Rect { left, top: 0, right, bottom: 4 },
+    color,
+  })
+
   Picture { frame_width: 10, frame_height: 4, boxes }
 }
 
@@ -38,15 +42,15 @@ test "a box shows unless it has just the color that's behind it" {
 
 test "only a difference inside the area counts, even if no edge is there" {
   (x, y) = (each(-4..8), each(-2..6))
-  one_pixel = Area { left: x, top: y, right: x + 1, bottom: y + 1 }
+  one_pixel = Rect { left: x, top: y, right: x + 1, bottom: y + 1 }
   expect strip([(-2, 5, blue)]).looks_like(strip([]), one_pixel) == not (-2 <= x < 5 and 0 <= y < 4)
 }
 
 // The proofs about which cases are kept take this as their definition of a picture.
 test "a box and the frame paint up to their right and bottom edges, but not on them" {
-  boxes: List<Rect> = [
-    Rect { left: -1, top: 0, right: 1, bottom: 1, color: blue },
-    Rect { left: 1, top: 1, right: 3, bottom: 3, color: pink },
+  boxes: List<PaintedBox> = [
+    PaintedBox { rect: Rect { left: -1, top: 0, right: 1, bottom: 1 }, color: blue },
+    PaintedBox { rect: Rect { left: 1, top: 1, right: 3, bottom: 3 }, color: pink },
   ]
 
   picture = Picture { frame_width: 4, frame_height: 3, boxes }
