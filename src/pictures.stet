@@ -1,7 +1,7 @@
 // What a tester sees: colored rectangles on whole pixels, over the row's grey frame.
 import ./colors { Color, frame_color, page_color }
 
-part proofs/pictures
+part comparison, proofs/comparison
 
 // A part of the page. The left and top edges are inside it, and the right and bottom ones aren't.
 pub data Rect { left: Int, top: Int, right: Int, bottom: Int }
@@ -26,6 +26,9 @@ pub data PaintedBox { rect: Rect, color: Color }
 // The frame's top left corner is at (0, 0). Boxes may stick out of it on any side.
 pub data Picture { frame_width: Int, frame_height: Int, boxes: List<PaintedBox> }
 
+// The color of one pixel. The program never calls this. It's the definition that `looks_like` and
+// the claims about kept cases are held to, so keep it plain, and apart from the code that they
+// check.
 pub fn Picture.paint_at(self, x: Int, y: Int) -> Color {
   if @boxes.find_last_where(box => box.rect.covers(x, y)) is some(at) { return @boxes[at].color }
   if 0 <= x < @frame_width and 0 <= y < @frame_height { frame_color } else { page_color }
@@ -40,100 +43,3 @@ pub spec fn Picture.has_no_overlap(self) -> Bool {
     every earlier in 0..later { @boxes[earlier].rect.is_clear_of(@boxes[later].rect) }
   }
 }
-
-// Whether every pixel in the area is the same. Different boxes can make the same picture, since a
-// box may be empty, touch another of its color, or have the color of the frame or the page behind
-// it.
-pub fn Picture.looks_like(self, other: Picture, area: Rect) -> Bool {
-  proved require @has_no_overlap() and other.has_no_overlap()
-  claim result == every x: Int, y: Int {
-    if area.covers(x, y) { @paint_at(x, y) == other.paint_at(x, y) }
-  }
-
-  if self == other { return true }
-
-  var difference = Corners { amounts: Map() }
-  difference.amounts.reserve(4 * @boxes.size + 8)
-  difference.add_picture(self, area, 1)
-  difference.add_picture(other, area, -1)
-
-  // This step only says what's now in `difference`.
-  prove every x: Int, y: Int {
-    difference.at(x, y) == @corner(@boxes, area, x, y) - other.corner(other.boxes, area, x, y)
-  }
-
-  for (x, y), amount in difference.amounts {
-    if amount != 0 {
-      proof corner_shows(self, other, area, x, y)
-      return false
-    }
-  }
-
-  prove every x: Int, y: Int {
-    if area.covers(x, y) { @paint_at(x, y) == other.paint_at(x, y) }
-  } by {
-    corners_decide(self, other, area, x, y)
-    shade_is_paint(self, area, x, y)
-    shade_is_paint(other, area, x, y)  // The same goes for both.
-  }
-
-  true
-}
-
-// A number for each pixel, which is the sum of the amounts at or above it and at or left of it. So
-// a rectangle of any size takes four amounts, and those of two that touch cancel along the edge.
-// Every pixel's number is 0 just when every amount is.
-data Corners { amounts: Map<(Int, Int), Int> }
-
-fn Corners.add(edit self, patch: Rect, amount: Int) {
-  claim every x: Int, y: Int {
-    @at(x, y) == (old self).at(x, y) + patch.corner(amount, x, y)
-  }
-
-  if patch.left >= patch.right or patch.top >= patch.bottom { return }
-
-  @amounts.get_or_insert((patch.left, patch.top), 0) += amount
-  @amounts.get_or_insert((patch.right, patch.top), 0) -= amount
-  @amounts.get_or_insert((patch.left, patch.bottom), 0) -= amount
-  @amounts.get_or_insert((patch.right, patch.bottom), 0) += amount
-}
-
-// Adds or subtracts each pixel's color, less the page's. A box adds its own color less the one
-// that's behind it, which is the frame's or the page's, since no other box is there.
-fn Corners.add_picture(edit self, picture: Picture, area: Rect, sign: Int) {
-  proved require picture.has_no_overlap() and sign is 1 | -1
-  claim every x: Int, y: Int {
-    @at(x, y) == (old self).at(x, y) + sign * picture.corner(picture.boxes, area, x, y)
-  }
-
-  frame = picture.frame()
-  @add(frame.clipped_to(area), sign * shade(frame_color))
-  for at, box in picture.boxes {
-    invariant every x: Int, y: Int {
-      @at(x, y) == (old self).at(x, y) + sign * picture.corner(picture.boxes[..at], area, x, y)
-    }
-
-    patch = box.rect.clipped_to(area)
-    on_frame = patch.clipped_to(frame)
-    if on_frame == patch {
-      @add(patch, sign * (shade(box.color) - shade(frame_color)))
-    } else {
-      @add(patch, sign * shade(box.color))
-      @add(on_frame, -sign * shade(frame_color))
-    }
-
-    prove every x: Int, y: Int {
-      picture.corner(picture.boxes[..at + 1], area, x, y)
-        == picture.corner(picture.boxes[..at], area, x, y)
-          + patch.corner(shade(box.color), x, y)
-          - on_frame.corner(shade(frame_color), x, y)
-    } by {
-      box_adds_its_shade(picture, at, area, x, y)
-      box_adds_its_shade(picture, at, area, x - 1, y)
-      box_adds_its_shade(picture, at, area, x, y - 1)
-      box_adds_its_shade(picture, at, area, x - 1, y - 1)
-    }
-  }
-}
-
-fn shade(color: Color) -> Int { Int(color.rgb) - Int(page_color.rgb) }
