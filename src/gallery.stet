@@ -103,7 +103,7 @@ fn section(kept: Test) -> Html {
     <section id="{kept.name}">
     <h2>{kept.name}</h2>
     <p>Width {row.width}px, gap {row.gap}px, {row.direction.css}, {row.wrap.css},
-    {row.text_direction.name}{settings_caption(row)}. Expected box widths: {widths}.</p>
+    {row.text_direction.name}{height_and_alignment_caption(row)}. Expected box widths: {widths}.</p>
     <table><tr>
     {cell("Flexible layout", kept.page_file(), window)}
     {cell("Fixed positions", kept.twin_file(), window)}
@@ -113,13 +113,14 @@ fn section(kept: Test) -> Html {
     """
 }
 
-// Continues the sentence about the row, and adds one for each box that has settings of its own.
-fn settings_caption(row: Row) -> Text {
+// Continues the sentence about the row, and adds one for each box with a height or an alignment of
+// its own.
+fn height_and_alignment_caption(row: Row) -> Text {
   var caption = ""
-  for setting in row.settings() { caption.add(", {setting.property} {setting.value}") }
+  for item in row.height_and_alignment() { caption.add(", {item.property} {item.value}") }
   for at, box in row.boxes {
-    settings = box.settings().map(setting => "{setting.property} {setting.value}")
-    if not settings.is_empty() { caption.add(". Box {at + 1}: {settings.join(", ")}") }
+    own = box.height_and_alignment().map(item => "{item.property} {item.value}")
+    if not own.is_empty() { caption.add(". Box {at + 1}: {own.join(", ")}") }
   }
 
   caption

@@ -3,7 +3,7 @@
 import markup
 import ./colors { frame_color }
 import ./pictures { PaintedBox }
-import ./rows { BoxStyle }
+import ./rows { BoxStyle, Declaration, default_box_height }
 import ./suite { Test }
 import ./viewports { Viewport, viewport }
 
@@ -19,16 +19,25 @@ pub fn test_page(kept: Test) -> Text {
 
   var style = "display: flex; flex-flow: {row.direction.css} {row.wrap.css}; "
     + "direction: {row.text_direction.name}; gap: {row.gap}px; width: {row.width}px"
-  for setting in row.settings() { style.add("; {setting.property}: {setting.value}") }
+  declare(edit style, row.height_and_alignment())
 
   page(head, viewport(kept.pair.twin), style, row.boxes.map(box => flexible_style(box)))
 }
 
 fn flexible_style(box: BoxStyle) -> Text {
   max_width = if box.max_width is some(width) { "{width}px" } else { "none" }
-  align_self = if box.align_self is some(alignment) { "; align-self: {alignment.css}" } else { "" }
-  "flex: {box.grow} {box.shrink} {box.width}px; min-width: {box.min_width}px; "
-    + "max-width: {max_width}; height: {box.css_height()}{align_self}; background: {box.color.css()}"
+  var style = "flex: {box.grow} {box.shrink} {box.width}px; min-width: {box.min_width}px; "
+    + "max-width: {max_width}"
+
+  // This default is ours and not CSS's, so the browser has to be told it.
+  if box.height == default_box_height { style.add("; height: {default_box_height}px") }
+  declare(edit style, box.height_and_alignment())
+  style.add("; background: {box.color.css()}")
+  style
+}
+
+fn declare(edit style: Text, declarations: [Declaration]) {
+  for item in declarations { style.add("; {item.property}: {item.value}") }
 }
 
 pub fn twin_page(kept: Test) -> Text {

@@ -82,44 +82,45 @@ pub fn Row.starts_at_right(self) -> Bool {
   (@direction == :row_reverse) != (@text_direction == :rtl)
 }
 
-// A height or an alignment that isn't its default, as CSS spells it. Tests' names are made from
-// these, so their spelling and order must not change.
-pub data Setting { property: Text, value: Text }
+// A property and its value, as CSS spells them.
+pub data Declaration { property: Str, value: Text }
 
-pub fn Row.settings(self) -> List<Setting> {
-  var settings = List<Setting>()
-  if @height is some(height) {
-    settings.push(Setting { property: "height", value: "{height}px" })
-  }
+// Those of the row's height and alignment that aren't their defaults. Test pages, captions and
+// tests' names are all made from these, so their spelling and order must not change.
+pub fn Row.height_and_alignment(self) -> List<Declaration> {
+  var found = List<Declaration>()
+  if @height is not none { found.push(height_declaration(@height)) }
 
   if @justify_content != :flex_start {
-    settings.push(Setting { property: "justify-content", value: @justify_content.css })
+    found.push(Declaration { property: "justify-content", value: @justify_content.css })
   }
 
   if @align_content != :stretch {
-    settings.push(Setting { property: "align-content", value: @align_content.css })
+    found.push(Declaration { property: "align-content", value: @align_content.css })
   }
 
   if @align_items != :stretch {
-    settings.push(Setting { property: "align-items", value: @align_items.css })
+    found.push(Declaration { property: "align-items", value: @align_items.css })
   }
 
-  settings
+  found
 }
 
-pub fn BoxStyle.settings(self) -> List<Setting> {
-  var settings = List<Setting>()
-  if @height != default_box_height {
-    settings.push(Setting { property: "height", value: @css_height() })
-  }
+// The same for a box.
+pub fn BoxStyle.height_and_alignment(self) -> List<Declaration> {
+  var found = List<Declaration>()
+  if @height != default_box_height { found.push(height_declaration(@height)) }
 
   if @align_self is some(alignment) {
-    settings.push(Setting { property: "align-self", value: alignment.css })
+    found.push(Declaration { property: "align-self", value: alignment.css })
   }
 
-  settings
+  found
 }
 
-pub fn BoxStyle.css_height(self) -> Text {
-  if @height is some(height) { "{height}px" } else { "auto" }
+fn height_declaration(height: Amount?) -> Declaration {
+  Declaration {
+    property: "height",
+    value: if height is some(pixels) { "{pixels}px" } else { "auto" },
+  }
 }

@@ -18,11 +18,11 @@ fn test_name(scenario_name: Str, row: Row) -> Text {
   claim result.size == scenario_name.size + 1 + 2 * hash_bytes
 
   var values = "{row.width} {row.gap} {row.wrap.css} {row.direction.css} {row.text_direction.name}"
-  for setting in row.settings() { values.add(" {setting.property}={setting.value}") }
+  for item in row.height_and_alignment() { values.add(" {item.property}={item.value}") }
   for box in row.boxes {
     values.add(";{box.color.word()} {box.width} {box.grow} {box.shrink} {box.min_width}")
     if box.max_width is some(max_width) { values.add(" {max_width}") }
-    for setting in box.settings() { values.add(" {setting.property}={setting.value}") }
+    for item in box.height_and_alignment() { values.add(" {item.property}={item.value}") }
   }
 
   "{scenario_name}-{codec.hex(sha256.sha256(values)[..hash_bytes])}"
