@@ -48,7 +48,7 @@ pub fn page(groups: [Group], index: Int) -> Html {
 }
 
 fn summary(groups: [Group]) -> Html {
-  var lines = List<Html>(), earlier_tests = 0
+  var lines: Html = "", earlier_tests = 0
   for group in groups {
     name: Html = if group.tests.first() is some(first) {
       "<a href=\"./{file_name(earlier_tests / pairs_per_page)}#{first.name}\">{group.name}</a>"
@@ -56,33 +56,30 @@ fn summary(groups: [Group]) -> Html {
       "{group.name}"
     }
 
-    counts = Dropped.all.map<Html>(reason => "<td>{group.dropped.count(reason)}</td>")
-    lines.push("""
-      <tr><td>{name}</td><td>{group.target.word}</td><td>{group.tests.size}</td>
-      {in_lines(counts, 3)}</tr>
+    lines.add("<tr><td>{name}</td><td>{group.target.word}</td><td>{group.tests.size}</td>")
+    for at, reason in Dropped.all {
+      lines.add("{line_break(at, 3)}<td>{group.dropped.count(reason)}</td>")
+    }
 
-      """)
+    lines.add("</tr>\n")
     earlier_tests += group.tests.size
   }
 
-  headings = Dropped.all.map<Html>(reason => "<th>Dropped: {reason.label}</th>")
+  var headings: Html = "<th>Scenario</th><th>Target</th><th>Kept</th>"
+  for at, reason in Dropped.all {
+    headings.add("{line_break(at, 2)}<th>Dropped: {reason.label}</th>")
+  }
+
   """
     <table class="summary">
-    <tr><th>Scenario</th><th>Target</th><th>Kept</th>
-    {in_lines(headings, 2)}</tr>
+    <tr>{headings}</tr>
     {lines}</table>
     """
 }
 
-// Puts this many cells on each line of the page's source.
-fn in_lines(cells: [Html], per_line: Int) -> Html {
-  var parts = List<Html>()
-  for at, item in cells {
-    if at > 0 and at % per_line == 0 { parts.push("\n") }
-    parts.push(item)
-  }
-
-  "{parts}"
+// What goes before a cell, to give the page's source this many of them on a line.
+fn line_break(at: Int, per_line: Int) -> Str {
+  if at % per_line == 0 { "\n" } else { "" }
 }
 
 fn navigation(index: Int, count: Int) -> Html {

@@ -62,17 +62,17 @@ fn warn_if_large(from: Scenario) {
   }
 }
 
-fn drop_counts(group: Group) -> Text {
-  Dropped.all
-    .filter(reason => reason.is_summarized_at_zero or group.dropped.count(reason) > 0)
-    .map(reason => "{group.dropped.count(reason)} {reason.phrase(group.target)}")
-    .join(", ")
-}
-
 fn print_summary(group: Group) {
-  Console.print(
-    "{group.name}: kept {group.tests.size} of {group.combinations()} ({drop_counts(group)})"
-  )
+  var line = "{group.name}: kept {group.tests.size} of {group.combinations()} ("
+  var separator: Str = ""
+  for reason in Dropped.all {
+    count = group.dropped.count(reason)
+    if count == 0 and not reason.is_summarized_at_zero { continue }
+    line.add("{separator}{count} {reason.phrase(group.target)}")
+    separator = ", "
+  }
+
+  Console.print("{line})")
 
   if group.tests.is_empty() { io.print_error("flexpairs: {group.name} has no tests") }
 }

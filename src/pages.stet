@@ -26,8 +26,8 @@ pub fn test_page(kept: Test) -> Text {
 
 fn flexible_style(box: BoxStyle) -> Text {
   max_width = if box.max_width is some(width) { "{width}px" } else { "none" }
-  var style = "flex: {box.grow} {box.shrink} {box.width}px; min-width: {box.min_width}px; "
-    + "max-width: {max_width}"
+  var style = "flex: {box.grow} {box.shrink} {box.width}px; min-width: {box.min_width}px"
+  style.add("; max-width: {max_width}")
 
   // This default is ours and not CSS's, so the browser has to be told it.
   if box.height == default_box_height { style.add("; height: {default_box_height}px") }
