@@ -146,11 +146,9 @@ fn Layout.drawing(self) -> model.Drawing {
 
 test "every edge is exactly where the model puts it" (seed: u64) {
   var rng = random.new(seed)
-  for _ in 0..200 {
+  for _ in 0..400 {
     row = model.random_row(edit rng)
-    aligned = model.realigned(row, edit rng)
     expect lay_out(row).drawing() == model.draw(row)
-    expect lay_out(aligned).drawing() == model.draw(aligned)
   }
 }
 
@@ -158,12 +156,23 @@ fn widths(row: Row) -> List<model.Ratio> {
   lay_out(row).drawing().boxes.map(box => box.right.minus(box.left))
 }
 
+fn with_default_heights_and_alignment(row: Row) -> Row {
+  Row {
+    ..row,
+    height: none,
+    justify_content: :flex_start,
+    align_content: :stretch,
+    align_items: :stretch,
+    boxes: row.boxes.map(box => BoxStyle { ..box, height: 40, align_self: none }),
+  }
+}
+
 test "heights and alignment change no box's width or line" (seed: u64) {
   var rng = random.new(seed)
-  for _ in 0..200 {
+  for _ in 0..400 {
     row = model.random_row(edit rng)
-    aligned = model.realigned(row, edit rng)
-    expect widths(aligned) == widths(row)
-    expect break_lines(aligned).map(line => line.size) == break_lines(row).map(line => line.size)
+    other = with_default_heights_and_alignment(row)
+    expect widths(row) == widths(other)
+    expect break_lines(row).map(line => line.size) == break_lines(other).map(line => line.size)
   }
 }

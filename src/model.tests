@@ -272,7 +272,9 @@ pub fn draw_lacking(take row: Row, feature: Feature) -> Drawing {
 }
 
 // A row with small numbers and two colors, so that ties, limits and hidden edges are common. In
-// half of the rows, either color may be the frame's, the page's or any at all.
+// half of the rows, either color may be the frame's, the page's or any at all. Half of them have
+// only default heights and alignment, which would otherwise be rare. In the rest, each still keeps
+// its default often enough for the others to be tried alone.
 pub fn random_row(edit rng: random.Rng) -> Row {
   var pair = [Color.named(:blue), Color.named(:orange)]
   if rng.below(2) == 0 {
@@ -290,7 +292,7 @@ pub fn random_row(edit rng: random.Rng) -> Row {
     max_width: if rng.below(2) == 0 { rng.below(16) } else { none },
   })
 
-  Row {
+  var row = Row {
     width: rng.below(40),
     gap: rng.below(3),
     wrap: Wrap.all[rng.below(3)],
@@ -298,15 +300,9 @@ pub fn random_row(edit rng: random.Rng) -> Row {
     text_direction: TextDirection.all[rng.below(2)],
     boxes,
   }
-}
 
-pub fn random_case(edit rng: random.Rng, is_aligned: Bool) -> Row {
-  row = random_row(edit rng)
-  if is_aligned { realigned(row, edit rng) } else { row }
-}
+  if rng.below(2) == 0 { return row }
 
-// The row with any heights and alignment. Each keeps its default often enough to be tried alone.
-pub fn realigned(take row: Row, edit rng: random.Rng) -> Row {
   if rng.below(3) > 0 { row.height = rng.below(30) }
   if rng.below(2) == 0 { row.justify_content = Distribution.all[1 + rng.below(6)] }
   if rng.below(3) > 0 { row.align_content = Distribution.all[rng.below(7)] }
@@ -320,4 +316,9 @@ pub fn realigned(take row: Row, edit rng: random.Rng) -> Row {
   }
 
   row
+}
+
+// This many random rows for each target.
+pub fn random_cases(edit rng: random.Rng, per_target: Size) -> List<(Row, Feature)> {
+  Feature.all.flat_map(target => List.filled_by(per_target, _ => (random_row(edit rng), target)))
 }

@@ -1,7 +1,6 @@
 import random
 import ./browser
 import ./colors { Color, Palette }
-import ./features { Feature }
 import ./model
 import ./pairs { pair_up }
 import ./rows { Row }
@@ -70,10 +69,9 @@ test "no two named colors are the same, and none is the frame's or the page's" {
 }
 
 test "both pages draw the same boxes, all inside the viewport" (seed: u64) {
-  is_aligned = each(false, true)
   var rng = random.new(seed)
-  for target in Feature.all {
-    pair = pair_up(model.random_case(edit rng, is_aligned), target) catch _ { continue }
+  for (row, target) in model.random_cases(edit rng, per_target: 2) {
+    pair = pair_up(row, target) catch _ { continue }
     kept = Test { name: "a-1", pair }
     screen = browser.render(test_page(kept))
     expect screen == browser.render(twin_page(kept))
@@ -91,11 +89,9 @@ test "both pages draw the same boxes, all inside the viewport" (seed: u64) {
 
 test "a browser that lacks the target draws a difference inside the viewport" (seed: u64) {
   extra_gap = each(0, viewports.margin)
-  is_aligned = each(false, true)
   var rng = random.new(seed)
-  for target in Feature.all {
+  for (row, target) in model.random_cases(edit rng, per_target: 2) {
     // A gap that's wider than the margin could put the only difference out of sight.
-    row = model.random_case(edit rng, is_aligned)
     pair = pair_up(Row { ..row, gap: row.gap + extra_gap }, target) catch _ { continue }
 
     window = viewport(pair.twin)

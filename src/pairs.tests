@@ -124,10 +124,8 @@ test "each kind of stretching shows by itself" {
 }
 
 test "cases are kept and dropped as the model's pixels say" (seed: u64) {
-  is_aligned = each(false, true)
   var rng = random.new(seed)
-  for target in Feature.all {
-    row = model.random_case(edit rng, is_aligned)
+  for (row, target) in model.random_cases(edit rng, per_target: 2) {
     drawing = model.draw(row)
     lacking = model.draw_lacking(row, target)
     if model.is_disputed(row) {
@@ -144,11 +142,10 @@ test "cases are kept and dropped as the model's pixels say" (seed: u64) {
 
 // The model's pixels would be too slow at this size, so it only judges the size.
 test "near the largest size, a case is too large just when the model says so" (seed: u64) {
-  is_aligned = each(false, true)
   var rng = random.new(seed)
-  for target in Feature.all {
-    var row = model.random_case(edit rng, is_aligned)
-    match rng.below(if is_aligned { 5 } else { 3 }) {
+  for (small, target) in model.random_cases(edit rng, per_target: 4) {
+    var row = copy small
+    match rng.below(5) {
       0 => row.width += 16_350
       1 => row.gap += 16_280 / max(row.boxes.size - 1, 1)
       2 => row.boxes.push(BoxStyle { ..blue, min_width: 16_340 + rng.below(40) })

@@ -102,19 +102,24 @@ test "rows that differ only in one bit of a color have different names" (color: 
     != test_name("a", Row { width: 9, boxes: [BoxStyle { color: other, width: 1 }] })
 }
 
-test "rows that differ only in heights and alignment have different names" {
-  var rng = random.new(1), row_by_name = Map<Text, Row>()
-  box = BoxStyle { color: Color.named(:blue), width: 1 }
-  for count in 0..20_000 {
-    row = model.realigned(Row { width: 9, boxes: List.filled(count % 3, box) }, edit rng)
-    expect row_by_name.get_or_insert(test_name("a", row), row) == row
-  }
+// A row with these heights and alignment, and always the same values otherwise.
+fn only_heights_and_alignment(row: Row) -> Row {
+  boxes = row.boxes.first_items(row.boxes.size % 3).map(box => BoxStyle {
+    color: Color.named(:blue),
+    width: 1,
+    height: box.height,
+    align_self: box.align_self,
+  })
+
+  Row { ..row, width: 9, gap: 0, wrap: :nowrap, direction: :row, text_direction: :ltr, boxes }
 }
 
-test "different rows have different names" {
+test "different rows have different names, even if only their heights or alignment differ" {
   var rng = random.new(1), row_by_name = Map<Text, Row>()
-  for _ in 0..20_000 {
-    row = model.random_row(edit rng)
-    expect row_by_name.get_or_insert(test_name("a", row), row) == row
+  for _ in 0..40_000 {
+    whole = model.random_row(edit rng)
+    for row in [whole, only_heights_and_alignment(whole)] {
+      expect row_by_name.get_or_insert(test_name("a", row), row) == row
+    }
   }
 }
