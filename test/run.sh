@@ -1,8 +1,15 @@
 #!/bin/sh
 set -eu
-# Runs the built program, $PROGRAM, on the example. It starts in an empty folder.
+# Runs the built program, $PROGRAM, on the examples. It starts in an empty folder.
+project="$(dirname "$0")/.."
 
-cp "$(dirname "$0")/../examples/scenarios.json" .
+# README.md shows its example's file and output as they are.
+awk '/^```/ { is_inside = !is_inside; next } is_inside' "$project/README.md" > shown.json
+diff shown.json "$project/examples/capped.json"
+"$PROGRAM" "$project/examples/capped.json" --out capped > summary
+sed -n 's/^    \(capped: \)/\1/p' "$project/README.md" | diff - summary
+
+cp "$project/examples/scenarios.json" .
 "$PROGRAM" scenarios.json --out suite > summary 2> warnings
 
 # Every scenario has tests, and every test has its two pages.
